@@ -1,6 +1,13 @@
 // Joining the choir, and logging in and out.
+import error
+import json { Json }
+import settings
+import sha256
+import server/account
+import server/config
 import server/http { Anyone, NoLimit, Request, Response, SignedIn }
 import server/members
+import server/rate
 import server/verbs { Verbs }
 import ./state { database }
 
@@ -14,8 +21,32 @@ pub fn add_routes(edit router: http.Router<Text>) {
   })
 }
 
-fn join(_: Anyone<NoLimit>, request: Request) -> Response {
-  members.sign_up_by_name(request, database)
+// The hash of the code that the director gives her singers. Without one, a stranger could join and
+// tie up every passage.
+pub type JoinCode { hash: [u8; 32] }
+
+pub fn JoinCode.from_settings() -> JoinCode { JoinCode { hash: config.secret_hash("JOIN_CODE") } }
+
+fn JoinCode.matches(self, code: Str) -> Bool { sha256.constant_time_eq(sha256.sha256(code), @hash) }
+
+// This slows down guesses at the code, but lets a whole choir join from the church's network.
+type Joins {}
+
+Joins is http.Limit {
+  rate = rate.Rate { name: "joins", n: 200, per: 1h, burst: 200 }
+}
+
+data Joining is Json { name: Text, password: account.Password, code: Text }
+
+fn join(_: Anyone<Joins>, request: Request, joining: Joining) -> Response {
+  if not settings.Given<JoinCode>.get().matches(joining.code) {
+    fail error.forbidden("that isn't the choir's code", code: "wrong_code")
+  }
+
+  login = members.Login(joining.name, joining.password)
+  members.sign_up_and_log_in(request, login, database, (_, member) => {
+    member.to_member().to_response(201)
+  })
 }
 
 // server/members limits guessing itself.

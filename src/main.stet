@@ -31,7 +31,8 @@ fn main() {
 
   // Check the settings first, since opening the data may upgrade it, and that can't be undone.
   http_config.validate(host)
-  with saved_state.Store = database.open() {
+  join_code = accounts.JoinCode.from_settings()
+  with settings.Given = settings.give(join_code), saved_state.Store = database.open() {
     members.add_admin_from_env("DIRECTOR_NAME", "DIRECTOR_PASSWORD", database, role: director_role)
     cores.each(config.core_count(port), _ => {
       http.serve(
