@@ -2,7 +2,8 @@
 import json { Json }
 import server/http { Created, Reply, Request, Response, Staff }
 import server/verbs { Verbs }
-import ./state { database, Piece, Tempo, Title }
+import ./music { Tempo }
+import ./state { database, Piece, Title }
 
 pub fn add_routes(edit router: http.Router<Text>) { router.write("POST /pieces", create) }
 

@@ -1,14 +1,12 @@
 // The stored data, and the rules that every change to it has to pass.
 import server/saved_state { Tx }
 import server/store
+import ./music { Tempo }
 
 // The director's role in server/members. Singers have role 0.
 pub const director_role = 1
 
 pub type Title = Text where 1 <= it.size <= 200
-
-// Beats a minute.
-pub type Tempo = Int where 20 <= it <= 400
 
 pub data Piece { title: Title, tempo: Tempo }
 

@@ -1,0 +1,147 @@
+// Pitches, lengths, ranges and tempos, and how the director writes them.
+import json { Json }
+
+// ## Pitches
+
+pub table Letter | written: Str | semitones: u8 {
+  c              | "C"          | 0
+  d              | "D"          | 2
+  e              | "E"          | 4
+  f              | "F"          | 5
+  g              | "G"          | 7
+  a              | "A"          | 9
+  b              | "B"          | 11
+}
+
+pub table Accidental | written: Str | semitones: i8 {
+  double_flat        | "bb"         | -2
+  flat               | "b"          | -1
+  natural            | ""           | 0
+  sharp              | "#"          | 1
+  double_sharp       | "##"         | 2
+}
+
+pub type Octave = Int where 0 <= it <= 8
+
+// A pitch as it sounds, in scientific notation, where C4 is middle C. It keeps its spelling, so
+// that a singer sees the Bb that's in their score and not an A#.
+pub data Pitch { letter: Letter, accidental: Accidental, octave: Octave }
+
+pub Pitch is Shown {
+  fn text(self) -> Text { "{@letter.written}{@accidental.written}{@octave}" }
+}
+
+pub Pitch is FromText {
+  misfit = "must be a pitch such as C4, F#3 or Bb2"
+
+  fn read(text: Str) -> Pitch? {
+    letter = try Letter.all.first_where(each => text.starts_with(each.written))
+    digit = try text.bytes.last()
+    octave = try Octave.of(Int(try digit.to_digit(10)))
+    sign = try text.slice(1, text.size - 1)
+    accidental = try Accidental.all.first_where(each => each.written == sign)
+    Pitch { letter, accidental, octave }
+  }
+}
+
+// How high it is, in semitones. This is its MIDI number, so middle C is 60.
+pub fn Pitch.height(self) -> Int {
+  12 * (@octave + 1) + Int(@letter.semitones) + Int(@accidental.semitones)
+}
+
+// Both ends are inside the range.
+pub data Range is Json { lowest: Pitch, highest: Pitch }
+  where lowest.height() <= highest.height(), "can't have its lowest note above its highest"
+
+pub fn Range.has(self, pitch: Pitch) -> Bool {
+  @lowest.height() <= pitch.height() <= @highest.height()
+}
+
+// ## Lengths and time
+
+// Lengths are whole numbers of ticks, so they add up and compare exactly. A beat divides evenly
+// by 64, 9, 5 and 7, which covers dotted notes and tuplets.
+pub const ticks_per_beat = 20_160
+
+pub type Ticks = Int where ticks_per_beat / 64 <= it <= 1_000 * ticks_per_beat
+
+pub data Beats { ticks: Ticks }
+
+pub Beats is Shown {
+  fn text(self) -> Text {
+    common = @ticks.gcd(ticks_per_beat)
+    (top, bottom) = (@ticks / common, ticks_per_beat / common)
+    if bottom == 1 { "{top}" } else { "{top}/{bottom}" }
+  }
+}
+
+pub Beats is FromText {
+  is_number = true
+  misfit = `must be an exact length from 1/64 to 1000, such as 2, 1.5 or "1/3"`
+
+  fn read(text: Str) -> Beats? {
+    (top, bottom) = try read_fraction(text)
+    if bottom == 0 or top * ticks_per_beat % bottom != 0 { return none }
+    Beats { ticks: try Ticks.of(top * ticks_per_beat / bottom) }
+  }
+}
+
+// Reads "2", "3/2" or "1.5" as a numerator and a denominator.
+fn read_fraction(text: Str) -> (Int, Int)? {
+  if text.cut('/') is (top, some(bottom)) {
+    return (Int(try read_digits(top)), Int(try read_digits(bottom)))
+  }
+
+  (whole, places) = text.cut('.')
+  digits = places else ""
+  if digits.size > 9 { return none }
+  (Int(try read_digits("{whole}{digits}")), 10.pow(digits.size))
+}
+
+fn read_digits(text: Str) -> u32? { u32.of(try text.to_u64()) }
+
+// Beats a minute.
+pub type Tempo = Int where 20 <= it <= 400
+
+pub const ms_per_minute = 60_000
+
+// How long some ticks last, rounded up to a whole millisecond.
+pub fn milliseconds(ticks: Int, tempo: Tempo) -> Int {
+  (ticks * ms_per_minute).ceil_div(tempo * ticks_per_beat)
+}
+
+// ## Notes and rests
+
+pub type Sound = rest | sung(Pitch)
+
+pub Sound is Shown {
+  fn text(self) -> Text {
+    match self {
+      :rest => "rest"
+      :sung(pitch) => "{pitch}"
+    }
+  }
+}
+
+pub Sound is FromText {
+  misfit = `must be "rest", or a pitch such as C4, F#3 or Bb2`
+
+  fn read(text: Str) -> Sound? {
+    if text == "rest" { :rest } else { :sung(try Pitch.read(text)) }
+  }
+}
+
+// What's sung on one note. It's empty where the last syllable carries on.
+pub type Words = Text where it.size <= 100
+
+// A note or a rest. Two are `==` only if their pitches, lengths and words all are.
+pub data Note is Json { pitch: Sound, beats: Beats, words: Words = "" }
+  where pitch is :sung(_) or words.is_empty(), "can't be a rest with words"
+
+pub fn Note.is_sung(self) -> Bool { @pitch is :sung(_) }
+
+pub fn total_ticks(notes: [Note]) -> Int { notes.sum(note => Int(note.beats.ticks)) }
+
+pub fn Range.has_all(self, notes: [Note]) -> Bool {
+  notes.all(note => note.pitch is not :sung(pitch) or @has(pitch))
+}

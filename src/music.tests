@@ -1,0 +1,51 @@
+import ./shorthand { notes, pitch, range }
+
+test "pitches have their MIDI numbers" {
+  scale = ["C4", "D4", "E4", "F4", "G4", "A4", "B4", "C5"]
+  expect scale.map(name => pitch(name).height()) == [60, 62, 64, 65, 67, 69, 71, 72]
+
+  // An accidental can carry a note across the line between two octaves.
+  altered = ["Cb4", "B#3", "Bb2", "Bbb2", "F##3"]
+  expect altered.map(name => pitch(name).height()) == [59, 60, 46, 45, 55]
+}
+
+test "anything else isn't a pitch" {
+  expect Pitch.read(each("", "C", "4", "H4", "c4", "C9", "C44", "C-1", "C#b4", "C♯4", "C4 "))
+    is none
+}
+
+test "what's written reads back" (sound: Sound, beats: Beats) {
+  expect Sound.read("{sound}") == sound and Beats.read("{beats}") == beats
+}
+
+test "a length is the same however it's written" {
+  expect Beats.read(each("1.5", "1.50", "3/2", "6/4")) == Beats { ticks: 30_240 }
+}
+
+test "a length that's out of range, inexact or malformed is refused" {
+  expect Beats.read(each("0", "-1", "1/128", "1001", "99999999999999999999", "0.333", "1/11"))
+    is none
+  expect Beats.read(each("", ".", "1/0", "1/", "/2", "1/2/3", "1.2.3", "0.0000000000000000000001"))
+    is none
+}
+
+test "any text is read or refused without a panic" (text: Text) {
+  _ = (Sound.read(text), Beats.read(text))
+}
+
+test "triplets add up to exactly a beat" {
+  expect milliseconds(total_ticks(notes("C4:1/3 D4:1/3 rest:1/3")), 120) == 500
+}
+
+test "a range includes its ends, however they're spelled" {
+  alto = range("G3", "Eb5")
+  expect alto.has_all(notes("G3 rest D#5 Eb5"))
+  expect not alto.has_all(notes("C4 Gb3")) and not alto.has_all(notes("E5 C4"))
+}
+
+test "a note is read from JSON" {
+  expect json.decode<Note>(`{"pitch":"F#4","beats":1.5,"words":"A"}`) == notes("F#4:3/2:A")[0]
+  expect json.decode<Note>(`{"pitch":"rest","beats":"1/3"}`) == notes("rest:1/3")[0]
+  expect json.try_decode<Note>(`{"pitch":"rest","beats":1,"words":"A"}`) is none
+  expect json.try_decode<Note>(`{"beats":1}`) is none
+}

@@ -1,0 +1,21 @@
+// A short way for tests to write music.
+import ./music { Beats, Note, Pitch, Range, Sound }
+
+// Reads notes such as "C4:2:Glo D4 rest:1/2". Each is a pitch, its beats (1 if they're left out)
+// and its words.
+pub fn notes(written: Str) -> List<Note> {
+  written.words().map(word => {
+    fields = word.split(':').list()
+    Note {
+      pitch: Sound.read(fields[0]) else panic("bad pitch"),
+      beats: Beats.read(fields.get(1) else "1") else panic("bad length"),
+      words: fields.get(2) else "",
+    }
+  })
+}
+
+pub fn pitch(written: Str) -> Pitch { Pitch.read(written) else panic("bad pitch") }
+
+pub fn range(lowest: Str, highest: Str) -> Range {
+  Range { lowest: pitch(lowest), highest: pitch(highest) }
+}
