@@ -1,6 +1,7 @@
 // What the scenes share: the server's settings, and the steps that people take.
 import json
 import server/scenarios { Reply, TestClient, anonymous, as_user }
+import ./shorthand { notes }
 
 pub const test_settings: List<Text> = [
   "DIRECTOR_NAME=director",
@@ -20,4 +21,19 @@ pub fn join(name: Str, code: Str) -> Reply {
 pub fn log_in(name: Str) -> TestClient {
   body = json.object().put("name", name).put("password", "{name} password").finish()
   as_user(name).with_login(anonymous().post("/login", body))
+}
+
+// Adds a piece at a beat a second, and returns its path.
+pub fn add_piece(director: TestClient, title: Str) -> Text {
+  added = director.post("/pieces", json.object().put("title", title).put("tempo", 60).finish())
+  "/pieces/{added.text_at("id")}"
+}
+
+pub fn part_body(written: Str) -> Text { json.object().put("notes", notes(written)).finish() }
+
+// Enters a part from shorthand, and returns its path.
+pub fn put_part(director: TestClient, piece: Str, voice: Str, written: Str) -> Text {
+  path = "{piece}/parts/{voice}"
+  expect director.put(path, part_body(written)).status() == 204
+  path
 }

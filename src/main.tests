@@ -1,6 +1,6 @@
 // These scenes run the real server on a simulated network, disk and clock.
 import server/scenarios { anonymous }
-import ./choir { join, log_in, sign_up, test_settings }
+import ./choir { add_piece, join, log_in, part_body, put_part, sign_up, test_settings }
 
 with scenarios
 
@@ -31,5 +31,45 @@ test "only the director adds a piece, and it needs a title and a tempo" {
     expect anonymous().post("/pieces", hymn).status() == 401
     expect director.post("/pieces", `{"title":"","tempo":60}`).text_at("field") == "title"
     expect director.post("/pieces", `{"title":"Hymn","tempo":0}`).text_at("field") == "tempo"
+  })
+}
+
+test "a part is entered, corrected and deleted" {
+  with_server(() => {
+    (director, ann) = (log_in("director"), sign_up("ann"))
+    hymn = add_piece(director, "Hymn")
+    alto = put_part(director, hymn, "alto", "Bb3:3/2:A C4:1/2 rest D4:2:men")
+    expect ann.get(alto).body == part_body("Bb3:3/2:A C4:1/2 rest D4:2:men")
+    expect ann.get("/pieces").json_at("pieces.0.voices") == `["alto"]`
+
+    _ = put_part(director, hymn, "alto", "B3")
+    expect ann.get(alto).body == part_body("B3")
+
+    expect director.delete(alto).status() == 204 and director.delete(alto).status() == 404
+    expect ann.get(hymn).int_at("voices.size") == 0
+  })
+}
+
+test "a deleted piece takes its parts with it" {
+  with_server(() => {
+    director = log_in("director")
+    hymn = add_piece(director, "Hymn")
+    alto = put_part(director, hymn, "alto", "C4")
+    expect director.delete(hymn).status() == 204
+    expect director.get(hymn).status() == 404 and director.get(alto).status() == 404
+    expect director.put(alto, part_body("C4")).status() == 404
+  })
+}
+
+test "a mistake in a part is refused, and the reply says where it is" {
+  with_server(() => {
+    director = log_in("director")
+    alto = "{add_piece(director, "Hymn")}/parts/alto"
+    typo = director.put(alto, `{"notes":[{"pitch":"C4","beats":1},{"pitch":"H4","beats":1}]}`)
+    expect typo.status() == 400 and typo.text_at("field") == "notes[1].pitch"
+    expect director.put(alto, part_body("")).contains("must have a sung note")
+    expect director.put(alto, part_body("rest:4")).contains("must have a sung note")
+    expect director.put(alto, part_body("C4 ".repeat(5_001))).contains("more than 5,000")
+    expect director.put("{alto}{"o".repeat(40)}", part_body("C4")).text_at("field") == "voice"
   })
 }

@@ -1,19 +1,92 @@
-// The routes for the choir's pieces.
+// The routes for the choir's pieces and their voice parts. Every member may read them.
+import error
 import json { Json }
-import server/http { Created, Reply, Request, Response, Staff }
+import server/http { Created, Reply, Request, Response, SignedIn, Staff }
 import server/verbs { Verbs }
-import ./music { Tempo }
-import ./state { database, Piece, Title }
+import ./music { Note, Tempo }
+import ./state { database, PartNotes, Piece, State, Title, Voice }
 
-pub fn add_routes(edit router: http.Router<Text>) { router.write("POST /pieces", create) }
+pub fn add_routes(edit router: http.Router<Text>) {
+  router.write("POST /pieces", create)
+  router.read("GET /pieces", list)
+  router.read("GET /pieces/:id", show)
+  router.write("DELETE /pieces/:id", delete)
+  router.read("GET /pieces/:id/parts/:voice", show_part)
+  router.write("DELETE /pieces/:id/parts/:voice", delete_part)
+  router.with(http.Options { max_body: 2 << 20 }, group => {
+    // allow(mass-assignment): the director is meant to set every field of a note.
+    group.write("PUT /pieces/:id/parts/:voice", put_part)
+  })
+}
+
+// ## Pieces
 
 data NewPiece is Json { title: Title, tempo: Tempo }
-data PieceView is Json { id: Text, title: Text, tempo: Int }
+data PieceView is Json { id: Text, title: Text, tempo: Int, voices: List<Text> }
+data Pieces is Json { pieces: List<PieceView> }
+
+fn view(state: State, id: Str) -> PieceView {
+  piece = error.found(state.pieces.get(id))
+  voices = state.parts.all().under(id).keys().map(((_, voice)) => copy voice)
+  PieceView { id, title: piece.title, tempo: piece.tempo, voices }
+}
 
 fn create(director: Staff<Text>, request: Request, new: NewPiece) -> Response {
   database.write(request, director, (state, tx) => {
     id = tx.new_id()
     state.pieces.insert(id, Piece { title: new.title, tempo: new.tempo })
-    Created(PieceView { id, title: new.title, tempo: new.tempo }).respond()
+    Created(view(state, id)).respond()
+  })
+}
+
+fn list(_: SignedIn<Text>, request: Request) -> Pieces {
+  database.read(request, state => Pieces {
+    pieces: state.pieces.all().keys().map(id => view(state, id)),
+  })
+}
+
+fn show(_: SignedIn<Text>, request: Request, id: Str) -> PieceView {
+  database.read(request, state => view(state, id))
+}
+
+fn delete(director: Staff<Text>, request: Request, id: Str) -> Response {
+  database.write(request, director, (state, _) => {
+    if not state.pieces.has(id) { fail error.not_found() }
+    _ = state.parts.remove_range(:under(id))
+    state.pieces.remove(id)
+    http.empty(204)
+  })
+}
+
+// ## Parts
+
+data NewPart is Json { notes: PartNotes }
+data PartView is Json { notes: List<Note> }
+
+// Enters a part, or corrects one by replacing it.
+fn put_part(
+  director: Staff<Text>,
+  request: Request,
+  id: Str,
+  voice: Str,
+  new: NewPart,
+) -> Response {
+  name = error.check_field("voice", Voice.of(voice), "must have 1 to 40 bytes")
+  database.write(request, director, (state, _) => {
+    if not state.pieces.has(id) { fail error.not_found() }
+    state.parts.put((id, name), new.notes)
+    http.empty(204)
+  })
+}
+
+fn show_part(_: SignedIn<Text>, request: Request, id: Str, voice: Str) -> PartView {
+  database.read(request, state => PartView { notes: error.found(state.parts.get((id, voice))) })
+}
+
+fn delete_part(director: Staff<Text>, request: Request, id: Str, voice: Str) -> Response {
+  database.write(request, director, (state, _) => {
+    if not state.parts.has((id, voice)) { fail error.not_found() }
+    state.parts.remove((id, voice))
+    http.empty(204)
   })
 }

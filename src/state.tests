@@ -1,9 +1,11 @@
 // These tests break each rule in `State.rules` on purpose. The routes never do, so nothing else
 // would notice if a rule were weakened or removed.
+import ./shorthand { notes }
 
 fn sample_state() -> State {
   var state = State {}
   state.pieces.put("hymn", Piece { title: "Hymn", tempo: 60 })
+  state.parts.put(("hymn", "alto"), notes("C4 rest D4"))
   state
 }
 
@@ -21,4 +23,34 @@ test "only the director enters music" {
   expect broken_rule("director", state => state.pieces.remove("hymn")) == ""
   expect broken_rule("ann", state => state.pieces.remove("hymn"))
     == "only the director enters music"
+  expect broken_rule("ann", state => state.parts.put(("hymn", "alto"), notes("G4")))
+    == "only the director enters music"
+}
+
+fn add_pieces(edit state: State, count: Int) {
+  for i in 0..count {
+    state.pieces.put("{i}", Piece { title: "Anthem", tempo: 60 })
+  }
+}
+
+fn add_parts(edit state: State, piece: Str, count: Int, part: PartNotes) {
+  for i in 0..count { state.parts.put((piece, "{i}"), part) }
+}
+
+test "pieces and parts have quotas" {
+  expect broken_rule("director", state => add_pieces(edit state, 999)) == ""
+  expect broken_rule("director", state => add_pieces(edit state, 1_000)).contains("1,000 pieces")
+  expect broken_rule("director", state => add_parts(edit state, "hymn", 15, notes("C4"))) == ""
+  expect broken_rule("director", state => add_parts(edit state, "hymn", 16, notes("C4")))
+    .contains("16 parts")
+}
+
+test "all the parts together have a quota of notes" {
+  longest = notes("C4 ".repeat(5_000))
+  rule = broken_rule("director", state => {
+    add_pieces(edit state, 10)
+    for i in 0..10 { add_parts(edit state, "{i}", 10, longest) }
+  })
+
+  expect rule.contains("500,000 notes")
 }
