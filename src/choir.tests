@@ -37,3 +37,8 @@ pub fn put_part(director: TestClient, piece: Str, voice: Str, written: Str) -> T
   expect director.put(path, part_body(written)).status() == 204
   path
 }
+
+pub fn offer(singer: TestClient, lowest: Str, highest: Str, minutes: Int) -> Reply {
+  ends = json.object().put("lowest", lowest).put("highest", highest)
+  singer.put("/me/offer", json.object().object("range", ends).put("minutes", minutes).finish())
+}

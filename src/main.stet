@@ -11,11 +11,15 @@ import server/members
 import server/saved_state
 import ./accounts
 import ./pieces
+import ./singers
 import ./state { database, director_role }
+
+const store_options = saved_state.Options { members: members.Options { max_members: 1_000 } }
 
 fn add_routes(edit router: http.Router<Text>) {
   accounts.add_routes(edit router)
   pieces.add_routes(edit router)
+  singers.add_routes(edit router)
   router.health("/healthz", () => true)
 }
 
@@ -32,7 +36,7 @@ fn main() {
   // Check the settings first, since opening the data may upgrade it, and that can't be undone.
   http_config.validate(host)
   join_code = accounts.JoinCode.from_settings()
-  with settings.Given = settings.give(join_code), saved_state.Store = database.open() {
+  with settings.Given = settings.give(join_code), saved_state.Store = database.open(store_options) {
     members.add_admin_from_env("DIRECTOR_NAME", "DIRECTOR_PASSWORD", database, role: director_role)
     cores.each(config.core_count(port), _ => {
       http.serve(

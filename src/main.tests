@@ -1,6 +1,6 @@
 // These scenes run the real server on a simulated network, disk and clock.
 import server/scenarios { anonymous }
-import ./choir { add_piece, join, log_in, part_body, put_part, sign_up, test_settings }
+import ./choir { add_piece, join, log_in, offer, part_body, put_part, sign_up, test_settings }
 
 with scenarios
 
@@ -71,5 +71,29 @@ test "a mistake in a part is refused, and the reply says where it is" {
     expect director.put(alto, part_body("rest:4")).contains("must have a sung note")
     expect director.put(alto, part_body("C4 ".repeat(5_001))).contains("more than 5,000")
     expect director.put("{alto}{"o".repeat(40)}", part_body("C4")).text_at("field") == "voice"
+  })
+}
+
+// ## Offers
+
+test "a singer's offer is seen by them and the director" {
+  with_server(() => {
+    (director, ann, bo) = (log_in("director"), sign_up("ann"), sign_up("bo"))
+    expect offer(ann, "G3", "Eb5", 10).status() == 200
+    expect ann.get("/me/offer").text_at("range.highest") == "Eb5"
+    expect bo.get("/me/offer").status() == 404 and bo.get("/singers").status() == 403
+
+    singers = director.get("/singers")
+    expect singers.int_at("singers.size") == 3 and singers.text_at("singers.1.name") == "ann"
+    expect singers.int_at("singers.1.offer.minutes") == 10
+  })
+}
+
+test "an offer needs a range that's the right way up, and minutes that aren't negative" {
+  with_server(() => {
+    ann = sign_up("ann")
+    expect offer(ann, "C5", "C4", 10).text_at("field") == "range"
+    expect offer(ann, "C4", "C5", -1).text_at("field") == "minutes"
+    expect offer(ann, "C4", "C4", 0).status() == 200
   })
 }

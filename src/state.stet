@@ -1,7 +1,7 @@
 // The stored data, and the rules that every change to it has to pass.
 import server/saved_state { Tx }
 import server/store
-import ./music { Note, Tempo }
+import ./music { Note, Range, Tempo }
 
 // The director's role in server/members. Singers have role 0.
 pub const director_role = 1
@@ -16,9 +16,14 @@ pub type PartNotes = List<Note>
   where it.size <= 5_000, "can't have more than 5,000 notes and rests",
     it.any(note => note.is_sung()), "must have a sung note"
 
+pub type Minutes = Int where 0 <= it <= 10_000
+
+pub data Singer { range: Range, minutes: Minutes }
+
 pub type State {
   pub pieces: store.Table<Text, Piece> = store.Table(),
   pub parts: store.Table<(Text, Text), PartNotes> = store.Table(),  // by piece and voice
+  pub singers: store.Table<Text, Singer> = store.Table(),           // by member
 }
 
 pub State is store.Tables
@@ -30,11 +35,14 @@ pub State is saved_state.Stored {
 
   fn rules(before: State, after: State, edit tx: Tx) {
     // A new table won't compile until it's listed here.
-    State { pieces, parts } = after
+    State { pieces, parts, singers } = after
 
     has_same_music = pieces.all_changes(before.pieces, (_, _, _) => false)
       and parts.all_changes(before.parts, (_, _, _) => false)
     tx.guard_rule("only the director enters music", tx.role >= director_role or has_same_music)
+
+    is_own_offer = singers.all_changes(before.singers, (id, _, _) => id == tx.user_id)
+    tx.guard_rule("only a singer changes their offer", is_own_offer)
 
     if not has_same_music { check_quotas(before, after, edit tx) }
   }

@@ -1,6 +1,6 @@
 // These tests break each rule in `State.rules` on purpose. The routes never do, so nothing else
 // would notice if a rule were weakened or removed.
-import ./shorthand { notes }
+import ./shorthand { notes, range }
 
 fn sample_state() -> State {
   var state = State {}
@@ -25,6 +25,13 @@ test "only the director enters music" {
     == "only the director enters music"
   expect broken_rule("ann", state => state.parts.put(("hymn", "alto"), notes("G4")))
     == "only the director enters music"
+}
+
+test "only a singer changes their offer" {
+  singer = Singer { range: range("C3", "C6"), minutes: 5 }
+  expect broken_rule("ann", state => state.singers.put("ann", singer)) == ""
+  expect broken_rule(each("bo", "director"), state => state.singers.put("ann", singer))
+    == "only a singer changes their offer"
 }
 
 fn add_pieces(edit state: State, count: Int) {

@@ -1,0 +1,47 @@
+// The routes for what each singer offers: their range and their minutes.
+import error
+import json { Json }
+import server/http { Request, Response, SignedIn, Staff }
+import server/verbs { Verbs }
+import ./music { Range }
+import ./state { database, Minutes, Singer, State }
+
+pub fn add_routes(edit router: http.Router<Text>) {
+  router.write("PUT /me/offer", put_offer)
+  router.read("GET /me/offer", show_offer)
+  router.read("GET /singers", list)
+}
+
+data NewOffer is Json { range: Range, minutes: Minutes }
+data OfferView is Json { range: Range, minutes: Int }
+
+fn view(state: State, id: Str) -> OfferView? {
+  singer = try state.singers.get(id)
+  OfferView { range: singer.range, minutes: singer.minutes }
+}
+
+fn put_offer(caller: SignedIn<Text>, request: Request, offer: NewOffer) -> Response {
+  database.write(request, caller, (state, tx) => {
+    state.singers.put(tx.user_id, Singer { range: offer.range, minutes: offer.minutes })
+    http.json_of(200, view(state, tx.user_id) else panic("the offer was just saved"))
+  })
+}
+
+fn show_offer(caller: SignedIn<Text>, request: Request) -> OfferView {
+  database.read(request, state => error.found(view(state, caller.id)))
+}
+
+data SingerView is Json { id: Text, name: Text, offer: OfferView? }
+data Singers is Json { singers: List<SingerView> }
+
+// Lists everyone who has an account, whether or not they've made an offer.
+fn list(_: Staff<Text>, request: Request) -> Singers {
+  everyone = database.members().list().items
+  database.read(request, state => {
+    singers = everyone.map(member => {
+      SingerView { id: member.id, name: member.name, offer: view(state, member.id) }
+    })
+
+    Singers { singers }
+  })
+}
