@@ -1,0 +1,40 @@
+// Cutting music at its rests. A phrase is a run of sung notes from one rest to the next. It's the
+// smallest thing that's requested, shared or joined.
+import ./music { Note }
+
+// The notes and rests from position `from` up to, but not including, `to`.
+pub data Span { from: Size, to: Size } where from < to
+
+pub fn Span.notes_in(self, notes: [Note]) -> [Note] { notes[@from..@to] }
+
+// The span begins and ends on sung notes, and on each side is a rest or an end of the music.
+pub spec fn is_cut_at_rests(notes: [Note], span: Span) -> Bool {
+  span.to <= notes.size
+    and notes[span.from].pitch is :sung(_)
+    and notes[span.to - 1].pitch is :sung(_)
+    and (span.from == 0 or notes[span.from - 1].pitch is :rest)
+    and (span.to == notes.size or notes[span.to].pitch is :rest)
+}
+
+pub spec fn is_phrase(notes: [Note], span: Span) -> Bool {
+  is_cut_at_rests(notes, span) and every at in span.from..span.to { notes[at].pitch is :sung(_) }
+}
+
+pub fn phrases(notes: [Note]) -> List<Span> {
+  var found = List<Span>(), from = 0
+  for at, note in notes {
+    if note.is_sung() { continue }
+    if from < at { found.push(Span { from, to: at }) }
+    from = at + 1
+  }
+
+  if from < notes.size { found.push(Span { from, to: notes.size }) }
+  found
+}
+
+// Phrases, known by their music and not by where they stand.
+pub type PhraseSet = Set<List<Note>>
+
+pub fn add_phrases(edit set: PhraseSet, notes: [Note]) {
+  for phrase in phrases(notes) { set.add(phrase.notes_in(notes)) }
+}
