@@ -42,3 +42,19 @@ pub fn offer(singer: TestClient, lowest: Str, highest: Str, minutes: Int) -> Rep
   ends = json.object().put("lowest", lowest).put("highest", highest)
   singer.put("/me/offer", json.object().object("range", ends).put("minutes", minutes).finish())
 }
+
+// Signs up a singer who offers ten minutes.
+pub fn volunteer(name: Str, lowest: Str, highest: Str) -> TestClient {
+  singer = sign_up(name)
+  expect offer(singer, lowest, highest, 10).status() == 200
+  singer
+}
+
+pub fn ask(singer: TestClient) -> Reply { singer.post("/passages", "") }
+
+// Asks for work, expects this music, and returns the passage's path.
+pub fn ask_and_get(singer: TestClient, written: Str) -> Text {
+  passage = ask(singer)
+  expect passage.json_at("notes") == json.encode(notes(written))
+  "/passages/{passage.text_at("id")}"
+}

@@ -11,6 +11,7 @@ import server/members
 import server/saved_state
 import ./accounts
 import ./pieces
+import ./requests
 import ./singers
 import ./state { database, director_role }
 
@@ -20,6 +21,7 @@ fn add_routes(edit router: http.Router<Text>) {
   accounts.add_routes(edit router)
   pieces.add_routes(edit router)
   singers.add_routes(edit router)
+  requests.add_routes(edit router)
   router.health("/healthz", () => true)
 }
 

@@ -1,6 +1,10 @@
 // These scenes run the real server on a simulated network, disk and clock.
+import tasks
 import server/scenarios { anonymous }
-import ./choir { add_piece, join, log_in, offer, part_body, put_part, sign_up, test_settings }
+import ./choir {
+  add_piece, ask, ask_and_get, volunteer, join, log_in, offer, part_body, put_part, sign_up,
+  test_settings,
+}
 
 with scenarios
 
@@ -95,5 +99,72 @@ test "an offer needs a range that's the right way up, and minutes that aren't ne
     expect offer(ann, "C5", "C4", 10).text_at("field") == "range"
     expect offer(ann, "C4", "C5", -1).text_at("field") == "minutes"
     expect offer(ann, "C4", "C4", 0).status() == 200
+  })
+}
+
+// ## Asking for work
+
+test "each singer gets what's in their range, and a unison phrase is asked for once" {
+  with_server(() => {
+    director = log_in("director")
+    hymn = add_piece(director, "Hymn")
+    _ = put_part(director, hymn, "alto", "C4:1:Sing rest G3:1:low")
+    _ = put_part(director, hymn, "soprano", "C4:1:Sing rest G5:1:high")
+    (high, low) = (volunteer("ann", "C4", "A5"), volunteer("bo", "F3", "D5"))
+
+    _ = ask_and_get(high, "C4:1:Sing")
+    _ = ask_and_get(high, "G5:1:high")
+    expect ask(high).text_at("error") == "no_work"
+    _ = ask_and_get(low, "G3:1:low")
+    expect ask(low).text_at("error") == "no_work"
+    expect ask(director).text_at("error") == "no_offer"
+  })
+}
+
+test "a singer's minutes are shared between all their passages" {
+  with_server(() => {
+    (director, ann) = (log_in("director"), sign_up("ann"))
+    _ = put_part(director, add_piece(director, "First"), "alto", "C4:40")
+    _ = put_part(director, add_piece(director, "Second"), "alto", "D4:21 rest E4:20")
+    _ = offer(ann, "C4", "C5", 1)
+    _ = ask_and_get(ann, "C4:40")
+    _ = ask_and_get(ann, "E4:20")
+    expect ask(ann).text_at("error") == "no_work"
+  })
+}
+
+test "a singer may ask for one piece or one voice" {
+  with_server(() => {
+    (director, ann) = (log_in("director"), volunteer("ann", "C3", "C5"))
+    (hymn, psalm) = (add_piece(director, "Hymn"), add_piece(director, "Psalm"))
+    for piece in [hymn, psalm] {
+      _ = put_part(director, piece, "alto", "C4")
+      _ = put_part(director, piece, "tenor", "G3")
+    }
+
+    tenor = ann.post("/passages?voice=tenor", "")
+    expect tenor.text_at("title") == "Hymn" and tenor.text_at("voice") == "tenor"
+    expect ann.post("/passages?piece={psalm.trim_prefix("/pieces/")}", "").text_at("title")
+      == "Psalm"
+    expect ann.post("/passages?piece=unknown", "").status() == 404
+  })
+}
+
+test "singers who ask at the same time never get the same music, or more than they offered" {
+  with_server(() => {
+    (director, ann, bo) = (log_in("director"), sign_up("ann"), sign_up("bo"))
+    _ = put_part(
+      director,
+      add_piece(director, "Hymn"),
+      "alto",
+      "C4:40 rest C4:40 rest D4:40 rest E4:40",
+    )
+    for singer in [ann, bo] { _ = offer(singer, "C4", "C5", 1) }
+
+    replies = simulate(only: [], () => tasks.map([ann, ann, bo, bo], singer => ask(singer)))
+    given = replies.filter(reply => reply.status() == 201)
+    expect given.map(reply => reply.text_at("notes.0.pitch")).sorted() == ["C4", "D4"]
+    expect given[0].text_at("singer") != given[1].text_at("singer")
+    expect replies.count(reply => reply.contains("no_work")) == 2
   })
 }

@@ -53,6 +53,10 @@ fn delete(director: Staff<Text>, request: Request, id: Str) -> Response {
   database.write(request, director, (state, _) => {
     if not state.pieces.has(id) { fail error.not_found() }
     _ = state.parts.remove_range(:under(id))
+    for passage in state.passages.all_with_key(it => it.piece, id).keys() {
+      state.passages.remove(passage)
+    }
+
     state.pieces.remove(id)
     http.empty(204)
   })

@@ -1,7 +1,11 @@
 // The stored data, and the rules that every change to it has to pass.
+import json
+import sha256
 import server/saved_state { Tx }
 import server/store
-import ./music { Note, Range, Tempo }
+import ./music { ms_per_minute, Note, Range, Tempo }
+import ./passages { Capacity }
+import ./phrases { phrases }
 
 // The director's role in server/members. Singers have role 0.
 pub const director_role = 1
@@ -20,22 +24,62 @@ pub type Minutes = Int where 0 <= it <= 10_000
 
 pub data Singer { range: Range, minutes: Minutes }
 
+// A passage that a singer has been asked for. It has its own copy of the music, so it always says
+// what they were asked to sing, even if the part is corrected later.
+pub data Passage {
+  piece: Text,
+  voice: Text,
+  singer: Text,
+  notes: List<Note>,
+  duration_ms: Int,
+  requested_at: Moment,
+}
+
+pub data PassageIndexes {
+  piece: store.Index<Text>,
+  singer: store.Index<Text>,
+  phrase: store.Index<(Text, [u8; 32])>,
+}
+
+PassageIndexes is store.Indexes<Text, Passage> {
+  fn add_keys(edit self, _id: Text, passage: Passage) {
+    @piece.add(passage.piece)
+    @singer.add(passage.singer)
+
+    // Nothing looks a phrase up here. It makes the store refuse a second request for one.
+    for phrase in phrases(passage.notes) {
+      hash = sha256.sha256(json.encode(phrase.notes_in(passage.notes)))
+      @phrase.add_unique((passage.piece, hash))
+    }
+  }
+}
+
 pub type State {
   pub pieces: store.Table<Text, Piece> = store.Table(),
   pub parts: store.Table<(Text, Text), PartNotes> = store.Table(),  // by piece and voice
   pub singers: store.Table<Text, Singer> = store.Table(),           // by member
+  pub passages: store.Table<Text, Passage, store.InMemory, PassageIndexes> = store.Table(),
 }
 
 pub State is store.Tables
 
 pub const database = saved_state.Database<State>.new()
 
+// Returns none if the member hasn't made an offer.
+pub fn State.capacity(self, member: Str) -> Capacity? {
+  singer = try @singers.get(member)
+  var ms_left = singer.minutes * ms_per_minute
+  for row in @passages.all_with_key(it => it.singer, member) { ms_left -= row.value().duration_ms }
+
+  Capacity { range: singer.range, ms_left }
+}
+
 pub State is saved_state.Stored {
   keeps_members = true
 
   fn rules(before: State, after: State, edit tx: Tx) {
     // A new table won't compile until it's listed here.
-    State { pieces, parts, singers } = after
+    State { pieces, parts, singers, passages } = after
 
     has_same_music = pieces.all_changes(before.pieces, (_, _, _) => false)
       and parts.all_changes(before.parts, (_, _, _) => false)
@@ -43,6 +87,22 @@ pub State is saved_state.Stored {
 
     is_own_offer = singers.all_changes(before.singers, (id, _, _) => id == tx.user_id)
     tx.guard_rule("only a singer changes their offer", is_own_offer)
+
+    is_in_range = passages.all_changes(before.passages, (_, _, new) => {
+      new is not some(passage)
+        or (singers.get(passage.singer) is some(singer) and singer.range.has_all(passage.notes))
+    })
+
+    tx.guard_rule("a singer is only given notes in their range", is_in_range)
+
+    is_in_time = passages.all_new_values(
+      before.passages,
+      it => it.singer,
+      member => {
+        after.capacity(member) is some(capacity) and capacity.ms_left >= 0
+      },
+    )
+    tx.guard_rule("a singer is only given the minutes that they offered", is_in_time)
 
     if not has_same_music { check_quotas(before, after, edit tx) }
   }

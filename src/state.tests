@@ -1,11 +1,13 @@
 // These tests break each rule in `State.rules` on purpose. The routes never do, so nothing else
 // would notice if a rule were weakened or removed.
+import ./passages { duration_ms }
 import ./shorthand { notes, range }
 
 fn sample_state() -> State {
   var state = State {}
   state.pieces.put("hymn", Piece { title: "Hymn", tempo: 60 })
   state.parts.put(("hymn", "alto"), notes("C4 rest D4"))
+  state.singers.put("ann", Singer { range: range("C4", "C5"), minutes: 1 })
   state
 }
 
@@ -32,6 +34,37 @@ test "only a singer changes their offer" {
   expect broken_rule("ann", state => state.singers.put("ann", singer)) == ""
   expect broken_rule(each("bo", "director"), state => state.singers.put("ann", singer))
     == "only a singer changes their offer"
+}
+
+fn passage_for(singer: Str, written: Str) -> Passage {
+  music = notes(written)
+  Passage {
+    piece: "hymn",
+    voice: "alto",
+    singer,
+    notes: music,
+    duration_ms: duration_ms(music, 60),
+    requested_at: Moment.epoch(),
+  }
+}
+
+test "a new passage has to fit its singer's range and minutes" {
+  expect broken_rule("ann", state => state.passages.put("new", passage_for("ann", "C5:60"))) == ""
+  expect broken_rule("ann", state => state.passages.put("new", passage_for("ann", "C4 C#5")))
+    == "a singer is only given notes in their range"
+  expect broken_rule("ann", state => state.passages.put("new", passage_for("ann", "C5:61")))
+    == "a singer is only given the minutes that they offered"
+}
+
+test "the store refuses a second request for a phrase, unless it's in another piece" {
+  var state = sample_state()
+  state.passages.put("first", passage_for("ann", "C4 rest D4 E4"))
+  expect state.passages.has_conflict("second", passage_for("bo", "F4 rest D4 E4"))
+  expect not state.passages.has_conflict("second", passage_for("bo", "F4 rest D4"))
+  expect not state.passages.has_conflict("second", Passage {
+    ..passage_for("bo", "C4"),
+    piece: "psalm",
+  })
 }
 
 fn add_pieces(edit state: State, count: Int) {
