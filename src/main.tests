@@ -168,3 +168,35 @@ test "singers who ask at the same time never get the same music, or more than th
     expect replies.count(reply => reply.contains("no_work")) == 2
   })
 }
+
+test "a passage is seen by its singer and the director, and nobody else" {
+  with_server(() => {
+    director = log_in("director")
+    hymn = add_piece(director, "Hymn")
+    _ = put_part(director, hymn, "alto", "C4 rest:8 D4")
+    (ann, bo) = (volunteer("ann", "C4", "C5"), volunteer("bo", "C4", "C5"))
+    (hers, _) = (ask_and_get(ann, "C4"), ask_and_get(bo, "D4"))
+    expect ann.get(hers).int_at("duration_ms") == 1_000 and director.get(hers).status() == 200
+    expect bo.get(hers).status() == 404 and bo.delete(hers).status() == 404
+    expect bo.get("/passages").int_at("passages.size") == 1
+
+    first_page = director.get("/passages?limit=1")
+    second_page = director.get("/passages?from={first_page.text_at("next")}")
+    expect first_page.text_at("passages.0.notes.0.pitch") == "C4"
+    expect second_page.text_at("passages.0.notes.0.pitch") == "D4"
+
+    expect director.delete(hymn).status() == 204
+    expect director.get("/passages").int_at("passages.size") == 0
+  })
+}
+
+test "a passage that's handed back or withdrawn frees its music and its minutes" {
+  with_server(() => {
+    (director, ann) = (log_in("director"), sign_up("ann"))
+    _ = put_part(director, add_piece(director, "Hymn"), "alto", "C4:60")
+    _ = offer(ann, "C4", "C5", 1)
+    expect ann.delete(ask_and_get(ann, "C4:60")).status() == 204
+    expect director.delete(ask_and_get(ann, "C4:60")).status() == 204
+    _ = ask_and_get(volunteer("bo", "C4", "C5"), "C4:60")
+  })
+}

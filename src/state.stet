@@ -80,13 +80,17 @@ pub State is saved_state.Stored {
   fn rules(before: State, after: State, edit tx: Tx) {
     // A new table won't compile until it's listed here.
     State { pieces, parts, singers, passages } = after
+    is_director = tx.role >= director_role
 
     has_same_music = pieces.all_changes(before.pieces, (_, _, _) => false)
       and parts.all_changes(before.parts, (_, _, _) => false)
-    tx.guard_rule("only the director enters music", tx.role >= director_role or has_same_music)
+    tx.guard_rule("only the director enters music", is_director or has_same_music)
 
     is_own_offer = singers.all_changes(before.singers, (id, _, _) => id == tx.user_id)
     tx.guard_rule("only a singer changes their offer", is_own_offer)
+
+    is_own_passage = passages.all_old_rows(before.passages, passage => passage.singer == tx.user_id)
+    tx.guard_rule("a singer can't change another's passage", is_director or is_own_passage)
 
     is_in_range = passages.all_changes(before.passages, (_, _, new) => {
       new is not some(passage)

@@ -8,6 +8,8 @@ fn sample_state() -> State {
   state.pieces.put("hymn", Piece { title: "Hymn", tempo: 60 })
   state.parts.put(("hymn", "alto"), notes("C4 rest D4"))
   state.singers.put("ann", Singer { range: range("C4", "C5"), minutes: 1 })
+  state.singers.put("bo", Singer { range: range("C4", "C5"), minutes: 1 })
+  state.passages.put("open", passage_for("bo", "G4:10"))
   state
 }
 
@@ -54,6 +56,12 @@ test "a new passage has to fit its singer's range and minutes" {
     == "a singer is only given notes in their range"
   expect broken_rule("ann", state => state.passages.put("new", passage_for("ann", "C5:61")))
     == "a singer is only given the minutes that they offered"
+}
+
+test "a singer can't change another's passage" {
+  expect broken_rule(each("bo", "director"), state => state.passages.remove("open")) == ""
+  expect broken_rule("ann", state => state.passages.remove("open"))
+    == "a singer can't change another's passage"
 }
 
 test "the store refuses a second request for a phrase, unless it's in another piece" {
