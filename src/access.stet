@@ -14,3 +14,9 @@ pub fn passage(state: State, member: MaybeStaff<Text>, id: Str) -> Passage {
   if not may_see(member, found) { fail error.not_found() }
   found
 }
+
+pub fn permit_withdrawal(member: MaybeStaff<Text>, withdrawn: Passage) {
+  if member.staff is none and not withdrawn.is_open() {
+    fail error.forbidden("only the director can discard a take", code: "already_accepted")
+  }
+}

@@ -58,3 +58,8 @@ pub fn ask_and_get(singer: TestClient, written: Str) -> Text {
   expect passage.json_at("notes") == json.encode(notes(written))
   "/passages/{passage.text_at("id")}"
 }
+
+pub fn accept(director: TestClient, passage: Str, reference: Str, lead_in_ms: Int = 0) -> Reply {
+  body = json.object().put("reference", reference).put("lead_in_ms", lead_in_ms)
+  director.put("{passage}/take", body.finish())
+}

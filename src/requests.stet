@@ -1,11 +1,11 @@
 // The routes for passages that have been requested of singers.
 import error
 import json { Json }
-import server/http { Created, MaybeStaff, Reply, Request, Response, SignedIn }
+import server/http { Created, MaybeStaff, Reply, Request, Response, SignedIn, Staff }
 import server/verbs { Verbs }
 import ./access
 import ./music { Note }
-import ./state { database, Passage, State }
+import ./state { database, LeadInMs, Passage, Reference, State, Take }
 import ./work
 
 pub fn add_routes(edit router: http.Router<Text>) {
@@ -13,9 +13,12 @@ pub fn add_routes(edit router: http.Router<Text>) {
   router.read("GET /passages", list)
   router.read("GET /passages/:id", show)
   router.write("DELETE /passages/:id", withdraw)
+  router.write("PUT /passages/:id/take", accept_take)
 }
 
-data PassageView is Json {
+data TakeBody is Json { reference: Reference, lead_in_ms: LeadInMs = 0 }
+
+data PassageView {
   id: Text,
   piece: Text,
   title: Text,
@@ -25,7 +28,10 @@ data PassageView is Json {
   requested_at: Moment,
   duration_ms: Int,
   notes: List<Note>,
+  accepted: TakeBody?,
 }
+
+PassageView is Json { accepted as "take" }
 
 fn view(state: State, id: Str, passage: Passage) -> PassageView {
   piece = state.pieces.get(passage.piece) else panic("a passage's piece exists")
@@ -39,6 +45,10 @@ fn view(state: State, id: Str, passage: Passage) -> PassageView {
     requested_at: passage.requested_at,
     duration_ms: passage.duration_ms,
     notes: passage.notes,
+    accepted: passage.accepted.map(it => TakeBody {
+      reference: it.reference,
+      lead_in_ms: it.lead_in_ms,
+    }),
   }
 }
 
@@ -61,7 +71,7 @@ fn ask_for_work(caller: SignedIn<Text>, request: Request, asking: Asking) -> Res
 }
 
 type PageSize = Int where 1 <= it <= 200
-data Listing is http.Query { from: Text = "", limit: PageSize = 50 }
+data Listing is http.Query { open: Bool? = none, from: Text = "", limit: PageSize = 50 }
 data Passages is Json { passages: List<PassageView>, next: Text? }
 
 // Lists the caller's passages, or everyone's for the director, oldest first.
@@ -69,6 +79,7 @@ fn list(member: MaybeStaff<Text>, request: Request, listing: Listing) -> Passage
   database.read(request, state => {
     page = state.passages.all().page(listing.from, listing.limit, (id, passage) => {
       if not access.may_see(member, passage) { return none }
+      if listing.open is some(wanted) and passage.is_open() != wanted { return none }
       view(state, id, passage)
     })
 
@@ -84,8 +95,16 @@ fn show(member: MaybeStaff<Text>, request: Request, id: Str) -> PassageView {
 // again.
 fn withdraw(member: MaybeStaff<Text>, request: Request, id: Str) -> Response {
   database.write(request, member.caller, (state, _) => {
-    _ = access.passage(state, member, id)
+    access.permit_withdrawal(member, access.passage(state, member, id))
     state.passages.remove(id)
     http.empty(204)
+  })
+}
+
+fn accept_take(director: Staff<Text>, request: Request, id: Str, sent: TakeBody) -> Response {
+  accepted = Take { reference: sent.reference, lead_in_ms: sent.lead_in_ms }
+  database.write(request, director, (state, _) => {
+    passage = work.accept(edit state, id, accepted)
+    http.json_of(200, view(state, id, passage))
   })
 }

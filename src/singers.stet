@@ -13,16 +13,21 @@ pub fn add_routes(edit router: http.Router<Text>) {
 }
 
 data NewOffer is Json { range: Range, minutes: Minutes }
-data OfferView is Json { range: Range, minutes: Int }
+data OfferView is Json { range: Range, minutes: Int, sung_ms: Int, ms_left: Int }
 
 fn view(state: State, id: Str) -> OfferView? {
   singer = try state.singers.get(id)
-  OfferView { range: singer.range, minutes: singer.minutes }
+  capacity = try state.capacity(id)
+
+  // A singer may lower their minutes to less than they've already sung.
+  ms_left = max(capacity.ms_left, 0)
+  OfferView { range: singer.range, minutes: singer.minutes, sung_ms: singer.sung_ms, ms_left }
 }
 
 fn put_offer(caller: SignedIn<Text>, request: Request, offer: NewOffer) -> Response {
   database.write(request, caller, (state, tx) => {
-    state.singers.put(tx.user_id, Singer { range: offer.range, minutes: offer.minutes })
+    sung_ms = state.singers.get(tx.user_id)?.sung_ms else 0
+    state.singers.put(tx.user_id, Singer { range: offer.range, minutes: offer.minutes, sung_ms })
     http.json_of(200, view(state, tx.user_id) else panic("the offer was just saved"))
   })
 }

@@ -22,7 +22,19 @@ pub type PartNotes = List<Note>
 
 pub type Minutes = Int where 0 <= it <= 10_000
 
-pub data Singer { range: Range, minutes: Minutes }
+// `sung_ms` adds up the passages whose takes were accepted. That time stays spent, even if a take
+// or its piece is deleted.
+pub data Singer { range: Range, minutes: Minutes, sung_ms: Int = 0 }
+
+// Where the director keeps a take, such as a file name or a link. The service never opens it.
+pub type Reference = Text
+  where 1 <= it.size <= 2_000, "must have 1 to 2,000 bytes",
+    it == it.trim(), "can't begin or end with a space"
+
+// How far into a recording the passage's first note begins. It's at most a day.
+pub type LeadInMs = Int where 0 <= it <= 86_400_000
+
+pub data Take { reference: Reference, lead_in_ms: LeadInMs }
 
 // A passage that a singer has been asked for. It has its own copy of the music, so it always says
 // what they were asked to sing, even if the part is corrected later.
@@ -33,18 +45,25 @@ pub data Passage {
   notes: List<Note>,
   duration_ms: Int,
   requested_at: Moment,
+  accepted: Take? = none,
 }
+
+pub fn Passage.is_open(self) -> Bool { @accepted is none }
 
 pub data PassageIndexes {
   piece: store.Index<Text>,
-  singer: store.Index<Text>,
+  open_for: store.Index<Text>,
+  reference: store.Index<Text>,
   phrase: store.Index<(Text, [u8; 32])>,
 }
 
 PassageIndexes is store.Indexes<Text, Passage> {
   fn add_keys(edit self, _id: Text, passage: Passage) {
     @piece.add(passage.piece)
-    @singer.add(passage.singer)
+    match passage.accepted {
+      none => @open_for.add(passage.singer)
+      some(accepted) => @reference.add_unique(accepted.reference)
+    }
 
     // Nothing looks a phrase up here. It makes the store refuse a second request for one.
     for phrase in phrases(passage.notes) {
@@ -68,8 +87,10 @@ pub const database = saved_state.Database<State>.new()
 // Returns none if the member hasn't made an offer.
 pub fn State.capacity(self, member: Str) -> Capacity? {
   singer = try @singers.get(member)
-  var ms_left = singer.minutes * ms_per_minute
-  for row in @passages.all_with_key(it => it.singer, member) { ms_left -= row.value().duration_ms }
+  var ms_left = singer.minutes * ms_per_minute - singer.sung_ms
+  for row in @passages.all_with_key(it => it.open_for, member) {
+    ms_left -= row.value().duration_ms
+  }
 
   Capacity { range: singer.range, ms_left }
 }
@@ -86,14 +107,28 @@ pub State is saved_state.Stored {
       and parts.all_changes(before.parts, (_, _, _) => false)
     tx.guard_rule("only the director enters music", is_director or has_same_music)
 
-    is_own_offer = singers.all_changes(before.singers, (id, _, _) => id == tx.user_id)
+    is_own_offer = singers.all_changes(before.singers, (id, was, now) => {
+      id == tx.user_id or (was?.range == now?.range and was?.minutes == now?.minutes)
+    })
+
     tx.guard_rule("only a singer changes their offer", is_own_offer)
 
     is_own_passage = passages.all_old_rows(before.passages, passage => passage.singer == tx.user_id)
     tx.guard_rule("a singer can't change another's passage", is_director or is_own_passage)
 
+    has_same_takes =
+      passages.all_changes(before.passages, (_, was, now) => was?.accepted == now?.accepted)
+    tx.guard_rule("only the director accepts or discards a take", is_director or has_same_takes)
+
+    has_same_notes = passages.all_changes(before.passages, (_, was, now) => {
+      was is none or now is none or was?.notes == now?.notes
+    })
+
+    tx.guard_rule("a passage's music never changes", has_same_notes)
+
     is_in_range = passages.all_changes(before.passages, (_, _, new) => {
       new is not some(passage)
+        or not passage.is_open()
         or (singers.get(passage.singer) is some(singer) and singer.range.has_all(passage.notes))
     })
 

@@ -64,6 +64,21 @@ test "a singer can't change another's passage" {
     == "a singer can't change another's passage"
 }
 
+fn accept_open(edit state: State) {
+  _ = state.passages.update("open", passage => passage.accepted = Take {
+    reference: "a.wav",
+    lead_in_ms: 0,
+  })
+}
+
+test "only the director accepts a take, and even she can't change what it's a take of" {
+  expect broken_rule("director", state => accept_open(edit state)) == ""
+  expect broken_rule("bo", state => accept_open(edit state))
+    == "only the director accepts or discards a take"
+  expect broken_rule("director", state => state.passages.put("open", passage_for("bo", "A4:10")))
+    == "a passage's music never changes"
+}
+
 test "the store refuses a second request for a phrase, unless it's in another piece" {
   var state = sample_state()
   state.passages.put("first", passage_for("ann", "C4 rest D4 E4"))

@@ -1,8 +1,9 @@
 // Handing out work. These functions edit a plain State, and know nothing of HTTP.
+import error
 import ./music { Note, Tempo }
 import ./passages { Capacity, choose, duration_ms }
 import ./phrases { add_phrases, PhraseSet }
-import ./state { Passage, State }
+import ./state { Passage, State, Take }
 
 // A singer may ask for one piece, one voice or both.
 pub data Preference { piece: Text? = none, voice: Text? = none }
@@ -52,4 +53,25 @@ fn requested_phrases(state: State, piece: Str) -> PhraseSet {
   }
 
   requested
+}
+
+// Accepts a take for a passage, in place of any that it had, and returns the passage.
+pub fn accept(edit state: State, id: Str, accepted: Take) -> Passage {
+  passage = error.found(state.passages.get(id))
+
+  // No two passages of a piece have the same music, so one recording can't be right for both.
+  if state.passages.find(it => it.reference, accepted.reference) is some((other, _))
+      and other != id {
+    fail error.conflict("that reference is another passage's take", code: "reference_in_use")
+  }
+
+  if passage.is_open() {
+    var singer = state.singers.get(passage.singer) else panic("an open passage has a singer")
+    singer.sung_ms += passage.duration_ms
+    state.singers.put(passage.singer, singer)
+  }
+
+  sung = Passage { ..passage, accepted }
+  state.passages.put(id, sung)
+  sung
 }
