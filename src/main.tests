@@ -248,7 +248,43 @@ test "sung time is counted once, and stays spent" {
 
     expect director.delete(hymn).status() == 204
     expect ann.get("/me/offer").int_at("ms_left") == 15_000
-    expect offer(ann, "C4", "C5", 2).int_at("ms_left") == 75_000
-    expect offer(ann, "C4", "C5", 0).int_at("ms_left") == 0
+    expect offer(ann, "C4", "C5", 2).int_at("offer.ms_left") == 75_000
+    expect offer(ann, "C4", "C5", 0).int_at("offer.ms_left") == 0
+  })
+}
+
+// ## Changes of mind
+
+test "a smaller offer withdraws the open passages that no longer fit" {
+  with_server(() => {
+    (director, ann) = (log_in("director"), volunteer("ann", "C4", "A5"))
+    _ = put_part(
+      director,
+      add_piece(director, "Hymn"),
+      "alto",
+      "A5:40 rest G5:40 rest C4:40 rest D4:40",
+    )
+    passages = ["A5:40", "G5:40", "C4:40", "D4:40"].map(music => ask_and_get(ann, music))
+    expect accept(director, passages[0], "a.wav").status() == 200
+
+    lower = offer(ann, "C4", "E5", 2)
+    expect lower.int_at("withdrawn.size") == 1
+      and passages[1].ends_with(lower.text_at("withdrawn.0"))
+
+    expect offer(ann, "C4", "A5", 2).int_at("withdrawn.size") == 0
+    expect ask(ann).text_at("error") == "no_work"
+
+    expect offer(ann, "C4", "A5", 1).int_at("withdrawn.size") == 2
+    expect passages.map(path => ann.get(path).status()) == [200, 404, 404, 404]
+  })
+}
+
+test "a singer who asks while narrowing their range ends with nothing outside it" {
+  with_server(() => {
+    (director, ann) = (log_in("director"), volunteer("ann", "C4", "A5"))
+    _ = put_part(director, add_piece(director, "Hymn"), "alto", "A5")
+    (_, lower) =
+      simulate(only: [], () => tasks.all(() => ask(ann), () => offer(ann, "C4", "C5", 10)))
+    expect lower.status() == 200 and ann.get("/passages").int_at("passages.size") == 0
   })
 }

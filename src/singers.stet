@@ -4,7 +4,8 @@ import json { Json }
 import server/http { Request, Response, SignedIn, Staff }
 import server/verbs { Verbs }
 import ./music { Range }
-import ./state { database, Minutes, Singer, State }
+import ./state { database, Minutes, State }
+import ./work
 
 pub fn add_routes(edit router: http.Router<Text>) {
   router.write("PUT /me/offer", put_offer)
@@ -24,11 +25,13 @@ fn view(state: State, id: Str) -> OfferView? {
   OfferView { range: singer.range, minutes: singer.minutes, sung_ms: singer.sung_ms, ms_left }
 }
 
-fn put_offer(caller: SignedIn<Text>, request: Request, offer: NewOffer) -> Response {
+data ChangedOffer is Json { offer: OfferView, withdrawn: List<Text> }
+
+fn put_offer(caller: SignedIn<Text>, request: Request, new: NewOffer) -> Response {
   database.write(request, caller, (state, tx) => {
-    sung_ms = state.singers.get(tx.user_id)?.sung_ms else 0
-    state.singers.put(tx.user_id, Singer { range: offer.range, minutes: offer.minutes, sung_ms })
-    http.json_of(200, view(state, tx.user_id) else panic("the offer was just saved"))
+    withdrawn = work.change_offer(edit state, tx.user_id, new.range, new.minutes)
+    offer = view(state, tx.user_id) else panic("the offer was just saved")
+    http.json_of(200, ChangedOffer { offer, withdrawn })
   })
 }
 

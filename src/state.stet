@@ -26,6 +26,8 @@ pub type Minutes = Int where 0 <= it <= 10_000
 // or its piece is deleted.
 pub data Singer { range: Range, minutes: Minutes, sung_ms: Int = 0 }
 
+pub fn Singer.unsung_ms(self) -> Int { @minutes * ms_per_minute - @sung_ms }
+
 // Where the director keeps a take, such as a file name or a link. The service never opens it.
 pub type Reference = Text
   where 1 <= it.size <= 2_000, "must have 1 to 2,000 bytes",
@@ -87,7 +89,7 @@ pub const database = saved_state.Database<State>.new()
 // Returns none if the member hasn't made an offer.
 pub fn State.capacity(self, member: Str) -> Capacity? {
   singer = try @singers.get(member)
-  var ms_left = singer.minutes * ms_per_minute - singer.sung_ms
+  var ms_left = singer.unsung_ms()
   for row in @passages.all_with_key(it => it.open_for, member) {
     ms_left -= row.value().duration_ms
   }
@@ -143,8 +145,18 @@ pub State is saved_state.Stored {
     )
     tx.guard_rule("a singer is only given the minutes that they offered", is_in_time)
 
+    fits_offer = singers.all_changes(before.singers, (member, _, _) => after.fits_offer(member))
+    tx.guard_rule("a singer keeps only the passages that fit their offer", fits_offer)
+
     if not has_same_music { check_quotas(before, after, edit tx) }
   }
+}
+
+fn State.fits_offer(self, member: Str) -> Bool {
+  open = @passages.all_with_key(it => it.open_for, member).values()
+  if open.is_empty() { return true }
+  capacity = @capacity(member) else return false
+  capacity.ms_left >= 0 and open.all(passage => capacity.range.has_all(passage.notes))
 }
 
 // These bound the search for a singer's next passage, which may have to read all of the music.

@@ -58,6 +58,14 @@ test "a new passage has to fit its singer's range and minutes" {
     == "a singer is only given the minutes that they offered"
 }
 
+test "a singer keeps only the passages that fit their offer" {
+  lower = Singer { range: range("C4", "F#4"), minutes: 1 }
+  busier = Singer { range: range("C4", "C5"), minutes: 0 }
+  rule = "a singer keeps only the passages that fit their offer"
+  expect broken_rule("bo", state => state.singers.put("bo", each(lower, busier))) == rule
+  expect broken_rule("bo", state => state.singers.remove("bo")) == rule
+}
+
 test "a singer can't change another's passage" {
   expect broken_rule(each("bo", "director"), state => state.passages.remove("open")) == ""
   expect broken_rule("ann", state => state.passages.remove("open"))

@@ -1,9 +1,9 @@
 // Handing out work. These functions edit a plain State, and know nothing of HTTP.
 import error
-import ./music { Note, Tempo }
+import ./music { Note, Range, Tempo }
 import ./passages { Capacity, choose, duration_ms }
 import ./phrases { add_phrases, PhraseSet }
-import ./state { Passage, State, Take }
+import ./state { Minutes, Passage, Singer, State, Take }
 
 // A singer may ask for one piece, one voice or both.
 pub data Preference { piece: Text? = none, voice: Text? = none }
@@ -74,4 +74,23 @@ pub fn accept(edit state: State, id: Str, accepted: Take) -> Passage {
   sung = Passage { ..passage, accepted }
   state.passages.put(id, sung)
   sung
+}
+
+// Saves a singer's offer, and withdraws their open passages that no longer fit it, whose ids it
+// returns. If the minutes are too few for them all, the older ones are kept.
+pub fn change_offer(edit state: State, member: Str, range: Range, minutes: Minutes) -> List<Text> {
+  singer = Singer { range, minutes, sung_ms: state.singers.get(member)?.sung_ms else 0 }
+  state.singers.put(member, singer)
+
+  var ms_left = singer.unsung_ms(), withdrawn = List<Text>()
+  for (id, passage) in state.passages.all_with_key(it => it.open_for, member).to_list() {
+    if range.has_all(passage.notes) and passage.duration_ms <= ms_left {
+      ms_left -= passage.duration_ms
+    } else {
+      state.passages.remove(id)
+      withdrawn.push(id)
+    }
+  }
+
+  withdrawn
 }
