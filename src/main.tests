@@ -253,6 +253,34 @@ test "sung time is counted once, and stays spent" {
   })
 }
 
+// ## Edit lists
+
+test "an edit list is finished once every phrase has a take, from any voice of the piece" {
+  with_server(() => {
+    (director, ann) = (log_in("director"), volunteer("ann", "G3", "C5"))
+    hymn = add_piece(director, "Hymn")
+    alto = put_part(director, hymn, "alto", "C4:1:Sing rest G3:2:low")
+    tenor = put_part(director, hymn, "tenor", "rest:4 G3:2:low rest C4:1:Sing")
+    elsewhere = put_part(director, add_piece(director, "Psalm"), "alto", "C4:1:Sing")
+    passage = ask_and_get(ann, "C4:1:Sing rest G3:2:low")
+    waiting = ann.get("{alto}/edit-list")
+    expect waiting.json_at("finished") == "false"
+      and passage.ends_with(waiting.text_at("missing.1.passage"))
+
+    _ = accept(director, passage, "ann.wav", 500)
+    list = ann.get("{tenor}/edit-list")
+    expect list.json_at("finished") == "true" and list.int_at("clips.size") == 2
+    expect list.text_at("clips.0.reference") == "ann.wav"
+      and list.json_at("clips.0.notes") == `{"from":1,"to":2}`
+    expect list.int_at("clips.0.at_ms") == 4_000 and list.int_at("clips.0.take_from_ms") == 2_500
+    expect ann.get("{elsewhere}/edit-list").int_at("clips.size") == 0
+    expect ann.get("{hymn}/parts/bass/edit-list").status() == 404
+
+    expect director.delete(passage).status() == 204
+    expect ann.get("{tenor}/edit-list").json_at("finished") == "false"
+  })
+}
+
 // ## Changes of mind
 
 test "a smaller offer withdraws the open passages that no longer fit" {

@@ -145,3 +145,11 @@ pub fn total_ticks(notes: [Note]) -> Int { notes.sum(note => Int(note.beats.tick
 pub fn Range.has_all(self, notes: [Note]) -> Bool {
   notes.all(note => note.pitch is not :sung(pitch) or @has(pitch))
 }
+
+// The narrowest range that has all these notes, or none if they're all rests.
+pub fn range_of(notes: [Note]) -> Range? {
+  pitches = notes.filter_map(note => if note.pitch is :sung(pitch) { some(pitch) } else { none })
+  lowest = try pitches.min_by(pitch => pitch.height())
+  highest = try pitches.max_by(pitch => pitch.height())
+  Range { lowest, highest }
+}

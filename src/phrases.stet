@@ -1,9 +1,10 @@
 // Cutting music at its rests. A phrase is a run of sung notes from one rest to the next. It's the
 // smallest thing that's requested, shared or joined.
+import json { Json }
 import ./music { Note }
 
 // The notes and rests from position `from` up to, but not including, `to`.
-pub data Span { from: Size, to: Size } where from < to
+pub data Span is Json { from: Size, to: Size } where from < to
 
 pub fn Span.notes_in(self, notes: [Note]) -> [Note] { notes[@from..@to] }
 

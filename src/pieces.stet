@@ -3,6 +3,7 @@ import error
 import json { Json }
 import server/http { Created, Reply, Request, Response, SignedIn, Staff }
 import server/verbs { Verbs }
+import ./edit_list { EditList }
 import ./music { Note, Tempo }
 import ./state { database, PartNotes, Piece, State, Title, Voice }
 
@@ -12,6 +13,7 @@ pub fn add_routes(edit router: http.Router<Text>) {
   router.read("GET /pieces/:id", show)
   router.write("DELETE /pieces/:id", delete)
   router.read("GET /pieces/:id/parts/:voice", show_part)
+  router.read("GET /pieces/:id/parts/:voice/edit-list", show_edit_list)
   router.write("DELETE /pieces/:id/parts/:voice", delete_part)
   router.with(http.Options { max_body: 2 << 20 }, group => {
     // allow(mass-assignment): the director is meant to set every field of a note.
@@ -92,5 +94,13 @@ fn delete_part(director: Staff<Text>, request: Request, id: Str, voice: Str) -> 
     if not state.parts.has((id, voice)) { fail error.not_found() }
     state.parts.remove((id, voice))
     http.empty(204)
+  })
+}
+
+fn show_edit_list(_: SignedIn<Text>, request: Request, id: Str, voice: Str) -> EditList {
+  database.read(request, state => {
+    piece = error.found(state.pieces.get(id))
+    part = error.found(state.parts.get((id, voice)))
+    edit_list.assemble(part, piece.tempo, state.passages.all_with_key(it => it.piece, id).to_list())
   })
 }
