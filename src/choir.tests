@@ -34,7 +34,7 @@ pub fn part_body(written: Str) -> Text { json.object().put("notes", notes(writte
 // Enters a part from shorthand, and returns its path.
 pub fn put_part(director: TestClient, piece: Str, voice: Str, written: Str) -> Text {
   path = "{piece}/parts/{voice}"
-  expect director.put(path, part_body(written)).status() == 204
+  expect director.put(path, part_body(written)).status() == 200
   path
 }
 

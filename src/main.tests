@@ -49,7 +49,7 @@ test "a part is entered, corrected and deleted" {
     _ = put_part(director, hymn, "alto", "B3")
     expect ann.get(alto).body == part_body("B3")
 
-    expect director.delete(alto).status() == 204 and director.delete(alto).status() == 404
+    expect director.delete(alto).status() == 200 and director.delete(alto).status() == 404
     expect ann.get(hymn).int_at("voices.size") == 0
   })
 }
@@ -314,5 +314,28 @@ test "a singer who asks while narrowing their range ends with nothing outside it
     (_, lower) =
       simulate(only: [], () => tasks.all(() => ask(ann), () => offer(ann, "C4", "C5", 10)))
     expect lower.status() == 200 and ann.get("/passages").int_at("passages.size") == 0
+  })
+}
+
+test "a correction keeps the takes that are still right, and asks only for what changed" {
+  with_server(() => {
+    (director, ann) = (log_in("director"), volunteer("ann", "C4", "C5"))
+    hymn = add_piece(director, "Hymn")
+    alto = put_part(director, hymn, "alto", "C4 rest D4 rest:8 E4 rest F4 rest:8 G4")
+    _ = accept(director, ask_and_get(ann, "C4 rest D4"), "a.wav")
+    (outdated, unaffected) = (ask_and_get(ann, "E4 rest F4"), ask_and_get(ann, "G4"))
+
+    corrected = director.put(alto, part_body("C4 rest Db4 rest:8 E4 rest F#4 rest:8 G4"))
+    expect corrected.int_at("withdrawn.size") == 1
+      and outdated.ends_with(corrected.text_at("withdrawn.0"))
+    expect ann.get(unaffected).status() == 200
+    expect ann.get("{alto}/edit-list").int_at("clips.size") == 1
+    _ = ask_and_get(ann, "Db4")
+    _ = ask_and_get(ann, "E4 rest F#4")
+
+    // Even deleting the part loses no accepted take.
+    expect director.delete(alto).int_at("withdrawn.size") == 3
+    _ = put_part(director, hymn, "alto", "C4 rest D4")
+    expect ann.get("{alto}/edit-list").json_at("finished") == "true"
   })
 }

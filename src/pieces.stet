@@ -6,6 +6,7 @@ import server/verbs { Verbs }
 import ./edit_list { EditList }
 import ./music { Note, Tempo }
 import ./state { database, PartNotes, Piece, State, Title, Voice }
+import ./work
 
 pub fn add_routes(edit router: http.Router<Text>) {
   router.write("POST /pieces", create)
@@ -68,6 +69,7 @@ fn delete(director: Staff<Text>, request: Request, id: Str) -> Response {
 
 data NewPart is Json { notes: PartNotes }
 data PartView is Json { notes: List<Note> }
+data ChangedPart is Json { withdrawn: List<Text> }
 
 // Enters a part, or corrects one by replacing it.
 fn put_part(
@@ -81,7 +83,7 @@ fn put_part(
   database.write(request, director, (state, _) => {
     if not state.pieces.has(id) { fail error.not_found() }
     state.parts.put((id, name), new.notes)
-    http.empty(204)
+    http.json_of(200, ChangedPart { withdrawn: work.withdraw_outdated(edit state, id) })
   })
 }
 
@@ -93,7 +95,7 @@ fn delete_part(director: Staff<Text>, request: Request, id: Str, voice: Str) -> 
   database.write(request, director, (state, _) => {
     if not state.parts.has((id, voice)) { fail error.not_found() }
     state.parts.remove((id, voice))
-    http.empty(204)
+    http.json_of(200, ChangedPart { withdrawn: work.withdraw_outdated(edit state, id) })
   })
 }
 

@@ -2,7 +2,7 @@
 import error
 import ./music { Note, Range, Tempo }
 import ./passages { Capacity, choose, duration_ms }
-import ./phrases { add_phrases, PhraseSet }
+import ./phrases { add_phrases, phrases, PhraseSet }
 import ./state { Minutes, Passage, Singer, State, Take }
 
 // A singer may ask for one piece, one voice or both.
@@ -87,6 +87,24 @@ pub fn change_offer(edit state: State, member: Str, range: Range, minutes: Minut
     if range.has_all(passage.notes) and passage.duration_ms <= ms_left {
       ms_left -= passage.duration_ms
     } else {
+      state.passages.remove(id)
+      withdrawn.push(id)
+    }
+  }
+
+  withdrawn
+}
+
+// After a part is corrected or deleted, withdraws the open passages that have a phrase which is no
+// longer in the piece, and returns their ids. Accepted takes are kept: their other phrases are
+// still good, and so is the rest if the correction is undone.
+pub fn withdraw_outdated(edit state: State, piece: Str) -> List<Text> {
+  var current = PhraseSet(), withdrawn = List<Text>()
+  for row in state.parts.all().under(piece) { add_phrases(edit current, row.value()) }
+
+  for (id, passage) in state.passages.all_with_key(it => it.piece, piece).to_list() {
+    is_current = phrases(passage.notes).all(phrase => current.has(phrase.notes_in(passage.notes)))
+    if passage.is_open() and not is_current {
       state.passages.remove(id)
       withdrawn.push(id)
     }
