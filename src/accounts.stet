@@ -1,15 +1,16 @@
-// Joining the choir, and logging in and out.
+// Joining and leaving the choir, and logging in and out.
 import error
 import json { Json }
 import settings
 import sha256
 import server/account
 import server/config
-import server/http { Anyone, NoLimit, Request, Response, SignedIn }
+import server/http { Anyone, NoLimit, Request, Response, SignedIn, Staff }
 import server/members
 import server/rate
 import server/verbs { Verbs }
 import ./state { database }
+import ./work
 
 pub fn add_routes(edit router: http.Router<Text>) {
   router.write("POST /logout", log_out)
@@ -18,7 +19,11 @@ pub fn add_routes(edit router: http.Router<Text>) {
   router.with(members.slow, group => {
     group.write("POST /join", join)
     group.write("POST /login", log_in)
+    group.write("DELETE /me", leave)
   })
+
+  router.write("DELETE /singers/:id", remove)
+  members.on_removed(edit router, database, work.remove_singer)
 }
 
 // The hash of the code that the director gives her singers. Without one, a stranger could join and
@@ -56,4 +61,17 @@ fn log_in(_: Anyone<NoLimit>, request: Request) -> Response {
 
 fn log_out(caller: SignedIn<Text>, request: Request) -> Response {
   members.log_out(request, caller, database)
+}
+
+// Ten minutes after logging in, a member has to send their password to do this.
+fn leave(caller: SignedIn<Text>, request: Request) -> Response {
+  password = account.password_if_sent(request)
+  members.delete_account(request, caller, password, database, password_grace: 600s)
+}
+
+fn remove(director: Staff<Text>, request: Request, id: Str) -> Response {
+  database.write(request, director, (_, tx) => {
+    members.remove_account(edit tx, id, members.as_staff(director), database)
+    http.empty(204)
+  })
 }

@@ -1,6 +1,6 @@
 // These scenes run the real server on a simulated network, disk and clock.
 import tasks
-import server/scenarios { anonymous }
+import server/scenarios { anonymous, becomes_true }
 import ./choir {
   accept, add_piece, ask, ask_and_get, volunteer, join, log_in, offer, part_body, put_part, sign_up,
   test_settings,
@@ -337,5 +337,23 @@ test "a correction keeps the takes that are still right, and asks only for what 
     expect director.delete(alto).int_at("withdrawn.size") == 3
     _ = put_part(director, hymn, "alto", "C4 rest D4")
     expect ann.get("{alto}/edit-list").json_at("finished") == "true"
+  })
+}
+
+test "when a singer leaves or is removed, their takes stay and their open passages are freed" {
+  with_server(() => {
+    director = log_in("director")
+    (ann, bo) = (volunteer("ann", "C4", "C5"), volunteer("bo", "C4", "C5"))
+    alto = put_part(director, add_piece(director, "Hymn"), "alto", "C4 rest:8 D4")
+    (sung, open) = (ask_and_get(ann, "C4"), ask_and_get(ann, "D4"))
+    her_account = "/singers/{accept(director, sung, "a.wav").text_at("singer")}"
+    expect bo.delete(her_account).status() == 403
+
+    left = if each(true, false) { ann.delete("/me") } else { director.delete(her_account) }
+    expect left.status() == 204 and ask(ann).status() == 401
+    expect becomes_true(1m, () => director.get(open).status() == 404)
+    expect accept(director, sung, "renamed.wav").status() == 200
+    _ = accept(director, ask_and_get(bo, "D4"), "b.wav")
+    expect bo.get("{alto}/edit-list").json_at("finished") == "true"
   })
 }

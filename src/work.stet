@@ -1,5 +1,6 @@
 // Handing out work. These functions edit a plain State, and know nothing of HTTP.
 import error
+import server/saved_state { Tx }
 import ./music { Note, Range, Tempo }
 import ./passages { Capacity, choose, duration_ms }
 import ./phrases { add_phrases, phrases, PhraseSet }
@@ -111,4 +112,14 @@ pub fn withdraw_outdated(edit state: State, piece: Str) -> List<Text> {
   }
 
   withdrawn
+}
+
+// Forgets a member who has left, and frees their open passages. Their takes stay with the choir.
+// The library makes this change as that member.
+pub fn remove_singer(edit state: State, edit tx: Tx, _member: Str) {
+  for id in state.passages.all_with_key(it => it.open_for, tx.user_id).keys() {
+    state.passages.remove(id)
+  }
+
+  state.singers.remove(tx.user_id)
 }
