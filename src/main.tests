@@ -1,6 +1,8 @@
 // These scenes run the real server on a simulated network, disk and clock.
 import tasks
-import server/scenarios { anonymous, becomes_true }
+import server/access_test { Customer }
+import server/request_search
+import server/scenarios { Reply, TestClient, anonymous, becomes_true }
 import ./choir {
   accept, add_piece, ask, ask_and_get, volunteer, join, log_in, offer, part_body, put_part, sign_up,
   test_settings,
@@ -356,4 +358,71 @@ test "when a singer leaves or is removed, their takes stay and their open passag
     _ = accept(director, ask_and_get(bo, "D4"), "b.wav")
     expect bo.get("{alto}/edit-list").json_at("finished") == "true"
   })
+}
+
+// ## Failures, and every route
+
+fn ask_with_key(singer: TestClient, key: Int) -> Reply {
+  ask(singer.with_header("idempotency-key", "key-{key}"))
+}
+
+test "whatever fails, a passage that was given is kept, and a retry doesn't give another" {
+  with_server(() => {
+    (director, ann) = (log_in("director"), volunteer("ann", "C4", "C5"))
+    _ = put_part(director, add_piece(director, "Hymn"), "alto", "C4 rest:8 D4 rest:8 E4")
+    replies = simulate(() => tasks.map_index(2, key => ask_with_key(ann, key)))
+
+    saved = ann.get("/passages")
+    for reply in replies {
+      if reply.end is :status(201) { expect saved.contains(reply.text_at("id")) }
+    }
+
+    expect tasks.map_index(2, key => ask_with_key(ann, key)).all(reply => reply.status() == 201)
+    expect ann.get("/passages").int_at("passages.size") == 2
+  })
+}
+
+test "whatever fails, a take and its singer's time are saved together" {
+  with_server(() => {
+    (director, ann) = (log_in("director"), volunteer("ann", "C4", "C5"))
+    alto = put_part(director, add_piece(director, "Hymn"), "alto", "C4")
+    passage = ask_and_get(ann, "C4")
+    reply = simulate(() => accept(director, passage, "a.wav"))
+
+    is_finished = ann.get("{alto}/edit-list").json_at("finished") == "true"
+    if reply.end is :status(200) { expect is_finished }
+    expect ann.get("/me/offer").int_at("sung_ms") == if is_finished { 1_000 } else { 0 }
+  })
+}
+
+// Each singer is a customer, with one accepted take and one open passage.
+fn set_up_singer(name: Str) -> Customer {
+  (director, singer) = (log_in("director"), volunteer(name, "C4", "C5"))
+
+  // Each verse is a passage, so there's still work however often the tests ask for it.
+  verses = List.filled_by(60, verse => "C4:1:{verse} rest:8").join(" ")
+  _ = put_part(director, add_piece(director, "Hymn"), "alto", verses)
+  _ = accept(director, "/passages/{ask(singer).text_at("id")}", "{name}.wav")
+  _ = ask(singer)
+  spare = log_in(name)
+  Customer {
+    people: [singer],
+    staff: [director],
+    staff_only: ["POST PUT DELETE /pieces/*", "/singers/*", "/passages/:id/take"],
+    leavers: [(spare, spare.new_request("POST", "/logout", ""))],
+  }
+}
+
+test "no route lets a singer act as the director, or reach another's offer or passages" {
+  set_time_limit(5m)
+
+  // The whole choir shares the music and its edit lists, and anyone may ask to sing in any piece.
+  access_test.run(with_server, set_up_singer, [
+    :shared("/pieces/*"),
+    :shared_input("POST /passages", "piece"),
+  ])
+}
+
+test "no sequence of requests breaks a rule or causes a panic" (seed: request_search.Seed) {
+  request_search.run(with_server, seed, set_up_singer)
 }
