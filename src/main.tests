@@ -404,6 +404,8 @@ fn set_up_singer(name: Str) -> Customer {
   _ = put_part(director, add_piece(director, "Hymn"), "alto", verses)
   _ = accept(director, "/passages/{ask(singer).text_at("id")}", "{name}.wav")
   _ = ask(singer)
+  visitor = join("{name}-visitor", "sing unto the Lord").text_at("id")
+  _ = director.delete("/singers/{visitor}")
   spare = log_in(name)
   Customer {
     people: [singer],
