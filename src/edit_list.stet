@@ -1,9 +1,9 @@
 // How to join takes into a practice track. Each phrase of the part is one clip, cut from a take and
 // placed on a silent track, so the rests need no takes.
 import json { Json }
-import ./music { Note, Range, range_of, Tempo }
+import ./music { Note, Range, range_of, Tempo, ticks_per_beat }
 import ./passages { duration_ms }
-import ./phrases { phrases, Span }
+import ./phrases { is_phrase, phrases, Span }
 import ./state { Passage }
 
 // Play `duration_ms` of the take, from `take_from_ms`, at `at_ms` in the track. That sings `notes`
@@ -29,11 +29,61 @@ pub data EditList is Json {
   missing: List<Gap>,
 }
 
+// The clip is cut from this passage's take, just where that has the same notes, rhythms and words
+// as the part, and is placed where they come in the part.
+spec fn plays(clip: Clip, part: [Note], tempo: Tempo, passage: Passage) -> Bool {
+  (from, to) = (clip.notes.from, clip.notes.to)
+  passage_to = clip.passage_from + (to - from)
+  passage.accepted is some(accepted)
+    and clip.reference == accepted.reference
+    and to <= part.size
+    and passage_to <= passage.notes.size
+    and passage.notes[clip.passage_from..passage_to] == part[from..to]
+    and lasts(passage.notes[..clip.passage_from], tempo, clip.take_from_ms - accepted.lead_in_ms)
+    and lasts(part[..from], tempo, clip.at_ms)
+    and lasts(part[..to], tempo, clip.at_ms + clip.duration_ms)
+}
+
+// `ms` is how long these notes and rests last, rounded up.
+spec fn lasts(notes: [Note], tempo: Tempo, ms: Int) -> Bool {
+  exact = notes.sum(note => Int(note.beats.ticks)) * 60_000
+  (ms - 1) * tempo * ticks_per_beat < exact <= ms * tempo * ticks_per_beat
+}
+
 // `passages` is every passage of the piece, with its id.
 pub fn assemble(part: [Note], tempo: Tempo, passages: [(Text, Passage)]) -> EditList {
-  sources = locate_phrases(passages)
+  claim every clip in result.clips { is_phrase(part, clip.notes) }
+  claim every later in 0..result.clips.size {
+    every earlier in 0..later {
+      result.clips[earlier].notes.to <= result.clips[later].notes.from
+    }
+  }
+
+  // Together, those two and this say that each sung note is in exactly one clip.
+  claim if result.finished {
+    every at in 0..part.size {
+      if part[at].pitch is :sung(_) {
+        any clip in result.clips { clip.notes.from <= at < clip.notes.to }
+      }
+    }
+  }
+
+  claim every clip in result.clips {
+    any (id, passage) in passages { id == clip.passage and plays(clip, part, tempo, passage) }
+  }
+
+  (spans, sources) = (phrases(part), locate_phrases(passages))
   var clips = List<Clip>(), missing = List<Gap>()
-  for phrase in phrases(part) {
+  for done, phrase in spans {
+    invariant every clip in clips { done > 0 and clip.notes.to <= spans[done - 1].to }
+    invariant every later in 0..clips.size {
+      every earlier in 0..later { clips[earlier].notes.to <= clips[later].notes.from }
+    }
+
+    invariant if missing.is_empty() {
+      clips.size == done and every at in 0..done { clips[at].notes == spans[at] }
+    }
+
     source = sources.get(phrase.notes_in(part))
     if source is some(found) and clip_of(part, tempo, phrase, passages, found) is some(clip) {
       clips.push(clip)
@@ -48,7 +98,15 @@ pub fn assemble(part: [Note], tempo: Tempo, passages: [(Text, Passage)]) -> Edit
 // Where a phrase is sung: a position in the list of passages, and one in that passage's notes.
 data Source { passage: Size, from: Size }
 
+spec fn is_sung_at(music: [Note], passages: [(Text, Passage)], source: Source) -> Bool {
+  source.passage < passages.size
+    and source.from + music.size <= passages[source.passage].1.notes.size
+    and passages[source.passage].1.notes[source.from..source.from + music.size] == music
+}
+
 fn locate_phrases(passages: [(Text, Passage)]) -> Map<List<Note>, Source> {
+  claim every music, source in result { is_sung_at(music, passages, source) }
+
   var sources = Map<List<Note>, Source>()
   for at, (_, passage) in passages {
     for phrase in phrases(passage.notes) {
@@ -67,6 +125,15 @@ fn clip_of(
   passages: [(Text, Passage)],
   source: Source,
 ) -> Clip? {
+  proved require phrase.to <= part.size
+    and is_sung_at(part[phrase.from..phrase.to], passages, source)
+  claim (result is none) == (passages[source.passage].1.accepted is none)
+  claim if result is some(clip) {
+    clip.notes == phrase
+      and clip.passage == passages[source.passage].0
+      and plays(clip, part, tempo, passages[source.passage].1)
+  }
+
   (id, passage) = passages[source.passage]
   accepted = try passage.accepted
   at_ms = start_ms(part, phrase.from, tempo)
@@ -94,4 +161,8 @@ fn gap_of(part: [Note], tempo: Tempo, phrase: Span, passage: Text?) -> Gap {
 }
 
 // Each time is rounded from the start of the music, so that rounding never adds up to a drift.
-fn start_ms(notes: [Note], at: Size, tempo: Tempo) -> Int { duration_ms(notes[..at], tempo) }
+fn start_ms(notes: [Note], at: Size, tempo: Tempo) -> Int {
+  claim lasts(notes[..at], tempo, result)
+
+  duration_ms(notes[..at], tempo)
+}

@@ -107,6 +107,8 @@ pub const ms_per_minute = 60_000
 
 // How long some ticks last, rounded up to a whole millisecond.
 pub fn milliseconds(ticks: Int, tempo: Tempo) -> Int {
+  claim (result - 1) * tempo * ticks_per_beat < ticks * 60_000 <= result * tempo * ticks_per_beat
+
   (ticks * ms_per_minute).ceil_div(tempo * ticks_per_beat)
 }
 
@@ -142,7 +144,17 @@ pub fn Note.is_sung(self) -> Bool { @pitch is :sung(_) }
 
 pub fn total_ticks(notes: [Note]) -> Int { notes.sum(note => Int(note.beats.ticks)) }
 
+pub spec fn is_within(notes: [Note], range: Range) -> Bool {
+  every note in notes {
+    if note.pitch is :sung(pitch) {
+      range.lowest.height() <= pitch.height() <= range.highest.height()
+    }
+  }
+}
+
 pub fn Range.has_all(self, notes: [Note]) -> Bool {
+  claim result == is_within(notes, self)
+
   notes.all(note => note.pitch is not :sung(pitch) or @has(pitch))
 }
 

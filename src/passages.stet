@@ -1,7 +1,9 @@
 // Choosing the passage that a singer is asked for: one or more phrases in a row, with the rests
 // between them.
-import ./music { milliseconds, ms_per_minute, Note, Range, Tempo, ticks_per_beat, total_ticks }
-import ./phrases { phrases, PhraseSet, Span }
+import ./music {
+  is_within, milliseconds, ms_per_minute, Note, Range, Tempo, ticks_per_beat, total_ticks,
+}
+import ./phrases { is_cut_at_rests, is_phrase, phrases, PhraseSet, Span }
 
 // A passage isn't made longer than this, though one phrase may be.
 const comfortable_ms = ms_per_minute
@@ -14,13 +16,55 @@ pub data Capacity { range: Range, ms_left: Int }
 
 pub fn duration_ms(notes: [Note], tempo: Tempo) -> Int { milliseconds(total_ticks(notes), tempo) }
 
+// Every note is in range, and the exact length, before any rounding, is within the time that's
+// left.
+pub spec fn fits(notes: [Note], tempo: Tempo, capacity: Capacity) -> Bool {
+  is_within(notes, capacity.range)
+    and notes.sum(note => Int(note.beats.ticks)) * 60_000
+      <= capacity.ms_left * tempo * ticks_per_beat
+}
+
+spec fn is_phrase_of(part: [Note], passage: Span, phrase: Span) -> Bool {
+  is_phrase(part, phrase) and passage.from <= phrase.from and phrase.to <= passage.to
+}
+
+spec fn is_new(part: [Note], passage: Span, requested: PhraseSet) -> Bool {
+  every phrase: Span {
+    if is_phrase_of(part, passage, phrase) {
+      not requested.has(part[phrase.from..phrase.to]) and every other: Span {
+        if is_phrase_of(part, passage, other) and other != phrase {
+          part[other.from..other.to] != part[phrase.from..phrase.to]
+        }
+      }
+    }
+  }
+}
+
 pub fn Capacity.allows(self, notes: [Note], tempo: Tempo) -> Bool {
+  claim result == fits(notes, tempo, self)
+
   @range.has_all(notes) and duration_ms(notes, tempo) <= @ms_left
 }
 
 // Starts at the first phrase that the singer can sing and that hasn't been requested, and goes on
 // for as long as the next phrase is like that too and the whole stays comfortable.
 pub fn choose(part: [Note], tempo: Tempo, capacity: Capacity, requested: PhraseSet) -> Span? {
+  claim if result is some(span) { is_cut_at_rests(part, span) }
+  claim if result is some(span) { fits(part[span.from..span.to], tempo, capacity) }
+
+  // No phrase in the passage has been requested before, or comes twice in it.
+  claim if result is some(span) { is_new(part, span, requested) }
+
+  // A singer is only turned away if there's no phrase for them.
+  claim if result is none {
+    every phrase: Span {
+      if is_phrase(part, phrase) {
+        requested.has(part[phrase.from..phrase.to])
+          or not fits(part[phrase.from..phrase.to], tempo, capacity)
+      }
+    }
+  }
+
   spans = phrases(part)
   first = try spans.find_where(phrase => {
     notes = phrase.notes_in(part)
@@ -29,13 +73,24 @@ pub fn choose(part: [Note], tempo: Tempo, capacity: Capacity, requested: PhraseS
 
   var passage = spans[first], included = PhraseSet()
   included.add(passage.notes_in(part))
-  for phrase in spans[first + 1..] {
+  for next in first + 1..spans.size {
+    invariant passage.from == spans[first].from and passage.to == spans[next - 1].to
+    invariant is_new(part, passage, requested)
+    invariant every earlier: Span {
+      if is_phrase_of(part, passage, earlier) { included.has(part[earlier.from..earlier.to]) }
+    }
+
+    phrase = spans[next]
     notes = phrase.notes_in(part)
     longer = Span { from: passage.from, to: phrase.to }
     if requested.has(notes) or included.has(notes) { break }
     if not capacity.allows(longer.notes_in(part), tempo) { break }
     if total_ticks(part[passage.to..phrase.from]) > longest_rest_ticks { break }
     if duration_ms(longer.notes_in(part), tempo) > comfortable_ms { break }
+
+    prove every each: Span {
+      if is_phrase_of(part, longer, each) { each == phrase or is_phrase_of(part, passage, each) }
+    }
 
     included.add(notes)
     passage = longer

@@ -21,7 +21,25 @@ pub spec fn is_phrase(notes: [Note], span: Span) -> Bool {
   is_cut_at_rests(notes, span) and every at in span.from..span.to { notes[at].pitch is :sung(_) }
 }
 
+pub spec fn is_in_order(spans: [Span]) -> Bool {
+  every later in 0..spans.size {
+    every earlier in 0..later { spans[earlier].to <= spans[later].from }
+  }
+}
+
 pub fn phrases(notes: [Note]) -> List<Span> {
+  claim every span in result { is_phrase(notes, span) }
+  claim is_in_order(result)
+  claim every at in 0..notes.size {
+    if notes[at].pitch is :sung(_) {
+      any span in result { span.from <= at < span.to }
+    }
+  }
+
+  claim every span: Span {
+    if is_phrase(notes, span) { result.has(span) }
+  }
+
   var found = List<Span>(), from = 0
   for at, note in notes {
     if note.is_sung() { continue }
@@ -33,9 +51,19 @@ pub fn phrases(notes: [Note]) -> List<Span> {
   found
 }
 
+pub spec fn has_phrase(notes: [Note], music: [Note]) -> Bool {
+  any span: Span {
+    is_phrase(notes, span) and notes[span.from..span.to] == music
+  }
+}
+
 // Phrases, known by their music and not by where they stand.
 pub type PhraseSet = Set<List<Note>>
 
 pub fn add_phrases(edit set: PhraseSet, notes: [Note]) {
+  claim every music: List<Note> {
+    set.has(music) == ((old set).has(music) or has_phrase(notes, music))
+  }
+
   for phrase in phrases(notes) { set.add(phrase.notes_in(notes)) }
 }

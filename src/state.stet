@@ -126,7 +126,8 @@ pub State is saved_state.Stored {
       was is none or now is none or was?.notes == now?.notes
     })
 
-    tx.guard_rule("a passage's music never changes", has_same_notes)
+    kept_has_same_notes = tx.keeps_rule("a passage's music never changes", has_same_notes)
+    proved require kept_has_same_notes
 
     is_in_range = passages.all_changes(before.passages, (_, _, new) => {
       new is not some(passage)
@@ -134,7 +135,8 @@ pub State is saved_state.Stored {
         or (singers.get(passage.singer) is some(singer) and singer.range.has_all(passage.notes))
     })
 
-    tx.guard_rule("a singer is only given notes in their range", is_in_range)
+    kept_is_in_range = tx.keeps_rule("a singer is only given notes in their range", is_in_range)
+    proved require kept_is_in_range
 
     is_in_time = passages.all_new_values(
       before.passages,

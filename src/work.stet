@@ -1,8 +1,8 @@
 // Handing out work. These functions edit a plain State, and know nothing of HTTP.
 import error
 import server/saved_state { Tx }
-import ./music { Note, Range, Tempo }
-import ./passages { Capacity, choose, duration_ms }
+import ./music { is_within, Note, Range, Tempo }
+import ./passages { Capacity, choose, duration_ms, fits }
 import ./phrases { add_phrases, phrases, PhraseSet }
 import ./state { Minutes, Passage, Singer, State, Take }
 
@@ -17,6 +17,10 @@ pub fn next_passage(
   preference: Preference,
   now: Moment,
 ) -> Passage? {
+  claim if result is some(passage) {
+    passage.singer == singer and is_within(passage.notes, capacity.range)
+  }
+
   for row in state.pieces.all() {
     (piece, tempo) = (row.key(), row.value().tempo)
     if preference.piece is some(wanted) and piece != wanted { continue }
@@ -36,6 +40,8 @@ fn next_in_piece(
   capacity: Capacity,
   only_voice: Text?,
 ) -> (Text, List<Note>)? {
+  claim if result is some((_, notes)) { fits(notes, tempo, capacity) }
+
   requested = requested_phrases(state, piece)
   for row in state.parts.all().under(piece) {
     (voice, part) = (row.key().1, row.value())
