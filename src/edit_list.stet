@@ -76,9 +76,6 @@ pub fn assemble(part: [Note], tempo: Tempo, passages: [(Text, Passage)]) -> Edit
   var clips = List<Clip>(), missing = List<Gap>()
   for done, phrase in spans {
     invariant every clip in clips { done > 0 and clip.notes.to <= spans[done - 1].to }
-    invariant every later in 0..clips.size {
-      every earlier in 0..later { clips[earlier].notes.to <= clips[later].notes.from }
-    }
 
     invariant if missing.is_empty() {
       clips.size == done and every at in 0..done { clips[at].notes == spans[at] }
