@@ -16,7 +16,9 @@ pub fn add_routes(edit router: http.Router<Text>) {
   router.read("GET /pieces/:id/parts/:voice", show_part)
   router.read("GET /pieces/:id/parts/:voice/edit-list", show_edit_list)
   router.write("DELETE /pieces/:id/parts/:voice", delete_part)
-  router.with(http.Options { max_body: 2 << 20 }, group => {
+
+  // The longest part fits even if every letter of its words is escaped.
+  router.with(http.Options { max_body: 4 << 20 }, group => {
     // allow(mass-assignment): the director is meant to set every field of a note.
     group.write("PUT /pieces/:id/parts/:voice", put_part)
   })
