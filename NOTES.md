@@ -23,3 +23,24 @@
 5. Passages share a take only when their notes, rhythms and words are identical.
 6. A finished edit list covers every sung note of the part exactly once and in order.
 7. Only the director enters music and accepts takes.
+
+## Other rules
+
+- Work comes from the oldest piece first, then its voices in alphabetical order, then the earliest
+  phrase that fits.
+- A singer may hold several passages at once. They never expire, but the director can withdraw them.
+- `minutes` is a total, which includes open passages and takes already accepted. To sing more, raise it.
+- A passage that's withdrawn before it has a take gives its time back. Once a take is accepted the time
+  stays spent, even if the take or its piece is deleted.
+- A changed offer withdraws the open passages that are outside the new range, and those that no longer
+  fit the minutes, keeping older ones first.
+- Correcting or deleting a part withdraws the open passages that have a phrase which is no longer in
+  the piece. Accepted takes are kept, and used wherever their phrases still match.
+- A piece has one tempo, from 20 to 400. It and the title can't be changed once the piece is added.
+- A reference can be the take of only one passage, in any piece. References are compared exactly.
+- When a singer leaves or is removed, their offer and open passages go, and their accepted takes stay.
+- Starting with a new `DIRECTOR_NAME` adds another director. One can leave, but can't be removed.
+- Limits: 1,000 members, 1,000 pieces, 16 parts in a piece, 5,000 notes and rests in a part and 500,000
+  in all, and 10,000 minutes in an offer. A note is from octave 0 to 8, and lasts from 1/64 of a beat to
+  1,000 beats, in whole 20,160ths. A title has up to 200 bytes, a voice's name 40, a note's words 100
+  and a reference 2,000.
