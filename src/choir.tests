@@ -23,9 +23,9 @@ pub fn log_in(name: Str) -> TestClient {
   as_user(name).with_login(anonymous().post("/login", body))
 }
 
-// Adds a piece at a beat a second, and returns its path.
-pub fn add_piece(director: TestClient, title: Str) -> Text {
-  added = director.post("/pieces", json.object().put("title", title).put("tempo", 60).finish())
+// Adds a piece, by default at a beat a second, and returns its path.
+pub fn add_piece(director: TestClient, title: Str, tempo: Int = 60) -> Text {
+  added = director.post("/pieces", json.object().put("title", title).put("tempo", tempo).finish())
   "/pieces/{added.text_at("id")}"
 }
 

@@ -283,6 +283,60 @@ test "an edit list is finished once every phrase has a take, from any voice of t
   })
 }
 
+// ## Tempos
+
+test "a singer's minutes are counted at each piece's own tempo" {
+  with_server(() => {
+    (director, ann) = (log_in("director"), sign_up("ann"))
+    _ = put_part(director, add_piece(director, "Slow", 30), "alto", "C4:31 rest:8 D4:10")
+    _ = put_part(director, add_piece(director, "Fast", 150), "alto", "E4:101 rest:8 F4:100")
+    _ = offer(ann, "C4", "C5", 1)
+
+    // At a beat a second, the C would fit and the F wouldn't.
+    (slow, fast) = (ask_and_get(ann, "D4:10"), ask_and_get(ann, "F4:100"))
+    expect ann.get(slow).int_at("tempo") == 30 and ann.get(slow).int_at("duration_ms") == 20_000
+    expect ann.get(fast).int_at("tempo") == 150 and ann.get(fast).int_at("duration_ms") == 40_000
+    expect ask(ann).text_at("error") == "no_work"
+
+    _ = accept(director, slow, "slow.wav")
+    expect ann.get("/me/offer").int_at("sung_ms") == 20_000
+  })
+}
+
+// When an entry of an edit list begins and ends in the track.
+fn times(list: Reply, entry: Str) -> (Int, Int) {
+  at_ms = list.int_at("{entry}.at_ms")
+  (at_ms, at_ms + list.int_at("{entry}.duration_ms"))
+}
+
+test "two pieces with the same notes each have their own takes, and times at their own tempo" {
+  with_server(() => {
+    (director, ann) = (log_in("director"), volunteer("ann", "C4", "C5"))
+    music = "rest:2 C4 rest D4:3 rest:8 G5 rest"
+    slow = put_part(director, add_piece(director, "Slow", 20), "alto", music)
+    fast = put_part(director, add_piece(director, "Fast", 90), "alto", music)
+    _ = accept(director, ask_and_get(ann, "C4 rest D4:3"), "slow.wav", 500)
+    expect ann.get("{fast}/edit-list").int_at("clips.size") == 0
+    _ = accept(director, ask_and_get(ann, "C4 rest D4:3"), "fast.wav", 100)
+
+    // A beat is three seconds.
+    slow_list = ann.get("{slow}/edit-list")
+    expect slow_list.int_at("duration_ms") == 51_000
+    expect times(slow_list, "clips.1") == (12_000, 21_000)
+    expect times(slow_list, "missing.0") == (45_000, 48_000)
+    expect slow_list.text_at("clips.1.reference") == "slow.wav"
+    expect slow_list.int_at("clips.1.take_from_ms") == 6_500
+
+    // A beat is two thirds of a second, and times are rounded up.
+    fast_list = ann.get("{fast}/edit-list")
+    expect fast_list.int_at("duration_ms") == 11_334
+    expect times(fast_list, "clips.1") == (2_667, 4_667)
+    expect times(fast_list, "missing.0") == (10_000, 10_667)
+    expect fast_list.text_at("clips.1.reference") == "fast.wav"
+    expect fast_list.int_at("clips.1.take_from_ms") == 1_434
+  })
+}
+
 // ## Changes of mind
 
 test "a smaller offer withdraws the open passages that no longer fit" {

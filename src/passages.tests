@@ -1,15 +1,15 @@
 import ./phrases { add_phrases }
 import ./shorthand { notes, range }
 
-// Returns each passage in turn that a singer from C4 to C5 gets, at a beat a second.
-fn passages(written: Str, seconds: Int = 600) -> List<List<Note>> {
+// Returns each passage in turn that a singer from C4 to C5 gets, by default at a beat a second.
+fn passages(written: Str, seconds: Int = 600, tempo: Tempo = 60) -> List<List<Note>> {
   part = notes(written)
   var capacity = Capacity { range: range("C4", "C5"), ms_left: seconds * 1_000 }
   var requested = PhraseSet(), found = List<List<Note>>()
-  while choose(part, 60, capacity, requested) is some(span) {
+  while choose(part, tempo, capacity, requested) is some(span) {
     passage = span.notes_in(part)
     add_phrases(edit requested, passage)
-    capacity.ms_left -= duration_ms(passage, 60)
+    capacity.ms_left -= duration_ms(passage, tempo)
     found.push(passage)
   }
 
@@ -39,6 +39,14 @@ test "a passage ends before a rest of over four beats" {
 test "a passage stays within a minute, unless it has no rest to cut at" {
   expect passages("C4:30 rest D4:29 rest E4") == [notes("C4:30 rest D4:29"), notes("E4")]
   expect passages("C4:50 D4:50 rest E4") == [notes("C4:50 D4:50"), notes("E4")]
+}
+
+test "that minute is at the piece's tempo, and a long rest is in beats at any tempo" {
+  expect passages("C4:60 rest:4 D4:56 rest E4", tempo: 120)
+    == [notes("C4:60 rest:4 D4:56"), notes("E4")]
+  expect passages("C4:10 rest:4 D4:6 rest E4", tempo: 20)
+    == [notes("C4:10 rest:4 D4:6"), notes("E4")]
+  expect passages("C4 rest:5 D4", tempo: 400) == [notes("C4"), notes("D4")]
 }
 
 test "the singer's time includes the rests, and what doesn't fit is passed over" {
