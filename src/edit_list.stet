@@ -4,7 +4,7 @@ import json { Json }
 import ./music { Note, Range, range_of, Tempo, ticks_per_beat }
 import ./passages { duration_ms }
 import ./phrases { is_phrase, phrases, Span }
-import ./state { Passage }
+import ./state { Passage, State }
 
 // Play `duration_ms` of the take, from `take_from_ms`, at `at_ms` in the track. That sings `notes`
 // of the part, which are those of the passage from `passage_from` on.
@@ -50,8 +50,15 @@ spec fn lasts(notes: [Note], tempo: Tempo, ms: Int) -> Bool {
   (ms - 1) * tempo * ticks_per_beat < exact <= ms * tempo * ticks_per_beat
 }
 
+// Returns none if there's no such part.
+pub fn of_part(state: State, piece: Str, voice: Str) -> EditList? {
+  tempo = (try state.pieces.get(piece)).tempo
+  part = try state.parts.get((piece, voice))
+  assemble(part, tempo, state.passages.all_with_key(it => it.piece, piece).to_list())
+}
+
 // `passages` is every passage of the piece, with its id.
-pub fn assemble(part: [Note], tempo: Tempo, passages: [(Text, Passage)]) -> EditList {
+fn assemble(part: [Note], tempo: Tempo, passages: [(Text, Passage)]) -> EditList {
   claim every clip in result.clips { is_phrase(part, clip.notes) }
   claim every later in 0..result.clips.size {
     every earlier in 0..later {

@@ -57,12 +57,7 @@ fn show(_: SignedIn<Text>, request: Request, id: Str) -> PieceView {
 fn delete(director: Staff<Text>, request: Request, id: Str) -> Response {
   database.write(request, director, (state, _) => {
     if not state.pieces.has(id) { fail error.not_found() }
-    _ = state.parts.remove_range(:under(id))
-    for passage in state.passages.all_with_key(it => it.piece, id).keys() {
-      state.passages.remove(passage)
-    }
-
-    state.pieces.remove(id)
+    work.delete_piece(edit state, id)
     http.empty(204)
   })
 }
@@ -102,9 +97,5 @@ fn delete_part(director: Staff<Text>, request: Request, id: Str, voice: Str) -> 
 }
 
 fn show_edit_list(_: SignedIn<Text>, request: Request, id: Str, voice: Str) -> EditList {
-  database.read(request, state => {
-    piece = error.found(state.pieces.get(id))
-    part = error.found(state.parts.get((id, voice)))
-    edit_list.assemble(part, piece.tempo, state.passages.all_with_key(it => it.piece, id).to_list())
-  })
+  database.read(request, state => error.found(edit_list.of_part(state, id, voice)))
 }

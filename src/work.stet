@@ -120,6 +120,13 @@ pub fn withdraw_outdated(edit state: State, piece: Str) -> List<Text> {
   withdrawn
 }
 
+// Deletes a piece with its parts, passages and takes.
+pub fn delete_piece(edit state: State, piece: Str) {
+  _ = state.parts.remove_range(:under(piece))
+  for id in state.passages.all_with_key(it => it.piece, piece).keys() { state.passages.remove(id) }
+  state.pieces.remove(piece)
+}
+
 // Forgets a member who has left, and frees their open passages. Their takes stay with the choir.
 // The library makes this change as that member.
 pub fn remove_singer(edit state: State, edit tx: Tx, _member: Str) {

@@ -1,7 +1,8 @@
 // A choir does generated things in a generated order, and the rules are checked after each.
-import ./edit_list { assemble }
+import server/saved_state
+import ./edit_list { EditList }
 import ./shorthand { notes, range }
-import ./state { Piece }
+import ./state { director_role, Piece }
 
 // There are few of each, so that phrases repeat and steps collide. Most differ from the first in
 // only a pitch, a length or a word.
@@ -19,58 +20,128 @@ type Few = Int where 0 <= it < 3
 type Snippet = Int where 0 <= it < 7
 
 type Step =
-  | enter(voice: Few, snippets: [Snippet; 6])
+  | add_piece(piece: Few, tempo: Tempo)
+  | delete_piece(piece: Few)
+  | enter(piece: Few, voice: Few, snippets: [Snippet; 6])
+  | delete_part(piece: Few, voice: Few)
   | offer(singer: Few, lowest: Few, highest: Few, minutes: Few)
-  | ask(singer: Few)
+  | leave(singer: Few)
+  | ask(singer: Few, piece: Few?)
   | accept(which: Few)
   | withdraw(which: Few)
 
-fn ask(edit state: State, singer: Str, id: Str) -> Bool {
-  capacity = state.capacity(singer) else return false
-  passage = next_passage(state, singer, capacity, Preference {}, Moment.epoch()) else return false
-  state.passages.insert(id, passage)
+// What a singer really sang. It outlasts its passage and its piece, as a file would.
+data Recording { notes: List<Note>, tempo: Int }
+
+const lead_in_ms = 700
+
+// The saved state, and what the tests know without it.
+type Choir {
+  state: State = State {},
+  recordings: Map<Text, Recording> = Map(),  // by reference
+  sung_ms: Map<Text, Int> = Map(),           // by singer
+  last_id: Int = 0,
+}
+
+// ## Steps
+
+fn Choir.new_id(edit self) -> Text {
+  @last_id += 1
+  @last_id.zero_pad(5)
+}
+
+fn Choir.tempo_of(self, passage: Passage) -> Int {
+  (@state.pieces.get(passage.piece) else panic("a passage has outlived its piece")).tempo
+}
+
+fn Choir.ask(edit self, singer: Str, preference: Preference) -> Bool {
+  capacity = @state.capacity(singer) else return false
+  passage = next_passage(@state, singer, capacity, preference, Moment.epoch()) else return false
+  id = @new_id()
+  @state.passages.insert(id, passage)
   true
 }
 
-fn take_step(edit state: State, step: Step, id: Str) {
-  ids = state.passages.all().keys()
+fn Choir.record(edit self, id: Str) {
+  passage = @state.passages.get(id) else panic("no such passage")
+  (reference, tempo) = ("{@new_id()}.wav", @tempo_of(passage))
+  @recordings[reference] = Recording { notes: passage.notes, tempo }
+  if passage.accepted is none {
+    @sung_ms.get_or_insert(passage.singer, 0) += whole_ms(passage.notes, tempo)
+  }
+
+  _ = accept(edit @state, id, Take { reference, lead_in_ms })
+}
+
+fn Step.tx(self) -> Tx {
+  match self {
+    :offer(singer, _, _, _) | :leave(singer) | :ask(singer, _) =>
+      saved_state.fake_tx("{singer}", Moment.epoch())
+    else => saved_state.fake_tx("director", Moment.epoch(), role: director_role)
+  }
+}
+
+// Takes a step as its route would, and expects the saved-data rules to allow it.
+fn Choir.take_step(edit self, step: Step) {
+  before = copy @state
+  ids = @state.passages.all().keys()
+  var tx = step.tx()
   match step {
-    :enter(voice, snippets) => {
+    :add_piece(piece, tempo) => if not @state.pieces.has("{piece}") {
+      @state.pieces.insert("{piece}", Piece { title: "Hymn", tempo })
+    }
+    :delete_piece(piece) => delete_piece(edit @state, "{piece}")
+    :enter(piece, voice, snippets) => if @state.pieces.has("{piece}") {
       written = snippets.map(snippet => copy vocabulary[snippet]).join(" ")
-      state.parts.put(("hymn", "{voice}"), notes("{written} C4"))
-      _ = withdraw_outdated(edit state, "hymn")
+      @state.parts.put(("{piece}", "{voice}"), notes("{written} C4"))
+      _ = withdraw_outdated(edit @state, "{piece}")
+    }
+    :delete_part(piece, voice) => {
+      @state.parts.remove(("{piece}", "{voice}"))
+      _ = withdraw_outdated(edit @state, "{piece}")
     }
     :offer(singer, lowest, highest, minutes) => {
       ends = range(["G3", "Ab3", "C4"][lowest], ["C4", "F#5", "G5"][highest])
-      _ = change_offer(edit state, "{singer}", ends, minutes)
+      _ = change_offer(edit @state, "{singer}", ends, minutes)
     }
-    :ask(singer) => _ = ask(edit state, "{singer}", id)
-    :accept(which) => if ids.get(which) is some(chosen) {
-      _ = accept(edit state, chosen, Take { reference: id, lead_in_ms: 700 })
+    :leave(singer) => {
+      remove_singer(edit @state, edit tx, "{singer}")
+      @sung_ms["{singer}"] = 0  // Whoever offers under this number next is a new member.
     }
-    :withdraw(which) => if ids.get(which) is some(chosen) { state.passages.remove(chosen) }
+    :ask(singer, piece) => _ = @ask("{singer}", Preference { piece: piece.map(it => "{it}") })
+    :accept(which) => if ids.get(which) is some(id) { @record(id) }
+    :withdraw(which) => if ids.get(which) is some(id) { @state.passages.remove(id) }
   }
+
+  saved_state.run_rules(before, @state, edit tx)
+  expect tx.broken_rule.map(rule => "{rule.text()}") == none
 }
 
-// At a beat a second, without the rounding that the code does.
-fn exact_ms(music: [Note]) -> F64 {
-  F64(music.sum(note => Int(note.beats.ticks))) * 1_000.0 / 20_160.0
-}
+// ## Checks
 
-fn check_passages(state: State) {
-  var asked = List<List<Note>>()
-  for passage in state.passages.all().values() {
+fn ticks(music: [Note]) -> Int { music.sum(note => Int(note.beats.ticks)) }
+fn exact_ms(music: [Note], tempo: Int) -> F64 { F64(ticks(music) * 60_000) / F64(20_160 * tempo) }
+fn whole_ms(music: [Note], tempo: Int) -> Int { (ticks(music) * 60_000).ceil_div(20_160 * tempo) }
+
+fn Choir.check_passages(self) {
+  var asked = List<(Text, List<Note>)>()
+  for passage in @state.passages.all().values() {
+    expect passage.duration_ms == whole_ms(passage.notes, @tempo_of(passage))
+    expect passage.accepted is not none or @state.singers.has(passage.singer)
     for run in passage.notes.split_where(note => note.pitch is :rest) {
-      expect run.is_empty() or not asked.has(copy run)
-      asked.push(copy run)
+      expect run.is_empty() or not asked.has((passage.piece, copy run))
+      asked.push((passage.piece, copy run))
     }
   }
+}
 
-  for (member, singer) in state.singers.all().to_list() {
-    open = state.passages.all().values().filter(it => it.singer == member and it.accepted is none)
+fn Choir.check_singers(self) {
+  for (member, singer) in @state.singers.all().to_list() {
+    expect singer.sung_ms == (@sung_ms.get(member) else 0)
+    open = @state.passages.all().values().filter(it => it.singer == member and it.accepted is none)
     var total_ms = F64(singer.sung_ms)
     for passage in open {
-      total_ms += exact_ms(passage.notes)
+      total_ms += exact_ms(passage.notes, @tempo_of(passage))
       for note in passage.notes {
         :sung(pitch) = note.pitch else continue
         expect singer.range.lowest.height() <= pitch.height() <= singer.range.highest.height()
@@ -81,57 +152,79 @@ fn check_passages(state: State) {
   }
 }
 
-// The notes that begin in a stretch of time, with when each begins. The music starts at `start_ms`.
-// An edit list's times are rounded up to a millisecond, so a note may begin just before `from_ms`.
-fn sounding(music: [Note], start_ms: F64, from_ms: F64, to_ms: F64) -> List<(F64, Note)> {
-  var heard = List<(F64, Note)>()
-  for at, note in music {
-    onset = start_ms + exact_ms(music[..at])
-    if note.pitch is not :rest and from_ms - 1.0 < onset < to_ms { heard.push((onset, note)) }
+// The notes that begin in a stretch of time, with how far into it each begins and ends. An edit
+// list's times are rounded up to a millisecond, so a note may begin just before `from_ms`.
+fn Recording.sounding(self, from_ms: Int, duration: Int) -> List<(F64, F64, Note)> {
+  var heard = List<(F64, F64, Note)>()
+  for at, note in @notes {
+    onset = exact_ms(@notes[..at], @tempo) - F64(from_ms)
+    if note.pitch is not :rest and -1.0 < onset < F64(duration) {
+      heard.push((onset, min(onset + exact_ms([note], @tempo), F64(duration)), note))
+    }
   }
 
   heard
 }
 
-// Follows the edit list as a sound editor would, by its references and times alone.
-fn check_track(state: State, part: [Note]) {
-  list = assemble(part, 60, state.passages.all().to_list())
-  var track = List<(F64, Note)>()
-  for clip in list.clips {
-    recorded =
-      state.passages.all().values().filter(it => it.accepted?.reference == some(clip.reference))
-    (from_ms, to_ms) = (F64(clip.take_from_ms), F64(clip.take_from_ms + clip.duration_ms))
-    for (onset, note) in sounding(recorded[0].notes, 700.0, from_ms, to_ms) {
-      track.push((onset - from_ms + F64(clip.at_ms), note))
-    }
+// Follows the edit list as a sound editor would, by its references and times alone. Where a phrase
+// is missing, somebody sings along from the score.
+fn Choir.check_track(self, list: EditList, score: Recording) {
+  cuts = list.clips.map(clip => {
+    recording = @recordings.get(clip.reference) else panic("no such recording")
+    (clip.at_ms, recording.sounding(clip.take_from_ms - lead_in_ms, clip.duration_ms))
+  })
+
+  gaps = list.missing.map(gap => (gap.at_ms, score.sounding(gap.at_ms, gap.duration_ms)))
+  var track = List<(F64, F64, Note)>()
+  for (at_ms, heard) in (cuts + gaps).sorted_by(it => it.0) {
+    for (onset, end, note) in heard { track.push((F64(at_ms) + onset, F64(at_ms) + end, note)) }
   }
 
-  score = sounding(part, 0.0, 0.0, F64.infinity())
-  expect list.finished and track.size == score.size
-  for at, (onset, note) in score {
-    expect track[at].1 == note and (track[at].0 - onset).abs() < 1.0
+  expect list.duration_ms == whole_ms(score.notes, score.tempo)
+  expect list.finished == gaps.is_empty() and cuts.map(it => it.0).is_sorted()
+  wanted = score.sounding(0, list.duration_ms)
+  expect track.size == wanted.size
+  for at, (onset, end, note) in wanted {
+    expect track[at].2 == note and (track[at].0 - onset).abs() < 1.0
+    expect (track[at].1 - end).abs() < 1.0
   }
 }
 
+// Returns whether every track is finished.
+fn Choir.check_tracks(self) -> Bool {
+  var are_finished = true
+  for ((piece, voice), part) in @state.parts.all().to_list() {
+    tempo = (@state.pieces.get(piece) else panic("a part has outlived its piece")).tempo
+    list = edit_list.of_part(@state, piece, voice) else panic("a part has no edit list")
+    @check_track(list, Recording { notes: part, tempo })
+    are_finished = are_finished and list.finished
+  }
+
+  are_finished
+}
+
 test "the rules hold at every step, and the tracks can always be finished" (steps: List<Step>) {
-  var state = State {}
-  state.pieces.put("hymn", Piece { title: "Hymn", tempo: 60 })
-  take_step(edit state, :enter(0, [0, 1, 0, 4, 6, 3]), "")
-  for singer in 0..2 { take_step(edit state, :offer(singer, 0, 2, 2), "") }
-
-  for at, step in steps {
-    take_step(edit state, step, "step {at.zero_pad(5)}")
-    check_passages(state)
+  // Two pieces begin with the same notes, at different tempos.
+  var choir = Choir {}
+  for piece, tempo in [45, 132] {
+    choir.take_step(:add_piece(piece, tempo))
+    choir.take_step(:enter(piece, 0, [0, 1, 0, 4, 6, 3]))
   }
 
-  _ = change_offer(edit state, "anyone", range("C0", "B8"), 10_000)
-  var count = 0
-  while ask(edit state, "anyone", "last {count}") { count += 1 }
-  check_passages(state)
+  for singer in 0..2 { choir.take_step(:offer(singer, 0, 2, 2)) }
 
-  for id in state.passages.all().keys() {
-    _ = accept(edit state, id, Take { reference: "{id}.wav", lead_in_ms: 700 })
+  for step in steps {
+    choir.take_step(step)
+    choir.check_passages()
+    choir.check_singers()
+    _ = choir.check_tracks()
   }
 
-  for part in state.parts.all().values() { check_track(state, part) }
+  _ = change_offer(edit choir.state, "anyone", range("C0", "B8"), 10_000)
+  while choir.ask("anyone", Preference {}) {}
+  choir.check_passages()
+  choir.check_singers()
+
+  for id in choir.state.passages.all().keys() { choir.record(id) }
+  expect choir.check_tracks()
 }
