@@ -1,9 +1,9 @@
 // How to join takes into a practice track. Each phrase of the part is one clip, cut from a take and
 // placed on a silent track, so the rests need no takes.
 import json { Json }
-import ./music { Note, Range, range_of, Tempo, ticks_per_beat }
+import ./music { is_range_of, lasts, Note, Range, range_of, Tempo }
 import ./passages { duration_ms }
-import ./phrases { is_phrase, phrases, Span }
+import ./phrases { has_phrase, is_phrase, phrases, Span }
 import ./state { Passage, State }
 
 // Play `duration_ms` of the take, from `take_from_ms`, at `at_ms` in the track. That sings `notes`
@@ -29,6 +29,46 @@ pub data EditList is Json {
   missing: List<Gap>,
 }
 
+// ## What an edit list has to be
+
+spec fn are_apart(a: Span, b: Span) -> Bool { a.to <= b.from or b.to <= a.from }
+
+// Each phrase of the part is one clip or one gap, and there are no others. Both lists are in order.
+spec fn accounts_for(list: EditList, part: [Note]) -> Bool {
+  (clips, gaps) = (list.clips, list.missing)
+  (every clip in clips { is_phrase(part, clip.notes) })
+    and (every gap in gaps { is_phrase(part, gap.notes) })
+    and (every later in 0..clips.size {
+      every earlier in 0..later { clips[earlier].notes.to <= clips[later].notes.from }
+    })
+    and (every later in 0..gaps.size {
+      every earlier in 0..later { gaps[earlier].notes.to <= gaps[later].notes.from }
+    })
+    and (every clip in clips {
+      every gap in gaps { are_apart(clip.notes, gap.notes) }
+    })
+    and every phrase: Span {
+      if is_phrase(part, phrase) {
+        (any clip in clips { clip.notes == phrase }) or any gap in gaps { gap.notes == phrase }
+      }
+    }
+}
+
+spec fn sings_every_note(list: EditList, part: [Note]) -> Bool {
+  every at in 0..part.size {
+    if part[at].pitch is :sung(_) {
+      any clip in list.clips { clip.notes.from <= at < clip.notes.to }
+    }
+  }
+}
+
+// These are the times at which the span's notes come in the part.
+spec fn is_placed(part: [Note], tempo: Tempo, span: Span, at_ms: Int, duration_ms: Int) -> Bool {
+  span.to <= part.size
+    and lasts(part[..span.from], tempo, at_ms)
+    and lasts(part[..span.to], tempo, at_ms + duration_ms)
+}
+
 // The clip is cut from this passage's take, just where that has the same notes, rhythms and words
 // as the part, and is placed where they come in the part.
 spec fn plays(clip: Clip, part: [Note], tempo: Tempo, passage: Passage) -> Bool {
@@ -36,19 +76,23 @@ spec fn plays(clip: Clip, part: [Note], tempo: Tempo, passage: Passage) -> Bool 
   passage_to = clip.passage_from + (to - from)
   passage.accepted is some(accepted)
     and clip.reference == accepted.reference
-    and to <= part.size
+    and is_placed(part, tempo, clip.notes, clip.at_ms, clip.duration_ms)
     and passage_to <= passage.notes.size
     and passage.notes[clip.passage_from..passage_to] == part[from..to]
     and lasts(passage.notes[..clip.passage_from], tempo, clip.take_from_ms - accepted.lead_in_ms)
-    and lasts(part[..from], tempo, clip.at_ms)
-    and lasts(part[..to], tempo, clip.at_ms + clip.duration_ms)
 }
 
-// `ms` is how long these notes and rests last, rounded up.
-spec fn lasts(notes: [Note], tempo: Tempo, ms: Int) -> Bool {
-  exact = notes.sum(note => Int(note.beats.ticks)) * 60_000
-  (ms - 1) * tempo * ticks_per_beat < exact <= ms * tempo * ticks_per_beat
+// The gap has its phrase's times, and the narrowest range that has its notes.
+spec fn describes(gap: Gap, part: [Note], tempo: Tempo) -> Bool {
+  is_placed(part, tempo, gap.notes, gap.at_ms, gap.duration_ms)
+    and is_range_of(part[gap.notes.from..gap.notes.to], gap.range)
 }
+
+spec fn has_gap(passage: Passage, part: [Note], gap: Gap) -> Bool {
+  gap.notes.to <= part.size and has_phrase(passage.notes, part[gap.notes.from..gap.notes.to])
+}
+
+// ## Making one
 
 // Returns none if there's no such part.
 pub fn of_part(state: State, piece: Str, voice: Str) -> EditList? {
@@ -59,33 +103,33 @@ pub fn of_part(state: State, piece: Str, voice: Str) -> EditList? {
 
 // `passages` is every passage of the piece, with its id.
 fn assemble(part: [Note], tempo: Tempo, passages: [(Text, Passage)]) -> EditList {
-  claim every clip in result.clips { is_phrase(part, clip.notes) }
-  claim every later in 0..result.clips.size {
-    every earlier in 0..later {
-      result.clips[earlier].notes.to <= result.clips[later].notes.from
-    }
-  }
-
-  // Together, those two and this say that each sung note is in exactly one clip.
-  claim if result.finished {
-    every at in 0..part.size {
-      if part[at].pitch is :sung(_) {
-        any clip in result.clips { clip.notes.from <= at < clip.notes.to }
-      }
-    }
-  }
-
+  claim accounts_for(result, part) and lasts(part, tempo, result.duration_ms)
+  claim result.finished == result.missing.is_empty()
+  claim result.finished == sings_every_note(result, part)
   claim every clip in result.clips {
     any (id, passage) in passages { id == clip.passage and plays(clip, part, tempo, passage) }
+  }
+
+  // A phrase is only missing if the passage that it names has no take, or if no passage has it.
+  claim every gap in result.missing { describes(gap, part, tempo) }
+  claim every gap in result.missing {
+    if gap.passage is some(named) {
+      any (id, passage) in passages {
+        id == named and passage.accepted is none and has_gap(passage, part, gap)
+      }
+    } else {
+      every (_, passage) in passages { not has_gap(passage, part, gap) }
+    }
   }
 
   (spans, sources) = (phrases(part), locate_phrases(passages))
   var clips = List<Clip>(), missing = List<Gap>()
   for done, phrase in spans {
     invariant every clip in clips { done > 0 and clip.notes.to <= spans[done - 1].to }
-
-    invariant if missing.is_empty() {
-      clips.size == done and every at in 0..done { clips[at].notes == spans[at] }
+    invariant every gap in missing { done > 0 and gap.notes.to <= spans[done - 1].to }
+    invariant every at in 0..done {
+      (any clip in clips { clip.notes == spans[at] })
+        or any gap in missing { gap.notes == spans[at] }
     }
 
     source = sources.get(phrase.notes_in(part))
@@ -96,7 +140,25 @@ fn assemble(part: [Note], tempo: Tempo, passages: [(Text, Passage)]) -> EditList
     }
   }
 
-  EditList { finished: missing.is_empty(), duration_ms: duration_ms(part, tempo), clips, missing }
+  list = EditList {
+    finished: missing.is_empty(),
+    duration_ms: duration_ms(part, tempo),
+    clips,
+    missing,
+  }
+
+  proof a_gap_is_unsung(list, part)
+  list
+}
+
+proof fn a_gap_is_unsung(list: EditList, part: [Note]) {
+  require accounts_for(list, part)
+  claim list.missing.is_empty() or not sings_every_note(list, part)
+
+  if list.missing.first() is some(gap) {
+    prove part[gap.notes.from].pitch is :sung(_)
+    prove every clip in list.clips { are_apart(clip.notes, gap.notes) }
+  }
 }
 
 // Where a phrase is sung: a position in the list of passages, and one in that passage's notes.
@@ -106,10 +168,16 @@ spec fn is_sung_at(music: [Note], passages: [(Text, Passage)], source: Source) -
   source.passage < passages.size
     and source.from + music.size <= passages[source.passage].1.notes.size
     and passages[source.passage].1.notes[source.from..source.from + music.size] == music
+    and has_phrase(passages[source.passage].1.notes, music)
 }
 
 fn locate_phrases(passages: [(Text, Passage)]) -> Map<List<Note>, Source> {
   claim every music, source in result { is_sung_at(music, passages, source) }
+  claim every music: List<Note> {
+    every (_, passage) in passages {
+      if has_phrase(passage.notes, music) { result.has(music) }
+    }
+  }
 
   var sources = Map<List<Note>, Source>()
   for at, (_, passage) in passages {
@@ -153,6 +221,8 @@ fn clip_of(
 }
 
 fn gap_of(part: [Note], tempo: Tempo, phrase: Span, passage: Text?) -> Gap {
+  claim result.notes == phrase and result.passage == passage and describes(result, part, tempo)
+
   at_ms = start_ms(part, phrase.from, tempo)
   range = range_of(phrase.notes_in(part)) else panic("a phrase has a sung note")
   Gap {

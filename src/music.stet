@@ -144,6 +144,12 @@ pub fn Note.is_sung(self) -> Bool { @pitch is :sung(_) }
 
 pub fn total_ticks(notes: [Note]) -> Int { notes.sum(note => Int(note.beats.ticks)) }
 
+// `ms` is how long these notes and rests last, rounded up.
+pub spec fn lasts(notes: [Note], tempo: Tempo, ms: Int) -> Bool {
+  exact = notes.sum(note => Int(note.beats.ticks)) * 60_000
+  (ms - 1) * tempo * ticks_per_beat < exact <= ms * tempo * ticks_per_beat
+}
+
 pub spec fn is_within(notes: [Note], range: Range) -> Bool {
   every note in notes {
     if note.pitch is :sung(pitch) {
@@ -158,8 +164,17 @@ pub fn Range.has_all(self, notes: [Note]) -> Bool {
   notes.all(note => note.pitch is not :sung(pitch) or @has(pitch))
 }
 
+// The range has all these notes, and both of its ends are among them.
+pub spec fn is_range_of(notes: [Note], range: Range) -> Bool {
+  is_within(notes, range)
+    and (any note in notes { note.pitch == :sung(range.lowest) })
+    and any note in notes { note.pitch == :sung(range.highest) }
+}
+
 // The narrowest range that has all these notes, or none if they're all rests.
 pub fn range_of(notes: [Note]) -> Range? {
+  claim if result is some(range) { is_range_of(notes, range) }
+
   pitches = notes.filter_map(note => if note.pitch is :sung(pitch) { some(pitch) } else { none })
   lowest = try pitches.min_by(pitch => pitch.height())
   highest = try pitches.max_by(pitch => pitch.height())
