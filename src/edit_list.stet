@@ -4,7 +4,7 @@ import json { Json }
 import ./music { is_range_of, lasts, Note, Range, range_of, Tempo }
 import ./passages { duration_ms }
 import ./phrases { has_phrase, is_phrase, phrases, Span }
-import ./state { Passage, State }
+import ./state { Passage, Piece, State }
 
 // Play `duration_ms` of the take, from `take_from_ms`, at `at_ms` in the track. That sings `notes`
 // of the part, which are those of the passage from `passage_from` on.
@@ -92,10 +92,48 @@ spec fn has_gap(passage: Passage, part: [Note], gap: Gap) -> Bool {
   gap.notes.to <= part.size and has_phrase(passage.notes, part[gap.notes.from..gap.notes.to])
 }
 
+// The saved passage that the clip names is of this piece, so it was sung at this tempo.
+spec fn has_source(state: State, piece: Str, clip: Clip, part: [Note], tempo: Tempo) -> Bool {
+  state.passages.row(clip.passage) is some(passage)
+    and passage.piece == piece
+    and plays(clip, part, tempo, passage)
+}
+
+// The gap's phrase is in the open passage that it names, or else in no passage of this piece.
+spec fn has_reason(state: State, piece: Str, gap: Gap, part: [Note]) -> Bool {
+  if gap.passage is some(id) {
+    state.passages.row(id) is some(passage)
+      and passage.piece == piece
+      and passage.accepted is none
+      and has_gap(passage, part, gap)
+  } else {
+    every id: Text {
+      if state.passages.row(id) is some(passage) and passage.piece == piece {
+        not has_gap(passage, part, gap)
+      }
+    }
+  }
+}
+
 // ## Making one
 
 // Returns none if there's no such part.
 pub fn of_part(state: State, piece: Str, voice: Str) -> EditList? {
+  claim if state.pieces.row(piece) is some(Piece { tempo, .. })
+      and state.parts.row((piece, voice)) is some(part) {
+    result is some(list)
+      and accounts_for(list, part)
+      and lasts(part, tempo, list.duration_ms)
+      and list.finished == list.missing.is_empty()
+      and list.finished == sings_every_note(list, part)
+      and (every clip in list.clips { has_source(state, piece, clip, part, tempo) })
+      and every gap in list.missing {
+        describes(gap, part, tempo) and has_reason(state, piece, gap, part)
+      }
+  } else {
+    result is none
+  }
+
   tempo = (try state.pieces.get(piece)).tempo
   part = try state.parts.get((piece, voice))
   assemble(part, tempo, state.passages.all_with_key(it => it.piece, piece).to_list())

@@ -61,6 +61,15 @@ pub data PassageIndexes {
 
 PassageIndexes is store.Indexes<Text, Passage> {
   fn add_keys(edit self, _id: Text, passage: Passage) {
+    claim every key: Text {
+      @piece.has(key) == ((old @piece).has(key) or key == passage.piece)
+    }
+
+    claim every key: Text {
+      @open_for.has(key)
+        == ((old @open_for).has(key) or (key == passage.singer and passage.accepted is none))
+    }
+
     @piece.add(passage.piece)
     match passage.accepted {
       none => @open_for.add(passage.singer)
