@@ -1,9 +1,9 @@
 // Choosing the passage that a singer is asked for: one or more phrases in a row, with the rests
 // between them.
 import ./music {
-  is_within, milliseconds, ms_per_minute, Note, Range, Tempo, ticks_per_beat, total_ticks,
+  is_within, lasts, milliseconds, ms_per_minute, Note, Range, Tempo, ticks_per_beat, total_ticks,
 }
-import ./phrases { is_cut_at_rests, is_phrase, phrases, PhraseSet, Span }
+import ./phrases { has_no_repeat, has_phrase, is_cut_at_rests, is_phrase, phrases, PhraseSet, Span }
 
 // A passage isn't made longer than this, though one phrase may be.
 const comfortable_ms = ms_per_minute
@@ -14,7 +14,11 @@ const longest_rest_ticks = 4 * ticks_per_beat
 // What a singer can take on.
 pub data Capacity { range: Range, ms_left: Int }
 
-pub fn duration_ms(notes: [Note], tempo: Tempo) -> Int { milliseconds(total_ticks(notes), tempo) }
+pub fn duration_ms(notes: [Note], tempo: Tempo) -> Int {
+  claim lasts(notes, tempo, result)
+
+  milliseconds(total_ticks(notes), tempo)
+}
 
 // Every note is in range, and the exact length, before any rounding, is within the time that's
 // left.
@@ -40,6 +44,28 @@ spec fn is_new(part: [Note], passage: Span, requested: PhraseSet) -> Bool {
   }
 }
 
+// None of the phrases in these notes has been requested, or comes twice in them.
+pub spec fn is_all_new(notes: [Note], requested: PhraseSet) -> Bool {
+  has_no_repeat(notes) and every music: List<Note> {
+    if has_phrase(notes, music) { not requested.has(music) }
+  }
+}
+
+// Once a passage is cut out of its part, it has the same phrases as it had there.
+proof fn stays_new(part: [Note], passage: Span, requested: PhraseSet) {
+  require is_cut_at_rests(part, passage), is_new(part, passage, requested)
+  claim is_all_new(part[passage.from..passage.to], requested)
+
+  notes = part[passage.from..passage.to]
+  prove every phrase: Span {
+    if is_phrase(notes, phrase) {
+      in_part = Span { from: passage.from + phrase.from, to: passage.from + phrase.to }
+      is_phrase_of(part, passage, in_part)
+        and part[in_part.from..in_part.to] == notes[phrase.from..phrase.to]
+    }
+  }
+}
+
 pub fn Capacity.allows(self, notes: [Note], tempo: Tempo) -> Bool {
   claim result == fits(notes, tempo, self)
 
@@ -54,6 +80,7 @@ pub fn choose(part: [Note], tempo: Tempo, capacity: Capacity, requested: PhraseS
 
   // No phrase in the passage has been requested before, or comes twice in it.
   claim if result is some(span) { is_new(part, span, requested) }
+  claim if result is some(span) { is_all_new(part[span.from..span.to], requested) }
 
   // A singer is only turned away if there's no phrase for them.
   claim if result is none {
@@ -96,5 +123,6 @@ pub fn choose(part: [Note], tempo: Tempo, capacity: Capacity, requested: PhraseS
     passage = longer
   }
 
+  proof stays_new(part, passage, requested)
   passage
 }

@@ -57,6 +57,22 @@ pub spec fn has_phrase(notes: [Note], music: [Note]) -> Bool {
   }
 }
 
+pub spec fn is_cut_from(part: [Note], notes: [Note]) -> Bool {
+  any span: Span {
+    is_cut_at_rests(part, span) and part[span.from..span.to] == notes
+  }
+}
+
+pub spec fn has_no_repeat(notes: [Note]) -> Bool {
+  every one: Span {
+    every other: Span {
+      if is_phrase(notes, one) and is_phrase(notes, other) and one != other {
+        notes[one.from..one.to] != notes[other.from..other.to]
+      }
+    }
+  }
+}
+
 // Phrases, known by their music and not by where they stand.
 pub type PhraseSet = Set<List<Note>>
 

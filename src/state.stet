@@ -3,9 +3,9 @@ import json
 import sha256
 import server/saved_state { Tx }
 import server/store
-import ./music { ms_per_minute, Note, Range, Tempo }
+import ./music { lasts, ms_per_minute, Note, Range, Tempo }
 import ./passages { Capacity }
-import ./phrases { phrases }
+import ./phrases { has_no_repeat, has_phrase, is_cut_from, phrases }
 
 // The director's role in server/members. Singers have role 0.
 pub const director_role = 1
@@ -104,6 +104,31 @@ pub fn State.capacity(self, member: Str) -> Capacity? {
   }
 
   Capacity { range: singer.range, ms_left }
+}
+
+// Some passage of the piece, with a take or not, has this phrase.
+pub spec fn State.is_requested(self, piece: Str, music: [Note]) -> Bool {
+  any id: Text {
+    @passages.row(id) is some(passage)
+      and passage.piece == piece
+      and has_phrase(passage.notes, music)
+  }
+}
+
+// The passage is cut at rests from its voice's part, and lasts as long as that does at its piece's
+// tempo.
+pub spec fn State.is_from_score(self, passage: Passage) -> Bool {
+  @pieces.row(passage.piece) is some(piece)
+    and @parts.row((passage.piece, passage.voice)) is some(part)
+    and is_cut_from(part, passage.notes)
+    and lasts(passage.notes, piece.tempo, passage.duration_ms)
+}
+
+// No phrase comes twice in these notes, or is in a passage of the piece already.
+pub spec fn State.is_unrequested(self, piece: Str, notes: [Note]) -> Bool {
+  has_no_repeat(notes) and every music: List<Note> {
+    if has_phrase(notes, music) { not @is_requested(piece, music) }
+  }
 }
 
 pub State is saved_state.Stored {

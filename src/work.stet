@@ -3,11 +3,29 @@ import error
 import server/saved_state { Tx }
 import ./music { is_within, Note, Range, Tempo }
 import ./passages { Capacity, choose, duration_ms, fits }
-import ./phrases { add_phrases, phrases, PhraseSet }
+import ./phrases { add_phrases, has_phrase, is_cut_from, is_phrase, phrases, PhraseSet, Span }
 import ./state { Minutes, Passage, Singer, State, Take }
 
 // A singer may ask for one piece, one voice or both.
 pub data Preference { piece: Text? = none, voice: Text? = none }
+
+// Each phrase of the part has been requested already, or doesn't fit the singer.
+spec fn has_no_work(
+  state: State,
+  piece: Str,
+  part: [Note],
+  tempo: Tempo,
+  capacity: Capacity,
+) -> Bool {
+  every phrase: Span {
+    if is_phrase(part, phrase) {
+      state.is_requested(piece, part[phrase.from..phrase.to])
+        or not fits(part[phrase.from..phrase.to], tempo, capacity)
+    }
+  }
+}
+
+spec fn is_wanted(wanted: Text?, name: Str) -> Bool { wanted is not some(only) or name == only }
 
 // Returns the next passage for a singer, from the oldest piece that has one for them.
 pub fn next_passage(
@@ -18,7 +36,28 @@ pub fn next_passage(
   now: Moment,
 ) -> Passage? {
   claim if result is some(passage) {
-    passage.singer == singer and is_within(passage.notes, capacity.range)
+    passage.singer == singer
+      and passage.accepted is none
+      and is_wanted(preference.piece, passage.piece)
+      and is_wanted(preference.voice, passage.voice)
+      and state.is_from_score(passage)
+      and state.is_unrequested(passage.piece, passage.notes)
+      and is_within(passage.notes, capacity.range)
+      and passage.duration_ms <= capacity.ms_left
+  }
+
+  // A singer is only turned away if none of the parts that they asked for has work for them.
+  claim if result is none {
+    every id: Text {
+      every voice: Text {
+        if is_wanted(preference.piece, id)
+            and is_wanted(preference.voice, voice)
+            and state.pieces.row(id) is some(piece)
+            and state.parts.row((id, voice)) is some(part) {
+          has_no_work(state, id, part, piece.tempo, capacity)
+        }
+      }
+    }
   }
 
   for row in state.pieces.all() {
@@ -40,10 +79,32 @@ fn next_in_piece(
   capacity: Capacity,
   only_voice: Text?,
 ) -> (Text, List<Note>)? {
-  claim if result is some((_, notes)) { fits(notes, tempo, capacity) }
+  claim if result is some((voice, notes)) {
+    is_wanted(only_voice, voice)
+      and state.parts.row((piece, voice)) is some(part)
+      and is_cut_from(part, notes)
+      and state.is_unrequested(piece, notes)
+      and fits(notes, tempo, capacity)
+  }
+
+  claim if result is none {
+    every voice: Text {
+      if is_wanted(only_voice, voice) and state.parts.row((piece, voice)) is some(part) {
+        has_no_work(state, piece, part, tempo, capacity)
+      }
+    }
+  }
 
   requested = requested_phrases(state, piece)
   for row in state.parts.all().under(piece) {
+    invariant every voice: Text {
+      if is_wanted(only_voice, voice)
+          and state.parts.row((piece, voice)) is some(part)
+          and not _rest.rows_left().has((piece, voice)) {
+        has_no_work(state, piece, part, tempo, capacity)
+      }
+    }
+
     (voice, part) = (row.key().1, row.value())
     if only_voice is some(wanted) and voice != wanted { continue }
     span = choose(part, tempo, capacity, requested) else continue
@@ -54,8 +115,19 @@ fn next_in_piece(
 }
 
 fn requested_phrases(state: State, piece: Str) -> PhraseSet {
+  claim every music: List<Note> { result.has(music) == state.is_requested(piece, music) }
+
   var requested = PhraseSet()
   for row in state.passages.all_with_key(it => it.piece, piece) {
+    invariant every music: List<Note> {
+      requested.has(music) == any id: Text {
+        state.passages.row(id) is some(passage)
+          and passage.piece == piece
+          and not _rest.rows_left().has(id)
+          and has_phrase(passage.notes, music)
+      }
+    }
+
     add_phrases(edit requested, row.value().notes)
   }
 
