@@ -4,7 +4,7 @@ import sha256
 import server/saved_state { Tx }
 import server/store
 import ./music { lasts, ms_per_minute, Note, Range, Tempo }
-import ./passages { Capacity }
+import ./passages { Capacity, duration_ms }
 import ./phrases { has_no_repeat, has_phrase, is_cut_from, phrases }
 
 // The director's role in server/members. Singers have role 0.
@@ -162,6 +162,45 @@ pub State is saved_state.Stored {
 
     kept_has_same_notes = tx.keeps_rule("a passage's music never changes", has_same_notes)
     proved require kept_has_same_notes
+
+    is_piece_fixed =
+      pieces.all_changes(before.pieces, (_, was, now) => was is none or now is none or was == now)
+    kept_is_piece_fixed = tx.keeps_rule("a piece's title and tempo never change", is_piece_fixed)
+    proved require kept_is_piece_fixed
+
+    has_piece = parts.all_changes(before.parts, ((id, _), _, now) => now is none or pieces.has(id))
+      and pieces.all_changes(before.pieces, (id, _, now) => {
+        now is not none
+          or (parts.count_under(id) == 0
+            and passages.all_with_key(it => it.piece, id).keys().is_empty())
+      })
+
+    kept_has_piece = tx.keeps_rule("nothing outlasts its piece", has_piece)
+    proved require kept_has_piece
+
+    is_request_fixed = passages.all_changes(before.passages, (_, was, now) => match (was, now) {
+      (some(earlier), some(later)) => not later.is_open()
+        and later == Passage { ..earlier, accepted: later.accepted }
+      (none, some(new)) => new.is_open()
+      (_, none) => true
+    })
+
+    kept_is_request_fixed = tx.keeps_rule(
+      "a passage starts out open, and changes only by getting a take",
+      is_request_fixed,
+    )
+    proved require kept_is_request_fixed
+
+    is_timed = passages.all_changes(before.passages, (_, was, now) => {
+      was is not none
+        or now is not some(passage)
+        or (pieces.get(passage.piece) is some(piece)
+          and passage.duration_ms == duration_ms(passage.notes, piece.tempo))
+    })
+
+    kept_is_timed =
+      tx.keeps_rule("a passage lasts as long as its notes do at its piece's tempo", is_timed)
+    proved require kept_is_timed
 
     is_in_range = passages.all_changes(before.passages, (_, _, new) => {
       new is not some(passage)

@@ -1,15 +1,21 @@
 // These tests break each rule in `State.rules` on purpose. The routes never do, so nothing else
 // would notice if a rule were weakened or removed.
-import ./passages { duration_ms }
 import ./shorthand { notes, range }
+import ./work
 
 fn sample_state() -> State {
   var state = State {}
   state.pieces.put("hymn", Piece { title: "Hymn", tempo: 60 })
+  state.pieces.put("slow", Piece { title: "Lament", tempo: 30 })
   state.parts.put(("hymn", "alto"), notes("C4 rest D4"))
   state.singers.put("ann", Singer { range: range("C4", "C5"), minutes: 1 })
   state.singers.put("bo", Singer { range: range("C4", "C5"), minutes: 1 })
   state.passages.put("open", passage_for("bo", "G4:10"))
+  state.passages.put("sung", Passage {
+    ..passage_for("bo", "A4:5"),
+    accepted: Take { reference: "old.wav", lead_in_ms: 0 },
+  })
+
   state
 }
 
@@ -24,7 +30,7 @@ fn broken_rule(user_id: Str, make_edit: fn(edit State)) -> Text {
 }
 
 test "only the director enters music" {
-  expect broken_rule("director", state => state.pieces.remove("hymn")) == ""
+  expect broken_rule("director", state => work.delete_piece(edit state, "hymn")) == ""
   expect broken_rule("ann", state => state.pieces.remove("hymn"))
     == "only the director enters music"
   expect broken_rule("ann", state => state.parts.put(("hymn", "alto"), notes("G4")))
@@ -87,6 +93,59 @@ test "only the director accepts a take, and even she can't change what it's a ta
     == "a passage's music never changes"
 }
 
+test "a piece's title and tempo never change" {
+  changed = each(Piece { title: "Hymn", tempo: 61 }, Piece { title: "Psalm", tempo: 60 })
+  expect broken_rule("director", state => state.pieces.put("hymn", changed))
+    == "a piece's title and tempo never change"
+}
+
+// Otherwise a piece could be added again at another tempo, over its old takes.
+test "nothing outlasts its piece" {
+  rule = "nothing outlasts its piece"
+  expect broken_rule("director", state => state.parts.put(("psalm", "alto"), notes("C4"))) == rule
+  expect broken_rule("director", state => {
+    state.pieces.remove("hymn")
+    if each(true, false) {
+      state.parts.remove(("hymn", "alto"))
+    } else {
+      for id in ["open", "sung"] { state.passages.remove(id) }
+    }
+  }) == rule
+}
+
+test "a passage's duration is that of its notes at its piece's tempo" {
+  rule = "a passage lasts as long as its notes do at its piece's tempo"
+  passage = passage_for("ann", "C4:10")
+  wrong = each(
+    Passage { ..passage, duration_ms: 9_999 },
+    Passage { ..passage, duration_ms: 10_001 },
+    Passage { ..passage, piece: "slow" },
+    Passage { ..passage, piece: "unknown" },
+  )
+  expect broken_rule("ann", state => state.passages.put("new", wrong)) == rule
+
+  slow = Passage { ..passage, piece: "slow", duration_ms: 20_000 }
+  expect broken_rule("ann", state => state.passages.put("new", slow)) == ""
+}
+
+test "a passage starts out open, and changes only by getting a take" {
+  rule = "a passage starts out open, and changes only by getting a take"
+  accepted = Take { reference: "a.wav", lead_in_ms: 0 }
+  sung = Passage { ..passage_for("bo", "G4:10"), accepted }
+  changed = each(
+    Passage { ..sung, duration_ms: 1 },
+    Passage { ..sung, piece: "slow" },
+    Passage { ..sung, singer: "ann" },
+    Passage { ..sung, singer: "ann", accepted: none },
+  )
+  expect broken_rule("director", state => state.passages.put("open", changed)) == rule
+  expect broken_rule("director", state => state.passages.put("sung", passage_for("bo", "A4:5")))
+    == rule
+
+  new = Passage { ..passage_for("ann", "C4"), accepted }
+  expect broken_rule("director", state => state.passages.put("new", new)) == rule
+}
+
 test "the store refuses a second request for a phrase, unless it's in another piece" {
   var state = sample_state()
   state.passages.put("first", passage_for("ann", "C4 rest D4 E4"))
@@ -109,8 +168,8 @@ fn add_parts(edit state: State, piece: Str, count: Int, part: PartNotes) {
 }
 
 test "pieces and parts have quotas" {
-  expect broken_rule("director", state => add_pieces(edit state, 999)) == ""
-  expect broken_rule("director", state => add_pieces(edit state, 1_000)).contains("1,000 pieces")
+  expect broken_rule("director", state => add_pieces(edit state, 998)) == ""
+  expect broken_rule("director", state => add_pieces(edit state, 999)).contains("1,000 pieces")
   expect broken_rule("director", state => add_parts(edit state, "hymn", 15, notes("C4"))) == ""
   expect broken_rule("director", state => add_parts(edit state, "hymn", 16, notes("C4")))
     .contains("16 parts")

@@ -194,6 +194,10 @@ pub fn withdraw_outdated(edit state: State, piece: Str) -> List<Text> {
 
 // Deletes a piece with its parts, passages and takes.
 pub fn delete_piece(edit state: State, piece: Str) {
+  claim every id: Text {
+    state.passages.row(id) is not some(passage) or passage.piece != piece
+  }
+
   _ = state.parts.remove_range(:under(piece))
   for id in state.passages.all_with_key(it => it.piece, piece).keys() { state.passages.remove(id) }
   state.pieces.remove(piece)
