@@ -2,21 +2,33 @@
 // and is for the director alone.
 import error
 import server/http { MaybeStaff }
-import ./state { Passage, State }
+import server/saved_state { Tx }
+import ./state { director_role, Passage, State }
 
-pub fn may_see(member: MaybeStaff<Text>, passage: Passage) -> Bool {
-  member.staff is not none or passage.singer == member.caller.id
+pub data Viewer { id: Text, is_director: Bool }
+
+pub fn reader(member: MaybeStaff<Text>) -> Viewer {
+  Viewer { id: member.caller.id, is_director: member.staff is not none }
+}
+
+// In a change, this is the member whom `State.rules` asks about.
+pub fn writer(tx: Tx) -> Viewer {
+  Viewer { id: tx.user_id, is_director: tx.role >= director_role }
+}
+
+pub fn may_see(viewer: Viewer, passage: Passage) -> Bool {
+  viewer.is_director or passage.singer == viewer.id
 }
 
 // Another singer's passage gets 404, as if it didn't exist.
-pub fn passage(state: State, member: MaybeStaff<Text>, id: Str) -> Passage {
+pub fn passage(state: State, viewer: Viewer, id: Str) -> Passage {
   found = error.found(state.passages.get(id))
-  if not may_see(member, found) { fail error.not_found() }
+  if not may_see(viewer, found) { fail error.not_found() }
   found
 }
 
-pub fn permit_withdrawal(member: MaybeStaff<Text>, withdrawn: Passage) {
-  if member.staff is none and not withdrawn.is_open() {
+pub fn permit_withdrawal(viewer: Viewer, withdrawn: Passage) {
+  if not viewer.is_director and not withdrawn.is_open() {
     fail error.forbidden("only the director can discard a take", code: "already_accepted")
   }
 }

@@ -76,9 +76,10 @@ data Passages is Json { passages: List<PassageView>, next: Text? }
 
 // Lists the caller's passages, or everyone's for the director, oldest first.
 fn list(member: MaybeStaff<Text>, request: Request, listing: Listing) -> Passages {
+  viewer = access.reader(member)
   database.read(request, state => {
     page = state.passages.all().page(listing.from, listing.limit, (id, passage) => {
-      if not access.may_see(member, passage) { return none }
+      if not access.may_see(viewer, passage) { return none }
       if listing.open is some(wanted) and passage.is_open() != wanted { return none }
       view(state, id, passage)
     })
@@ -88,14 +89,15 @@ fn list(member: MaybeStaff<Text>, request: Request, listing: Listing) -> Passage
 }
 
 fn show(member: MaybeStaff<Text>, request: Request, id: Str) -> PassageView {
-  database.read(request, state => view(state, id, access.passage(state, member, id)))
+  database.read(request, state => view(state, id, access.passage(state, access.reader(member), id)))
 }
 
 // A singer hands a passage back, or the director withdraws it. Its music can then be asked for
 // again.
-fn withdraw(member: MaybeStaff<Text>, request: Request, id: Str) -> Response {
-  database.write(request, member.caller, (state, _) => {
-    access.permit_withdrawal(member, access.passage(state, member, id))
+fn withdraw(caller: SignedIn<Text>, request: Request, id: Str) -> Response {
+  database.write(request, caller, (state, tx) => {
+    viewer = access.writer(tx)
+    access.permit_withdrawal(viewer, access.passage(state, viewer, id))
     state.passages.remove(id)
     http.empty(204)
   })

@@ -141,20 +141,26 @@ pub State is saved_state.Stored {
 
     has_same_music = pieces.all_changes(before.pieces, (_, _, _) => false)
       and parts.all_changes(before.parts, (_, _, _) => false)
-    tx.guard_rule("only the director enters music", is_director or has_same_music)
+    kept_music = tx.keeps_rule("only the director enters music", is_director or has_same_music)
+    proved require kept_music
 
     is_own_offer = singers.all_changes(before.singers, (id, was, now) => {
       id == tx.user_id or (was?.range == now?.range and was?.minutes == now?.minutes)
     })
 
-    tx.guard_rule("only a singer changes their offer", is_own_offer)
+    kept_is_own_offer = tx.keeps_rule("only a singer changes their offer", is_own_offer)
+    proved require kept_is_own_offer
 
     is_own_passage = passages.all_old_rows(before.passages, passage => passage.singer == tx.user_id)
-    tx.guard_rule("a singer can't change another's passage", is_director or is_own_passage)
+    kept_is_own_passage =
+      tx.keeps_rule("a singer can't change another's passage", is_director or is_own_passage)
+    proved require kept_is_own_passage
 
     has_same_takes =
       passages.all_changes(before.passages, (_, was, now) => was?.accepted == now?.accepted)
-    tx.guard_rule("only the director accepts or discards a take", is_director or has_same_takes)
+    kept_takes =
+      tx.keeps_rule("only the director accepts or discards a take", is_director or has_same_takes)
+    proved require kept_takes
 
     has_same_notes = passages.all_changes(before.passages, (_, was, now) => {
       was is none or now is none or was?.notes == now?.notes

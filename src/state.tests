@@ -93,6 +93,12 @@ test "only the director accepts a take, and even she can't change what it's a ta
     == "a passage's music never changes"
 }
 
+test "only the director discards a take" {
+  expect broken_rule("director", state => state.passages.remove("sung")) == ""
+  expect broken_rule("bo", state => state.passages.remove("sung"))
+    == "only the director accepts or discards a take"
+}
+
 test "a piece's title and tempo never change" {
   changed = each(Piece { title: "Hymn", tempo: 61 }, Piece { title: "Psalm", tempo: 60 })
   expect broken_rule("director", state => state.pieces.put("hymn", changed))
