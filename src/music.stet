@@ -151,6 +151,7 @@ pub spec fn lasts(notes: [Note], tempo: Tempo, ms: Int) -> Bool {
 }
 
 pub spec fn is_within(notes: [Note], range: Range) -> Bool {
+  opaque
   every note in notes {
     if note.pitch is :sung(pitch) {
       range.lowest.height() <= pitch.height() <= range.highest.height()

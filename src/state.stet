@@ -6,6 +6,7 @@ import server/store
 import ./music { lasts, ms_per_minute, Note, Range, Tempo }
 import ./passages { Capacity, duration_ms }
 import ./phrases { has_no_repeat, has_phrase, is_cut_from, phrases }
+import ./soundness
 
 // The director's role in server/members. Singers have role 0.
 pub const director_role = 1
@@ -52,6 +53,10 @@ pub data Passage {
 
 pub fn Passage.is_open(self) -> Bool { @accepted is none }
 
+pub spec fn Passage.is_open_for(self, member: Str) -> Bool {
+  @singer == member and @accepted is none
+}
+
 pub data PassageIndexes {
   piece: store.Index<Text>,
   open_for: store.Index<Text>,
@@ -68,6 +73,12 @@ PassageIndexes is store.Indexes<Text, Passage> {
     claim every key: Text {
       @open_for.has(key)
         == ((old @open_for).has(key) or (key == passage.singer and passage.accepted is none))
+    }
+
+    claim every key: Text {
+      @reference.has(key)
+        == ((old @reference).has(key)
+          or (passage.accepted is some(accepted) and key == accepted.reference))
     }
 
     @piece.add(passage.piece)
@@ -230,6 +241,21 @@ pub State is saved_state.Stored {
     tx.guard_rule("a singer keeps only the passages that fit their offer", fits_offer)
 
     if not has_same_music { check_quotas(before, after, edit tx) }
+
+    // These are only proved, so they cost nothing as the server runs.
+    if not tx.skips_proof {
+      proved require if soundness.is_in_range(before) { soundness.is_in_range(after) }
+      proved require if soundness.is_timed(before) { soundness.is_timed(after) }
+      proved require if soundness.asks_once(before) { soundness.asks_once(after) }
+      proved require if soundness.shares_no_take(before) { soundness.shares_no_take(after) }
+
+      // A new passage is cut at rests from its part as that stands.
+      proved require every id: Text {
+        if before.passages.row(id) is none and passages.row(id) is some(passage) {
+          after.is_from_score(passage)
+        }
+      }
+    }
   }
 }
 

@@ -158,11 +158,43 @@ pub fn accept(edit state: State, id: Str, accepted: Take) -> Passage {
 // Saves a singer's offer, and withdraws their open passages that no longer fit it, whose ids it
 // returns. If the minutes are too few for them all, the older ones are kept.
 pub fn change_offer(edit state: State, member: Str, range: Range, minutes: Minutes) -> List<Text> {
+  // Just the passages that it returns are gone. They were this singer's, and open.
+  claim every id: Text {
+    if result.has(id) {
+      state.passages.row(id) is none
+        and (old state).passages.row(id) is some(was)
+        and was.is_open_for(member)
+    } else {
+      identical(state.passages.row(id), (old state).passages.row(id))
+    }
+  }
+
+  claim every id: Text {
+    if state.passages.row(id) is some(passage) and passage.is_open_for(member) {
+      is_within(passage.notes, range)
+    }
+  }
+
   singer = Singer { range, minutes, sung_ms: state.singers.get(member)?.sung_ms else 0 }
   state.singers.put(member, singer)
 
   var ms_left = singer.unsung_ms(), withdrawn = List<Text>()
-  for (id, passage) in state.passages.all_with_key(it => it.open_for, member).to_list() {
+  open = state.passages.all_with_key(it => it.open_for, member).to_list()
+  for done, (id, passage) in open {
+    invariant every other: Text {
+      if withdrawn.has(other) {
+        state.passages.row(other) is none
+          and (old state).passages.row(other) is some(was)
+          and was.is_open_for(member)
+      } else {
+        identical(state.passages.row(other), (old state).passages.row(other))
+      }
+    }
+
+    invariant every at in 0..done {
+      withdrawn.has(open[at].0) or is_within(open[at].1.notes, range)
+    }
+
     if range.has_all(passage.notes) and passage.duration_ms <= ms_left {
       ms_left -= passage.duration_ms
     } else {

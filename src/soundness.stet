@@ -1,0 +1,61 @@
+// What's true of the saved data as a whole. None of this runs. It's proved of a new server's data,
+// and `State.rules` has every change prove that it stays true.
+import ./music { is_within, lasts, Note }
+import ./phrases { has_no_repeat, has_phrase }
+import ./state { State }
+
+// No singer has an open passage with a note outside the range that they offer now.
+pub spec fn is_in_range(state: State) -> Bool {
+  every id: Text {
+    if state.passages.row(id) is some(passage) and passage.accepted is none {
+      state.singers.row(passage.singer) is some(singer) and is_within(passage.notes, singer.range)
+    }
+  }
+}
+
+// Each passage's piece exists, and its duration is that of its notes at that piece's tempo.
+pub spec fn is_timed(state: State) -> Bool {
+  every id: Text {
+    if state.passages.row(id) is some(passage) {
+      state.pieces.row(passage.piece) is some(piece)
+        and lasts(passage.notes, piece.tempo, passage.duration_ms)
+    }
+  }
+}
+
+// No phrase comes twice in a passage, or is in two passages of a piece.
+pub spec fn asks_once(state: State) -> Bool {
+  every id: Text {
+    if state.passages.row(id) is some(passage) {
+      has_no_repeat(passage.notes) and every other_id: Text {
+        if other_id != id
+            and state.passages.row(other_id) is some(other)
+            and other.piece == passage.piece {
+          every music: List<Note> {
+            not (has_phrase(passage.notes, music) and has_phrase(other.notes, music))
+          }
+        }
+      }
+    }
+  }
+}
+
+// No reference is the take of two passages.
+pub spec fn shares_no_take(state: State) -> Bool {
+  every id: Text {
+    every other_id: Text {
+      if other_id != id
+          and state.passages.row(id)?.accepted is some(one)
+          and state.passages.row(other_id)?.accepted is some(other) {
+        one.reference != other.reference
+      }
+    }
+  }
+}
+
+pub proof fn holds_at_first() {
+  claim is_in_range(State {})
+    and is_timed(State {})
+    and asks_once(State {})
+    and shares_no_take(State {})
+}
