@@ -19,6 +19,7 @@ pub spec fn is_timed(state: State) -> Bool {
     if state.passages.row(id) is some(passage) {
       state.pieces.row(passage.piece) is some(piece)
         and lasts(passage.notes, piece.tempo, passage.duration_ms)
+        and passage.duration_ms >= 0
     }
   }
 }

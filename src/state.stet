@@ -106,6 +106,8 @@ pub State is store.Tables
 
 pub const database = saved_state.Database<State>.new()
 
+pub fn State.sung_ms(self, member: Str) -> Int { @singers.get(member)?.sung_ms else 0 }
+
 // Returns none if the member hasn't made an offer.
 pub fn State.capacity(self, member: Str) -> Capacity? {
   singer = try @singers.get(member)
@@ -240,12 +242,29 @@ pub State is saved_state.Stored {
     fits_offer = singers.all_changes(before.singers, (member, _, _) => after.fits_offer(member))
     tx.guard_rule("a singer keeps only the passages that fit their offer", fits_offer)
 
+    stays_spent = singers.all_changes(before.singers, (_, was, now) => {
+      now is not some(singer) or singer.sung_ms >= (was?.sung_ms else 0)
+    })
+
+    // This is proved below, since it depends on the saved durations.
+    tx.guard_rule("time that's been sung stays spent", stays_spent)
+
+    is_counted = passages.all_changes(before.passages, (_, was, now) => {
+      was is not some(passage)
+        or not passage.is_open()
+        or now?.accepted is none
+        or after.sung_ms(passage.singer) - before.sung_ms(passage.singer) >= passage.duration_ms
+    })
+
+    kept_is_counted = tx.keeps_rule("a first take is counted as time sung", is_counted)
+    proved require kept_is_counted
+
     if not has_same_music { check_quotas(before, after, edit tx) }
 
     // These are only proved, so they cost nothing as the server runs.
     if not tx.skips_proof {
       proved require if soundness.is_in_range(before) { soundness.is_in_range(after) }
-      proved require if soundness.is_timed(before) { soundness.is_timed(after) }
+      proved require if soundness.is_timed(before) { soundness.is_timed(after) and stays_spent }
       proved require if soundness.asks_once(before) { soundness.asks_once(after) }
       proved require if soundness.shares_no_take(before) { soundness.shares_no_take(after) }
 

@@ -9,7 +9,7 @@ fn sample_state() -> State {
   state.pieces.put("slow", Piece { title: "Lament", tempo: 30 })
   state.parts.put(("hymn", "alto"), notes("C4 rest D4"))
   state.singers.put("ann", Singer { range: range("C4", "C5"), minutes: 1 })
-  state.singers.put("bo", Singer { range: range("C4", "C5"), minutes: 1 })
+  state.singers.put("bo", Singer { range: range("C4", "C5"), minutes: 1, sung_ms: 5_000 })
   state.passages.put("open", passage_for("bo", "G4:10"))
   state.passages.put("sung", Passage {
     ..passage_for("bo", "A4:5"),
@@ -78,7 +78,9 @@ test "a singer can't change another's passage" {
     == "a singer can't change another's passage"
 }
 
-fn accept_open(edit state: State) {
+// Accepts Bo's ten seconds, and adds `counted_ms` to the time that he has sung.
+fn accept_open(edit state: State, counted_ms: Int = 10_000) {
+  _ = state.singers.update("bo", singer => singer.sung_ms += counted_ms)
   _ = state.passages.update("open", passage => passage.accepted = Take {
     reference: "a.wav",
     lead_in_ms: 0,
@@ -91,6 +93,15 @@ test "only the director accepts a take, and even she can't change what it's a ta
     == "only the director accepts or discards a take"
   expect broken_rule("director", state => state.passages.put("open", passage_for("bo", "A4:10")))
     == "a passage's music never changes"
+}
+
+test "a take's time is counted, and can't be won back" {
+  expect broken_rule("director", state => accept_open(edit state, counted_ms: each(0, 9_999)))
+    == "a first take is counted as time sung"
+
+  afresh = Singer { range: range("C4", "C5"), minutes: 1 }
+  expect broken_rule(each("bo", "director"), state => state.singers.put("bo", afresh))
+    == "time that's been sung stays spent"
 }
 
 test "only the director discards a take" {

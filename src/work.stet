@@ -136,6 +136,23 @@ fn requested_phrases(state: State, piece: Str) -> PhraseSet {
 
 // Accepts a take for a passage, in place of any that it had, and returns the passage.
 pub fn accept(edit state: State, id: Str, accepted: Take) -> Passage {
+  claim if succeeds {
+    (old state).passages.row(id) is some(was)
+      and result == Passage { ..was, accepted }
+      and state.passages.row(id) == result
+      and state.sung_ms(was.singer)
+        == (old state).sung_ms(was.singer) + if was.accepted is none { was.duration_ms } else { 0 }
+  }
+
+  // It's only refused if there's no such passage, or another has that reference.
+  claim if fails {
+    (old state).passages.row(id) is none or any other: Text {
+      other != id
+        and (old state).passages.row(other)?.accepted is some(taken)
+        and taken.reference == accepted.reference
+    }
+  }
+
   passage = error.found(state.passages.get(id))
 
   // No two passages of a piece have the same music, so one recording can't be right for both.
@@ -175,7 +192,7 @@ pub fn change_offer(edit state: State, member: Str, range: Range, minutes: Minut
     }
   }
 
-  singer = Singer { range, minutes, sung_ms: state.singers.get(member)?.sung_ms else 0 }
+  singer = Singer { range, minutes, sung_ms: state.sung_ms(member) }
   state.singers.put(member, singer)
 
   var ms_left = singer.unsung_ms(), withdrawn = List<Text>()
