@@ -1,6 +1,7 @@
 // What's true of the saved data as a whole. None of this runs. It's proved of a new server's data,
 // and `State.rules` has every change prove that it stays true.
 import ./music { is_within, lasts, Note }
+import ./open_time { open_ms }
 import ./phrases { has_no_repeat, has_phrase }
 import ./state { State }
 
@@ -20,6 +21,17 @@ pub spec fn is_timed(state: State) -> Bool {
       state.pieces.row(passage.piece) is some(piece)
         and lasts(passage.notes, piece.tempo, passage.duration_ms)
         and passage.duration_ms >= 0
+    }
+  }
+}
+
+// Whoever has an open passage has offered enough minutes for all of those, and for what they've
+// sung. A singer with none may lower their minutes to less than they've sung.
+pub spec fn is_in_minutes(state: State) -> Bool {
+  every id: Text {
+    if state.passages.row(id) is some(passage) and passage.accepted is none {
+      state.singers.row(passage.singer) is some(singer)
+        and singer.sung_ms + open_ms(state, passage.singer) <= singer.minutes * 60_000
     }
   }
 }
@@ -56,6 +68,7 @@ pub spec fn shares_no_take(state: State) -> Bool {
 
 pub proof fn holds_at_first() {
   claim is_in_range(State {})
+    and is_in_minutes(State {})
     and is_timed(State {})
     and asks_once(State {})
     and shares_no_take(State {})

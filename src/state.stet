@@ -4,6 +4,7 @@ import sha256
 import server/saved_state { Tx }
 import server/store
 import ./music { lasts, ms_per_minute, Note, Range, Tempo }
+import ./open_time { open_ms }
 import ./passages { Capacity, duration_ms }
 import ./phrases { has_no_repeat, has_phrase, is_cut_from, phrases }
 import ./soundness
@@ -110,12 +111,33 @@ pub fn State.sung_ms(self, member: Str) -> Int { @singers.get(member)?.sung_ms e
 
 // Returns none if the member hasn't made an offer.
 pub fn State.capacity(self, member: Str) -> Capacity? {
+  claim if @singers.row(member) is some(singer) {
+    result is some(capacity)
+      and capacity.range == singer.range
+      and capacity.ms_left == singer.minutes * 60_000 - singer.sung_ms - open_ms(self, member)
+  } else {
+    result is none
+  }
+
   singer = try @singers.get(member)
   var ms_left = singer.unsung_ms()
+  spec var counted = SpecMap<Text, Passage>()
   for row in @passages.all_with_key(it => it.open_for, member) {
+    invariant ms_left == singer.minutes * 60_000 - singer.sung_ms - open_time.total(counted, member)
+    invariant every id: Text {
+      if _rest.rows_left().has(id) {
+        not counted.has(id)
+      } else {
+        open_time.share(counted.get(id), member) == open_time.share(@passages.row(id), member)
+      }
+    }
+
+    proof open_time.total_with(counted, row.key(), row.value(), member)
+    spec counted = counted.with_entry(row.key(), row.value())
     ms_left -= row.value().duration_ms
   }
 
+  proof open_time.all_counted(self, counted, member)
   Capacity { range: singer.range, ms_left }
 }
 
@@ -265,6 +287,21 @@ pub State is saved_state.Stored {
     if not tx.skips_proof {
       proved require if soundness.is_in_range(before) { soundness.is_in_range(after) }
       proved require if soundness.is_timed(before) { soundness.is_timed(after) and stays_spent }
+      prove every member: Text {
+        if every id: Text {
+          open_time.share(passages.row(id), member)
+            <= open_time.share(before.passages.row(id), member)
+        } {
+          open_ms(after, member) <= open_ms(before, member)
+        }
+      } by {
+        open_time.never_grows(before, after, member)
+      }
+
+      proved require if soundness.is_timed(before) and soundness.is_in_minutes(before) {
+        soundness.is_in_minutes(after)
+      }
+
       proved require if soundness.asks_once(before) { soundness.asks_once(after) }
       proved require if soundness.shares_no_take(before) { soundness.shares_no_take(after) }
 

@@ -2,6 +2,7 @@
 import error
 import server/saved_state { Tx }
 import ./music { is_within, Note, Range, Tempo }
+import ./open_time { open_ms }
 import ./passages { Capacity, choose, duration_ms, fits }
 import ./phrases { add_phrases, has_phrase, is_cut_from, is_phrase, phrases, PhraseSet, Span }
 import ./state { Minutes, Passage, Singer, State, Take }
@@ -189,6 +190,7 @@ pub fn change_offer(edit state: State, member: Str, range: Range, minutes: Minut
   claim every id: Text {
     if state.passages.row(id) is some(passage) and passage.is_open_for(member) {
       is_within(passage.notes, range)
+        and state.sung_ms(member) + open_ms(state, member) <= minutes * 60_000
     }
   }
 
@@ -197,7 +199,19 @@ pub fn change_offer(edit state: State, member: Str, range: Range, minutes: Minut
 
   var ms_left = singer.unsung_ms(), withdrawn = List<Text>()
   open = state.passages.all_with_key(it => it.open_for, member).to_list()
+  spec var kept = SpecMap<Text, Passage>()
   for done, (id, passage) in open {
+    invariant ms_left == minutes * 60_000 - singer.sung_ms - open_time.total(kept, member)
+    invariant kept.is_empty() or ms_left >= 0
+    invariant every other: Text {
+      if kept.has(other) {
+        identical(kept.get(other), state.passages.row(other))
+          and any at in 0..done { open[at].0 == other }
+      }
+    }
+
+    invariant every at in 0..done { withdrawn.has(open[at].0) or kept.has(open[at].0) }
+    invariant every at in done..open.size { not withdrawn.has(open[at].0) }
     invariant every other: Text {
       if withdrawn.has(other) {
         state.passages.row(other) is none
@@ -213,6 +227,8 @@ pub fn change_offer(edit state: State, member: Str, range: Range, minutes: Minut
     }
 
     if range.has_all(passage.notes) and passage.duration_ms <= ms_left {
+      proof open_time.total_with(kept, id, passage, member)
+      spec kept = kept.with_entry(id, passage)
       ms_left -= passage.duration_ms
     } else {
       state.passages.remove(id)
@@ -220,6 +236,7 @@ pub fn change_offer(edit state: State, member: Str, range: Range, minutes: Minut
     }
   }
 
+  proof open_time.all_counted(state, kept, member)
   withdrawn
 }
 
