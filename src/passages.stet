@@ -82,6 +82,12 @@ pub fn choose(part: [Note], tempo: Tempo, capacity: Capacity, requested: PhraseS
   claim if result is some(span) { is_new(part, span, requested) }
   claim if result is some(span) { is_all_new(part[span.from..span.to], requested) }
 
+  // It's one phrase, or else lasts a minute at most, which is as many beats as the tempo.
+  claim if result is some(span) {
+    is_phrase(part, span)
+      or part[span.from..span.to].sum(note => Int(note.beats.ticks)) <= tempo * ticks_per_beat
+  }
+
   // A singer is only turned away if there's no phrase for them.
   claim if result is none {
     every phrase: Span {

@@ -5,6 +5,7 @@ import ./music { is_within, Note, Range, Tempo }
 import ./open_time { open_ms }
 import ./passages { Capacity, choose, duration_ms, fits }
 import ./phrases { add_phrases, has_phrase, is_cut_from, is_phrase, phrases, PhraseSet, Span }
+import ./soundness
 import ./state { Minutes, Passage, Singer, State, Take }
 
 // A singer may ask for one piece, one voice or both.
@@ -176,6 +177,8 @@ pub fn accept(edit state: State, id: Str, accepted: Take) -> Passage {
 // Saves a singer's offer, and withdraws their open passages that no longer fit it, whose ids it
 // returns. If the minutes are too few for them all, the older ones are kept.
 pub fn change_offer(edit state: State, member: Str, range: Range, minutes: Minutes) -> List<Text> {
+  claim state.singers.row(member) == Singer { range, minutes, sung_ms: (old state).sung_ms(member) }
+
   // Just the passages that it returns are gone. They were this singer's, and open.
   claim every id: Text {
     if result.has(id) {
@@ -194,6 +197,15 @@ pub fn change_offer(edit state: State, member: Str, range: Range, minutes: Minut
     }
   }
 
+  // A passage is only withdrawn if it's out of range, or there's no time for it beside those kept.
+  claim if soundness.is_timed(old state) {
+    every id in result {
+      (old state).passages.row(id) is some(was)
+        and (not is_within(was.notes, range)
+          or state.sung_ms(member) + open_ms(state, member) + was.duration_ms > minutes * 60_000)
+    }
+  }
+
   singer = Singer { range, minutes, sung_ms: state.sung_ms(member) }
   state.singers.put(member, singer)
 
@@ -202,6 +214,13 @@ pub fn change_offer(edit state: State, member: Str, range: Range, minutes: Minut
   spec var kept = SpecMap<Text, Passage>()
   for done, (id, passage) in open {
     invariant ms_left == minutes * 60_000 - singer.sung_ms - open_time.total(kept, member)
+    invariant if soundness.is_timed(old state) {
+      every gone in withdrawn {
+        (old state).passages.row(gone) is some(was)
+          and (not is_within(was.notes, range) or was.duration_ms > ms_left)
+      }
+    }
+
     invariant kept.is_empty() or ms_left >= 0
     invariant every other: Text {
       if kept.has(other) {
@@ -240,14 +259,51 @@ pub fn change_offer(edit state: State, member: Str, range: Range, minutes: Minut
   withdrawn
 }
 
+// Some part of the piece has this phrase.
+spec fn is_in_piece(state: State, piece: Str, music: [Note]) -> Bool {
+  any voice: Text {
+    state.parts.row((piece, voice)) is some(part) and has_phrase(part, music)
+  }
+}
+
+spec fn is_outdated(state: State, piece: Str, id: Text) -> Bool {
+  state.passages.row(id) is some(passage)
+    and passage.piece == piece
+    and passage.accepted is none
+    and any phrase: Span {
+      is_phrase(passage.notes, phrase)
+        and not is_in_piece(state, piece, passage.notes[phrase.from..phrase.to])
+    }
+}
+
 // After a part is corrected or deleted, withdraws the open passages that have a phrase which is no
 // longer in the piece, and returns their ids. Accepted takes are kept: their other phrases are
 // still good, and so is the rest if the correction is undone.
 pub fn withdraw_outdated(edit state: State, piece: Str) -> List<Text> {
-  var current = PhraseSet(), withdrawn = List<Text>()
-  for row in state.parts.all().under(piece) { add_phrases(edit current, row.value()) }
+  claim every id: Text { result.has(id) == is_outdated(old state, piece, id) }
+  claim every id: Text {
+    identical(
+      state.passages.row(id),
+      if result.has(id) { none } else { (old state).passages.row(id) },
+    )
+  }
 
-  for (id, passage) in state.passages.all_with_key(it => it.piece, piece).to_list() {
+  current = current_phrases(state, piece)
+  passages = state.passages.all_with_key(it => it.piece, piece).to_list()
+  var withdrawn = List<Text>()
+  for done, (id, passage) in passages {
+    invariant every gone in withdrawn { is_outdated(old state, piece, gone) }
+    invariant every at in 0..done {
+      withdrawn.has(passages[at].0) or not is_outdated(old state, piece, passages[at].0)
+    }
+
+    invariant every other: Text {
+      identical(
+        state.passages.row(other),
+        if withdrawn.has(other) { none } else { (old state).passages.row(other) },
+      )
+    }
+
     is_current = phrases(passage.notes).all(phrase => current.has(phrase.notes_in(passage.notes)))
     if passage.is_open() and not is_current {
       state.passages.remove(id)
@@ -256,6 +312,25 @@ pub fn withdraw_outdated(edit state: State, piece: Str) -> List<Text> {
   }
 
   withdrawn
+}
+
+fn current_phrases(state: State, piece: Str) -> PhraseSet {
+  claim every music: List<Note> { result.has(music) == is_in_piece(state, piece, music) }
+
+  var current = PhraseSet()
+  for row in state.parts.all().under(piece) {
+    invariant every music: List<Note> {
+      current.has(music) == any voice: Text {
+        state.parts.row((piece, voice)) is some(part)
+          and not _rest.rows_left().has((piece, voice))
+          and has_phrase(part, music)
+      }
+    }
+
+    add_phrases(edit current, row.value())
+  }
+
+  current
 }
 
 // Deletes a piece with its parts, passages and takes.
