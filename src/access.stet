@@ -22,6 +22,13 @@ pub fn may_see(viewer: Viewer, passage: Passage) -> Bool {
 
 // Another singer's passage gets 404, as if it didn't exist.
 pub fn passage(state: State, viewer: Viewer, id: Str) -> Passage {
+  claim if state.passages.row(id) is some(saved)
+      and (viewer.is_director or saved.singer == viewer.id) {
+    succeeds and result == saved
+  } else {
+    fails
+  }
+
   found = error.found(state.passages.get(id))
   if not may_see(viewer, found) { fail error.not_found() }
   found

@@ -11,6 +11,7 @@ import server/members
 import server/saved_state
 import ./accounts
 import ./pieces
+import ./privacy
 import ./requests
 import ./singers
 import ./state { database, director_role }

@@ -3,6 +3,7 @@ import tasks
 import server/access_test { Customer }
 import server/request_search
 import server/scenarios { Reply, TestClient, anonymous, becomes_true }
+import server/two_worlds
 import ./choir {
   accept, add_piece, ask, ask_and_get, volunteer, join, log_in, offer, part_body, put_part, sign_up,
   test_settings,
@@ -411,6 +412,54 @@ test "when a singer leaves or is removed, their takes stay and their open passag
     expect accept(director, sung, "renamed.wav").status() == 200
     _ = accept(director, ask_and_get(bo, "D4"), "b.wav")
     expect bo.get("{alto}/edit-list").json_at("finished") == "true"
+  })
+}
+
+// ## Privacy
+
+test "a singer can't tell what another has offered, or whether they have" {
+  set_time_limit(120s)
+  two_worlds.run(with_server, worlds => {
+    (director, ann, bo) = (log_in("director"), sign_up("ann"), volunteer("bo", "C4", "C5"))
+    _ = put_part(director, add_piece(director, "Hymn"), "alto", "C4 rest:8 D4 rest:8 G5")
+    _ = worlds.secretly(owner: ann, outsiders: [bo, anonymous()], () => offer(ann, "D4", "A5", 7))
+    _ = ask_and_get(bo, "C4")
+    _ = ask_and_get(bo, "D4")
+    expect ask(bo).text_at("error") == "no_work"
+  })
+}
+
+test "a refusal to show another singer's passage says nothing of their offer" {
+  set_time_limit(120s)
+  two_worlds.run(with_server, worlds => {
+    (ann, bo) = (volunteer("ann", "C4", "C5"), volunteer("bo", "C4", "C5"))
+    director = log_in("director")
+    _ = put_part(director, add_piece(director, "Hymn"), "alto", "C4 rest:8 D4")
+    hers = ask_and_get(ann, "C4")
+    _ = worlds.secretly_either(
+      ann,
+      [bo],
+      () => offer(ann, "C4", "C4", 1),
+      () => offer(ann, "C2", "C6", 90),
+    )
+    expect bo.get(hers).status() == 404 and bo.delete(hers).status() == 404
+  })
+}
+
+test "a singer can tell that a passage has been requested, but not of whom" {
+  set_time_limit(120s)
+  two_worlds.run(with_server, worlds => {
+    director = log_in("director")
+    alto = put_part(director, add_piece(director, "Hymn"), "alto", "C4 rest:8 D4 rest:8 E4")
+    (ann, cy) = (volunteer("ann", "C4", "C5"), volunteer("cy", "C4", "C5"))
+    bo = volunteer("bo", "C4", "C5")
+    _ = ask_and_get(bo, "C4")
+    _ = worlds.secretly_either(director, [bo, anonymous()], () => ask(ann), () => ask(cy))
+    _ = ask_and_get(bo, "E4")
+
+    theirs = "/passages/{bo.get("{alto}/edit-list").text_at("missing.1.passage")}"
+    expect bo.get(theirs).status() == 404 and bo.delete(theirs).status() == 404
+    worlds.also_get(["/passages?limit=1", "/passages?open=true"])
   })
 }
 

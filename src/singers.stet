@@ -14,9 +14,9 @@ pub fn add_routes(edit router: http.Router<Text>) {
 }
 
 data NewOffer is Json { range: Range, minutes: Minutes }
-data OfferView is Json { range: Range, minutes: Int, sung_ms: Int, ms_left: Int }
+pub data OfferView is Json { range: Range, minutes: Int, sung_ms: Int, ms_left: Int }
 
-fn view(state: State, id: Str) -> OfferView? {
+pub fn view(state: State, id: Str) -> OfferView? {
   singer = try state.singers.get(id)
   capacity = try state.capacity(id)
 
