@@ -192,11 +192,6 @@ fn assemble(part: [Note], tempo: Tempo, passages: [(Text, Passage)]) -> EditList
 proof fn a_gap_is_unsung(list: EditList, part: [Note]) {
   require accounts_for(list, part)
   claim list.missing.is_empty() or not sings_every_note(list, part)
-
-  if list.missing.first() is some(gap) {
-    prove part[gap.notes.from].pitch is :sung(_)
-    prove every clip in list.clips { are_apart(clip.notes, gap.notes) }
-  }
 }
 
 // Where a phrase is sung: a position in the list of passages, and one in that passage's notes.

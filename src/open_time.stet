@@ -29,6 +29,7 @@ proof fn total_is_at_most(less: SpecMap<Text, Passage>, more: SpecMap<Text, Pass
   claim total(less, member) <= total(more, member)
   decreases less.size() + more.size()
 
+  // Take one id out of both, until neither has any.
   if (less.entry_list().first() else more.entry_list().first()) is some(entry) {
     total_without(less, entry.key, member)
     total_without(more, entry.key, member)
@@ -48,11 +49,16 @@ pub proof fn all_counted(state: State, counted: SpecMap<Text, Passage>, member: 
   total_is_at_most(state.passages.contents(), counted, member)
 }
 
-pub proof fn never_grows(before: State, after: State, member: Str) {
-  claim if every id: Text {
+pub spec fn gains_nothing(before: State, after: State, member: Str) -> Bool {
+  every id: Text {
     share(after.passages.row(id), member) <= share(before.passages.row(id), member)
-  } {
-    open_ms(after, member) <= open_ms(before, member)
+  }
+}
+
+// So a loop that only removes passages needs no invariant about anyone's time.
+pub proof fn never_grows(before: State, after: State) {
+  claim every member: Text {
+    if gains_nothing(before, after, member) { open_ms(after, member) <= open_ms(before, member) }
   } by {
     total_is_at_most(after.passages.contents(), before.passages.contents(), member)
   }

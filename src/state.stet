@@ -252,6 +252,8 @@ pub State is saved_state.Stored {
     kept_is_in_range = tx.keeps_rule("a singer is only given notes in their range", is_in_range)
     proved require kept_is_in_range
 
+    // These two are only checked here. What they're for is proved below, as `is_in_minutes` and
+    // `is_in_range`.
     is_in_time = passages.all_new_values(
       before.passages,
       it => it.singer,
@@ -287,17 +289,7 @@ pub State is saved_state.Stored {
     if not tx.skips_proof {
       proved require if soundness.is_in_range(before) { soundness.is_in_range(after) }
       proved require if soundness.is_timed(before) { soundness.is_timed(after) and stays_spent }
-      prove every member: Text {
-        if every id: Text {
-          open_time.share(passages.row(id), member)
-            <= open_time.share(before.passages.row(id), member)
-        } {
-          open_ms(after, member) <= open_ms(before, member)
-        }
-      } by {
-        open_time.never_grows(before, after, member)
-      }
-
+      proof open_time.never_grows(before, after)
       proved require if soundness.is_timed(before) and soundness.is_in_minutes(before) {
         soundness.is_in_minutes(after)
       }
