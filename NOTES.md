@@ -23,6 +23,8 @@
 5. Passages share a take only when their notes, rhythms and words are identical.
 6. A finished edit list covers every sung note of the part exactly once and in order.
 7. Only the director enters music and accepts takes.
+8. Every time is at its piece's tempo, which never changes, and a take is only used in its own piece.
+9. Only a singer and the director are shown that singer's offer, or that a passage is theirs.
 
 ## Other rules
 

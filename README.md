@@ -71,26 +71,53 @@ sent again with the same `Idempotency-Key` header isn't done twice.
 
 ## What's proved, checked and tested
 
-**Proved,** for every input:
-- No route can give a singer a passage with a note outside their range, or change a passage's music.
-  Reading a pitch's name and working out its height are only tested.
-- The passage that's chosen from a part starts and ends at rests or the part's ends, and fits the time
-  that the singer has left. It has no phrase twice, and none that's been requested. If the part has an
-  unrequested phrase that fits, a passage is chosen. Adding up the time that's left, gathering the
-  requested phrases and going through the pieces and voices are only tested.
-- Each clip is cut from an accepted take, at a place with the same pitches, lengths and words as the
-  part, and its times are right to the millisecond.
-- A finished edit list has every sung note of the part in exactly one clip, in order, and no rest in
-  any. That it does finish once every phrase has a take is only tested, as is finding the piece's
-  passages for it.
+**Proved of the saved data,** whichever route changes it (src/state.stet and src/soundness.stet):
+- No open passage has a note outside its singer's range, even after they change their offer.
+- A singer with open passages has offered enough minutes for those and for what they've sung. A
+  passage's time is that of its notes at its piece's tempo, rounded up to a millisecond. Its first take
+  adds that to the time sung, which never goes down while the singer has an offer.
+- A new passage is cut from its voice's part, and starts and ends at rests or the part's ends.
+- No phrase is in two passages of a piece, or twice in one. No reference is the take of two passages.
+- A piece's tempo and title never change, and no part or passage outlasts its piece. Nothing about a
+  passage changes but its take.
+- Only a director changes music and takes. Only a singer changes their own range and minutes, and no
+  singer changes or withdraws another's passage.
 
-**Checked at every change,** which isn't saved if it breaks one:
-- No phrase of a piece is in two passages, and no reference is the take of two.
-- A singer's open passages fit their range and their minutes, even after they change their offer.
-- Only the director changes music and takes, and only a singer changes their own offer.
+**Proved of the functions that the routes call,** for every input:
+- An edit list has each phrase of its part once, as a clip or as missing, and both are in order. It's
+  finished exactly when nothing is missing, which is when every sung note is in a clip.
+- Each clip is cut from an accepted take of the same piece, at a place with the same pitches, lengths
+  and words as the part. A phrase is only missing if it's in the open passage that's named, or in no
+  passage of the piece, and it comes with the narrowest range that has its notes.
+- The times of the clips, the missing phrases and the whole track are right to the millisecond, at the
+  piece's tempo.
+- Work comes from the piece and voice that were asked for. A singer with an offer is only turned away if
+  no unrequested phrase there fits their range and their time. The passage that's chosen from a part is
+  one phrase, or lasts a minute at most.
+- A take is only refused if there's no such passage, or another has its reference.
+- A new offer only withdraws that singer's open passages, and only those that are out of range or that
+  there's no time for beside the ones kept. A correction withdraws exactly the piece's open passages
+  that have a phrase which is no longer in it.
+- Looking up a passage by its id succeeds only for its singer or a director. One singer's offer makes no
+  difference to another's own offer, the work that they'd be given, a passage that they look up or an
+  edit list (src/privacy.stet).
 
-**Only tested:** the rest, including who may see what, the limits on a comfortable passage, corrections,
-requests that arrive together, and crashes. Generated choirs play their edit lists back against the
-score, and test/largest.py runs the built server on the most music that it allows.
+**Where the proofs stop.** They take the store's and the sign-in library's word for what those do, and
+say nothing of a request that panics, which saves nothing. The ones about all of the saved data start
+from a new server, and nothing goes back over rows that an earlier release saved. These feed the proofs,
+or use their answers, and are only tested:
+- reading pitches and lengths from text, and working out a pitch's height
+- that each route passes the request's values to those functions, and writes their answers as JSON
+
+**Checked at every change,** which isn't saved if it breaks one: the limits on pieces, parts and notes,
+which aren't proved. The proved rules about saved data are checked too, on the rows that change, except
+for where a passage is cut.
+
+**Only tested:** the rest, including the order in which work is given and kept, the longest rest in a
+passage, who's shown the lists of passages and singers, the join code, leaving, requests that arrive
+together, and crashes. Scenes that are played twice, with different secrets, look for any reply that
+gives away another singer's offer or who has a passage. Generated choirs have several pieces and tempos,
+deletions and singers who leave, and play their edit lists back against the score after every step.
+test/largest.py runs the built server on the most music that it allows.
 
 **Nothing checks** that a recording has what the singer was asked for, in tempo. That's the director's ear.
