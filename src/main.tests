@@ -284,6 +284,31 @@ test "an edit list is finished once every phrase has a take, from any voice of t
   })
 }
 
+// ## Words
+
+test "a run that carries one syllable on after a rest doesn't share a take with another's" {
+  with_server(() => {
+    (director, ann) = (log_in("director"), volunteer("ann", "C4", "C5"))
+    music = "C4:1:Glo rest E4 F4 rest:8 D4:1:A rest E4 F4 rest:8 G4:1:Glo rest E4 F4"
+    alto = put_part(director, add_piece(director, "Hymn"), "alto", music)
+    for reference in ["glo.wav", "a.wav", "high.wav"] {
+      expect accept(director, "/passages/{ask(ann).text_at("id")}", reference).status() == 200
+    }
+
+    list = ann.get("{alto}/edit-list")
+    expect [1, 3, 5].map(run => list.text_at("clips.{run}.reference"))
+      == ["glo.wav", "a.wav", "glo.wav"]
+  })
+}
+
+test "a passage that begins part way through a syllable says which it is" {
+  with_server(() => {
+    (director, ann) = (log_in("director"), volunteer("ann", "C4", "C5"))
+    _ = put_part(director, add_piece(director, "Hymn"), "alto", "G5:1:Glo rest E4 F4 G4:1:ri")
+    expect ask(ann).json_at("notes.0").contains("Glo")
+  })
+}
+
 // ## Tempos
 
 test "a singer's minutes are counted at each piece's own tempo" {
