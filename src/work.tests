@@ -5,7 +5,7 @@ import ./shorthand { notes, range }
 import ./state { director_role, Piece }
 
 // There are few of each, so that phrases repeat and steps collide. Most differ from the first in
-// only a pitch, a length or a word.
+// only a pitch, a length or a word. The last carries on whichever word came before it.
 const vocabulary: List<Text> = [
   "C4:20:a rest",
   "C4:20:b rest",
@@ -14,10 +14,11 @@ const vocabulary: List<Text> = [
   "C4:20:a G5 rest:1/3",
   "C4:20:a",
   "rest:5",
+  "E4:20 rest",
 ]
 
 type Few = Int where 0 <= it < 3
-type Snippet = Int where 0 <= it < 7
+type Snippet = Int where 0 <= it < 8
 
 type Step =
   | add_piece(piece: Few, tempo: Tempo)
@@ -32,6 +33,18 @@ type Step =
 
 // What a singer really sang. It outlasts its passage and its piece, as a file would.
 data Recording { notes: List<Note>, tempo: Int }
+
+// A listener hears a syllable on every note, and a note with no words carries on the last one.
+fn Recording.of(written: [Note], tempo: Int) -> Recording {
+  var heard = List<Note>(), syllable = ""
+  for note in written {
+    if not note.words.is_empty() { syllable = note.words }
+    words = if note.is_sung() and note.words.is_empty() { "-{syllable}" } else { copy note.words }
+    heard.push(Note { pitch: note.pitch, beats: note.beats, words })
+  }
+
+  Recording { notes: heard, tempo }
+}
 
 const lead_in_ms = 700
 
@@ -65,7 +78,7 @@ fn Choir.ask(edit self, singer: Str, preference: Preference) -> Bool {
 fn Choir.record(edit self, id: Str) {
   passage = @state.passages.get(id) else panic("no such passage")
   (reference, tempo) = ("{@new_id()}.wav", @tempo_of(passage))
-  @recordings[reference] = Recording { notes: passage.notes, tempo }
+  @recordings[reference] = Recording.of(passage.notes, tempo)
   if passage.accepted is none {
     @sung_ms.get_or_insert(passage.singer, 0) += whole_ms(passage.notes, tempo)
   }
@@ -196,7 +209,7 @@ fn Choir.check_tracks(self) -> Bool {
   for ((piece, voice), part) in @state.parts.all().to_list() {
     tempo = (@state.pieces.get(piece) else panic("a part has outlived its piece")).tempo
     list = edit_list.of_part(@state, piece, voice) else panic("a part has no edit list")
-    @check_track(list, Recording { notes: part, tempo })
+    @check_track(list, Recording.of(part, tempo))
     are_finished = are_finished and list.finished
   }
 
