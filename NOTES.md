@@ -20,7 +20,8 @@
 2. No singer is asked for more minutes than they offered.
 3. A passage starts and ends at a rest, or at an end of the part.
 4. Repeated music is requested only once.
-5. Passages share a take only when their notes, rhythms and words are identical.
+5. Passages share a take only when their notes, rhythms and words are identical. A syllable that
+   carries on over a rest is one of the next phrase's words.
 6. A finished edit list covers every sung note of the part exactly once and in order.
 7. Only the director enters music and accepts takes.
 8. Every time is at its piece's tempo, which never changes, and a take is only used in its own piece.
@@ -38,6 +39,8 @@
   fit the minutes, keeping older ones first.
 - Correcting or deleting a part withdraws the open passages that have a phrase which is no longer in
   the piece. Accepted takes are kept, and used wherever their phrases still match.
+- In data from before `carries_on`, a passage that begins part way through a syllable doesn't count for
+  its first phrase, which is asked for again. If it's open, the next correction withdraws it.
 - A piece has one tempo, from 20 to 400. It and the title can't be changed once the piece is added.
 - A reference can be the take of only one passage, in any piece. References are compared exactly.
 - When a singer leaves or is removed, their offer and open passages go, and their accepted takes stay.

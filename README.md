@@ -43,6 +43,10 @@ pitch that sounds, with C4 as middle C, so a tenor line in treble clef is entere
 one, and write out repeats and verses in full. A *phrase* is the notes from one rest to the next, and a
 *passage* is one or more phrases in a row, sung in tempo with the rests between them.
 
+**Words.** Put each syllable on its first note, and leave `words` out of the notes that carry it on. If
+it goes on after a rest, the service shows it as `carries_on` on the next note, so that the singer
+knows what to sing. It works that out again whenever a part is entered.
+
 **Edit lists.** Start with `duration_ms` of silence. For each of the `clips`, cut its `duration_ms` from
 the recording at `reference`, starting at `take_from_ms`, and put that at `at_ms`. Its `notes` are
 positions in the part, counted from 0, up to but not including `to`. Until the list is `finished`,
@@ -78,6 +82,8 @@ sent again with the same `Idempotency-Key` header isn't done twice.
   adds that to the time sung, which never goes down while the singer has an offer.
 - A new passage is cut from its voice's part, and starts and ends at rests or the part's ends.
 - No phrase is in two passages of a piece, or twice in one. No reference is the take of two passages.
+- A phrase that begins part way through a syllable names that syllable, so equal phrases have the same
+  syllable on every note.
 - A piece's tempo and title never change, and no part or passage outlasts its piece. Nothing about a
   passage changes but its take.
 - Only a director changes music and takes. Only a singer changes their own range and minutes, and no
@@ -111,7 +117,7 @@ or use their answers, and are only tested:
 
 **Checked at every change,** which isn't saved if it breaks one: the limits on pieces, parts and notes,
 which aren't proved. The proved rules about saved data are checked too, on the rows that change, except
-for where a passage is cut.
+for where a passage is cut and which syllable a phrase names.
 
 **Only tested:** the rest, including the order in which work is given and kept, the longest rest in a
 passage, who's shown the lists of passages and singers, the join code, leaving, requests that arrive

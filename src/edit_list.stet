@@ -4,7 +4,7 @@ import json { Json }
 import ./music { is_range_of, lasts, Note, Range, range_of, Tempo }
 import ./passages { duration_ms }
 import ./phrases { has_phrase, is_phrase, phrases, Span }
-import ./state { Passage, Piece, State }
+import ./state { Part, Passage, Piece, State }
 
 // Play `duration_ms` of the take, from `take_from_ms`, at `at_ms` in the track. That sings `notes`
 // of the part, which are those of the passage from `passage_from` on.
@@ -120,7 +120,7 @@ spec fn has_reason(state: State, piece: Str, gap: Gap, part: [Note]) -> Bool {
 // Returns none if there's no such part.
 pub fn of_part(state: State, piece: Str, voice: Str) -> EditList? {
   claim if state.pieces.row(piece) is some(Piece { tempo, .. })
-      and state.parts.row((piece, voice)) is some(part) {
+      and state.parts.row((piece, voice)) is some(Part { notes: part }) {
     result is some(list)
       and accounts_for(list, part)
       and lasts(part, tempo, list.duration_ms)
@@ -135,7 +135,7 @@ pub fn of_part(state: State, piece: Str, voice: Str) -> EditList? {
   }
 
   tempo = (try state.pieces.get(piece)).tempo
-  part = try state.parts.get((piece, voice))
+  part = (try state.parts.get((piece, voice))).notes
   assemble(part, tempo, state.passages.all_with_key(it => it.piece, piece).to_list())
 }
 

@@ -305,7 +305,21 @@ test "a passage that begins part way through a syllable says which it is" {
   with_server(() => {
     (director, ann) = (log_in("director"), volunteer("ann", "C4", "C5"))
     _ = put_part(director, add_piece(director, "Hymn"), "alto", "G5:1:Glo rest E4 F4 G4:1:ri")
-    expect ask(ann).json_at("notes.0").contains("Glo")
+    _ = ask_and_get(ann, "E4:1::Glo F4 G4:1:ri")
+  })
+}
+
+test "correcting a syllable asks again for the run that carries it on" {
+  with_server(() => {
+    (director, ann) = (log_in("director"), volunteer("ann", "C4", "C5"))
+    alto = put_part(director, add_piece(director, "Hymn"), "alto", "G5:1:Glo rest E4")
+    _ = ask_and_get(ann, "E4:1::Glo")
+
+    // She edits the part as it was shown to her, and changes only the words.
+    shown = director.get(alto).body
+    corrected = director.put(alto, shown.replace(`"words":"Glo"`, `"words":"A"`))
+    expect corrected.int_at("withdrawn.size") == 1
+    _ = ask_and_get(ann, "E4:1::A")
   })
 }
 

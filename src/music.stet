@@ -136,8 +136,10 @@ pub Sound is FromText {
 // What's sung on one note. It's empty where the last syllable carries on.
 pub type Words = Text where it.size <= 100
 
-// A note or a rest. Two are `==` only if their pitches, lengths and words all are.
-pub data Note is Json { pitch: Sound, beats: Beats, words: Words = "" }
+// A note or a rest. Two are `==` only if their pitches, lengths and words all are. On the first
+// note of a phrase, `carries_on` is any syllable that goes on from before the rest
+// (syllables.stet).
+pub data Note is Json { pitch: Sound, beats: Beats, words: Words = "", carries_on: Words? = none }
   where pitch is :sung(_) or words.is_empty(), "can't be a rest with words"
 
 pub fn Note.is_sung(self) -> Bool { @pitch is :sung(_) }

@@ -5,7 +5,7 @@ import server/http { Created, Reply, Request, Response, SignedIn, Staff }
 import server/verbs { Verbs }
 import ./edit_list { EditList }
 import ./music { Note, Tempo }
-import ./state { database, PartNotes, Piece, State, Title, Voice }
+import ./state { database, Part, PartNotes, Piece, State, Title, Voice }
 import ./work
 
 pub fn add_routes(edit router: http.Router<Text>) {
@@ -19,7 +19,7 @@ pub fn add_routes(edit router: http.Router<Text>) {
 
   // The longest part fits even if every letter of its words is escaped.
   router.with(http.Options { max_body: 4 << 20 }, group => {
-    // allow(mass-assignment): the director is meant to set every field of a note.
+    // allow(mass-assignment): the director sets a note's fields, and `carries_on` is overwritten.
     group.write("PUT /pieces/:id/parts/:voice", put_part)
   })
 }
@@ -79,13 +79,15 @@ fn put_part(
   name = error.check_field("voice", Voice.of(voice), "must have 1 to 40 bytes")
   database.write(request, director, (state, _) => {
     if not state.pieces.has(id) { fail error.not_found() }
-    state.parts.put((id, name), new.notes)
+    state.parts.put((id, name), Part.of(new.notes))
     http.json_of(200, ChangedPart { withdrawn: work.withdraw_outdated(edit state, id) })
   })
 }
 
 fn show_part(_: SignedIn<Text>, request: Request, id: Str, voice: Str) -> PartView {
-  database.read(request, state => PartView { notes: error.found(state.parts.get((id, voice))) })
+  database.read(request, state => PartView {
+    notes: error.found(state.parts.get((id, voice))).notes,
+  })
 }
 
 fn delete_part(director: Staff<Text>, request: Request, id: Str, voice: Str) -> Response {

@@ -1,8 +1,8 @@
 // A short way for tests to write music.
 import ./music { Beats, Note, Pitch, Range, Sound }
 
-// Reads notes such as "C4:2:Glo D4 rest:1/2". Each is a pitch, its beats (1 if they're left out)
-// and its words.
+// Reads notes such as "C4:2:Glo D4 rest:1/2". Each is a pitch, its beats (1 if they're left out),
+// its words, and any syllable that it carries on, as in "E4:1::Glo".
 pub fn notes(written: Str) -> List<Note> {
   written.words().map(word => {
     fields = word.split(':').list()
@@ -10,6 +10,7 @@ pub fn notes(written: Str) -> List<Note> {
       pitch: Sound.read(fields[0]) else panic("bad pitch"),
       beats: Beats.read(fields.get(1) else "1") else panic("bad length"),
       words: fields.get(2) else "",
+      carries_on: fields.get(3).map(it => copy it),
     }
   })
 }

@@ -4,6 +4,7 @@ import ./music { is_within, lasts, Note }
 import ./open_time { open_ms }
 import ./phrases { has_no_repeat, has_phrase }
 import ./state { State }
+import ./syllables { is_marked }
 
 // No singer has an open passage with a note outside the range that they offer now.
 pub spec fn is_in_range(state: State) -> Bool {
@@ -66,10 +67,18 @@ pub spec fn shares_no_take(state: State) -> Bool {
   }
 }
 
+// Every phrase that begins part way through a syllable says which, so equal phrases sound alike.
+pub spec fn names_syllables(state: State) -> Bool {
+  every key: (Text, Text) {
+    if state.parts.row(key) is some(part) { is_marked(part.notes) }
+  }
+}
+
 pub proof fn holds_at_first() {
   claim is_in_range(State {})
     and is_in_minutes(State {})
     and is_timed(State {})
     and asks_once(State {})
     and shares_no_take(State {})
+    and names_syllables(State {})
 }

@@ -8,6 +8,7 @@ import ./open_time { open_ms }
 import ./passages { Capacity, duration_ms }
 import ./phrases { has_no_repeat, has_phrase, is_cut_from, phrases }
 import ./soundness
+import ./syllables { is_marked, marked }
 
 // The director's role in server/members. Singers have role 0.
 pub const director_role = 1
@@ -21,6 +22,21 @@ pub type Voice = Text where 1 <= it.size <= 40
 pub type PartNotes = List<Note>
   where it.size <= 5_000, "can't have more than 5,000 notes and rests",
     it.any(note => note.is_sung()), "must have a sung note"
+
+pub data Part { notes: PartNotes }
+
+pub fn Part.of(entered: PartNotes) -> Part {
+  claim is_marked(result.notes)
+  claim never panics  // So every saved part can be upgraded.
+
+  Part { notes: marked(entered) }
+}
+
+// Version 1 was just the notes, without `carries_on`.
+pub Part is store.Row {
+  version = 2
+  fn upgrade(take old: PartNotes) -> Part { Part.of(old) }
+}
 
 pub type Minutes = Int where 0 <= it <= 10_000
 
@@ -51,6 +67,28 @@ pub data Passage {
   requested_at: Moment,
   accepted: Take? = none,
 }
+
+// Version 1's notes had no `carries_on`. One that began part way through a syllable never told its
+// singer which, so its first phrase stays unmarked, and is asked for again.
+pub Passage is store.Row {
+  version = 2
+  fn upgrade(take old: PassageV1) -> Passage {
+    PassageV1 { piece, voice, singer, notes, duration_ms: ms, requested_at, accepted } = take old
+    Passage { piece, voice, singer, notes: marked(notes), duration_ms: ms, requested_at, accepted }
+  }
+}
+
+data PassageV1 {
+  piece: Text,
+  voice: Text,
+  singer: Text,
+  notes: List<Note>,
+  duration_ms: Int,
+  requested_at: Moment,
+  accepted: Take? = none,
+}
+
+pub PassageV1 is store.Row
 
 pub fn Passage.is_open(self) -> Bool { @accepted is none }
 
@@ -98,8 +136,8 @@ PassageIndexes is store.Indexes<Text, Passage> {
 
 pub type State {
   pub pieces: store.Table<Text, Piece> = store.Table(),
-  pub parts: store.Table<(Text, Text), PartNotes> = store.Table(),  // by piece and voice
-  pub singers: store.Table<Text, Singer> = store.Table(),           // by member
+  pub parts: store.Table<(Text, Text), Part> = store.Table(),  // by piece and voice
+  pub singers: store.Table<Text, Singer> = store.Table(),      // by member
   pub passages: store.Table<Text, Passage, store.InMemory, PassageIndexes> = store.Table(),
 }
 
@@ -155,7 +193,7 @@ pub spec fn State.is_requested(self, piece: Str, music: [Note]) -> Bool {
 pub spec fn State.is_from_score(self, passage: Passage) -> Bool {
   @pieces.row(passage.piece) is some(piece)
     and @parts.row((passage.piece, passage.voice)) is some(part)
-    and is_cut_from(part, passage.notes)
+    and is_cut_from(part.notes, passage.notes)
     and lasts(passage.notes, piece.tempo, passage.duration_ms)
 }
 
@@ -297,6 +335,8 @@ pub State is saved_state.Stored {
       proved require if soundness.asks_once(before) { soundness.asks_once(after) }
       proved require if soundness.shares_no_take(before) { soundness.shares_no_take(after) }
 
+      proved require if soundness.names_syllables(before) { soundness.names_syllables(after) }
+
       // A new passage is cut at rests from its part as that stands.
       proved require every id: Text {
         if before.passages.row(id) is none and passages.row(id) is some(passage) {
@@ -331,7 +371,7 @@ fn check_quotas(before: State, after: State, edit tx: Tx) {
   )
 
   var note_count = 0
-  for row in after.parts.all() { note_count += row.value().size }
+  for row in after.parts.all() { note_count += row.value().notes.size }
   tx.guard_rule(
     "there are at most 500,000 notes",
     note_count <= 500_000,

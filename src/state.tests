@@ -7,7 +7,7 @@ fn sample_state() -> State {
   var state = State {}
   state.pieces.put("hymn", Piece { title: "Hymn", tempo: 60 })
   state.pieces.put("slow", Piece { title: "Lament", tempo: 30 })
-  state.parts.put(("hymn", "alto"), notes("C4 rest D4"))
+  state.parts.put(("hymn", "alto"), Part.of(notes("C4 rest D4")))
   state.singers.put("ann", Singer { range: range("C4", "C5"), minutes: 1 })
   state.singers.put("bo", Singer { range: range("C4", "C5"), minutes: 1, sung_ms: 5_000 })
   state.passages.put("open", passage_for("bo", "G4:10"))
@@ -33,7 +33,7 @@ test "only the director enters music" {
   expect broken_rule("director", state => work.delete_piece(edit state, "hymn")) == ""
   expect broken_rule("ann", state => state.pieces.remove("hymn"))
     == "only the director enters music"
-  expect broken_rule("ann", state => state.parts.put(("hymn", "alto"), notes("G4")))
+  expect broken_rule("ann", state => state.parts.put(("hymn", "alto"), Part.of(notes("G4"))))
     == "only the director enters music"
 }
 
@@ -119,7 +119,8 @@ test "a piece's title and tempo never change" {
 // Otherwise a piece could be added again at another tempo, over its old takes.
 test "nothing outlasts its piece" {
   rule = "nothing outlasts its piece"
-  expect broken_rule("director", state => state.parts.put(("psalm", "alto"), notes("C4"))) == rule
+  expect broken_rule("director", state => state.parts.put(("psalm", "alto"), Part.of(notes("C4"))))
+    == rule
   expect broken_rule("director", state => {
     state.pieces.remove("hymn")
     if each(true, false) {
@@ -181,7 +182,7 @@ fn add_pieces(edit state: State, count: Int) {
 }
 
 fn add_parts(edit state: State, piece: Str, count: Int, part: PartNotes) {
-  for i in 0..count { state.parts.put((piece, "{i}"), part) }
+  for i in 0..count { state.parts.put((piece, "{i}"), Part.of(part)) }
 }
 
 test "pieces and parts have quotas" {
@@ -200,4 +201,23 @@ test "all the parts together have a quota of notes" {
   })
 
   expect rule.contains("500,000 notes")
+}
+
+test "rows from before `carries_on` are marked as far as their own notes tell" {
+  music = notes("C4 rest D4:1:Glo rest E4")
+  expect Part.upgrade(music).notes == notes("C4 rest D4:1:Glo rest E4:1::Glo")
+
+  accepted = Take { reference: "a.wav", lead_in_ms: 5 }
+  saved = PassageV1 {
+    piece: "hymn",
+    voice: "alto",
+    singer: "ann",
+    notes: music,
+    duration_ms: 5_000,
+    requested_at: Moment.epoch(),
+    accepted,
+  }
+
+  expect Passage.upgrade(saved)
+    == Passage { ..passage_for("ann", "C4 rest D4:1:Glo rest E4:1::Glo"), accepted }
 }

@@ -56,7 +56,7 @@ pub fn next_passage(
             and is_wanted(preference.voice, voice)
             and state.pieces.row(id) is some(piece)
             and state.parts.row((id, voice)) is some(part) {
-          has_no_work(state, id, part, piece.tempo, capacity)
+          has_no_work(state, id, part.notes, piece.tempo, capacity)
         }
       }
     }
@@ -84,7 +84,7 @@ fn next_in_piece(
   claim if result is some((voice, notes)) {
     is_wanted(only_voice, voice)
       and state.parts.row((piece, voice)) is some(part)
-      and is_cut_from(part, notes)
+      and is_cut_from(part.notes, notes)
       and state.is_unrequested(piece, notes)
       and fits(notes, tempo, capacity)
   }
@@ -92,7 +92,7 @@ fn next_in_piece(
   claim if result is none {
     every voice: Text {
       if is_wanted(only_voice, voice) and state.parts.row((piece, voice)) is some(part) {
-        has_no_work(state, piece, part, tempo, capacity)
+        has_no_work(state, piece, part.notes, tempo, capacity)
       }
     }
   }
@@ -103,11 +103,11 @@ fn next_in_piece(
       if is_wanted(only_voice, voice)
           and state.parts.row((piece, voice)) is some(part)
           and not _rest.rows_left().has((piece, voice)) {
-        has_no_work(state, piece, part, tempo, capacity)
+        has_no_work(state, piece, part.notes, tempo, capacity)
       }
     }
 
-    (voice, part) = (row.key().1, row.value())
+    (voice, part) = (row.key().1, row.value().notes)
     if only_voice is some(wanted) and voice != wanted { continue }
     span = choose(part, tempo, capacity, requested) else continue
     return (copy voice, copy span.notes_in(part))
@@ -262,7 +262,7 @@ pub fn change_offer(edit state: State, member: Str, range: Range, minutes: Minut
 // Some part of the piece has this phrase.
 spec fn is_in_piece(state: State, piece: Str, music: [Note]) -> Bool {
   any voice: Text {
-    state.parts.row((piece, voice)) is some(part) and has_phrase(part, music)
+    state.parts.row((piece, voice)) is some(part) and has_phrase(part.notes, music)
   }
 }
 
@@ -323,11 +323,11 @@ fn current_phrases(state: State, piece: Str) -> PhraseSet {
       current.has(music) == any voice: Text {
         state.parts.row((piece, voice)) is some(part)
           and not _rest.rows_left().has((piece, voice))
-          and has_phrase(part, music)
+          and has_phrase(part.notes, music)
       }
     }
 
-    add_phrases(edit current, row.value())
+    add_phrases(edit current, row.value().notes)
   }
 
   current

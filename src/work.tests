@@ -2,7 +2,7 @@
 import server/saved_state
 import ./edit_list { EditList }
 import ./shorthand { notes, range }
-import ./state { director_role, Piece }
+import ./state { director_role, Part, Piece }
 
 // There are few of each, so that phrases repeat and steps collide. Most differ from the first in
 // only a pitch, a length or a word. The last carries on whichever word came before it.
@@ -35,8 +35,9 @@ type Step =
 data Recording { notes: List<Note>, tempo: Int }
 
 // A listener hears a syllable on every note, and a note with no words carries on the last one.
+// A singer only knows what came before their passage if its first note tells them.
 fn Recording.of(written: [Note], tempo: Int) -> Recording {
-  var heard = List<Note>(), syllable = ""
+  var heard = List<Note>(), syllable: Text = written[0].carries_on else ""
   for note in written {
     if not note.words.is_empty() { syllable = note.words }
     words = if note.is_sung() and note.words.is_empty() { "-{syllable}" } else { copy note.words }
@@ -106,7 +107,7 @@ fn Choir.take_step(edit self, step: Step) {
     :delete_piece(piece) => delete_piece(edit @state, "{piece}")
     :enter(piece, voice, snippets) => if @state.pieces.has("{piece}") {
       written = snippets.map(snippet => copy vocabulary[snippet]).join(" ")
-      @state.parts.put(("{piece}", "{voice}"), notes("{written} C4"))
+      @state.parts.put(("{piece}", "{voice}"), Part.of(notes("{written} C4")))
       _ = withdraw_outdated(edit @state, "{piece}")
     }
     :delete_part(piece, voice) => {
@@ -209,7 +210,7 @@ fn Choir.check_tracks(self) -> Bool {
   for ((piece, voice), part) in @state.parts.all().to_list() {
     tempo = (@state.pieces.get(piece) else panic("a part has outlived its piece")).tempo
     list = edit_list.of_part(@state, piece, voice) else panic("a part has no edit list")
-    @check_track(list, Recording.of(part, tempo))
+    @check_track(list, Recording.of(part.notes, tempo))
     are_finished = are_finished and list.finished
   }
 
