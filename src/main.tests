@@ -57,6 +57,19 @@ test "a part is entered, corrected and deleted" {
   })
 }
 
+test "a voice's name may have a slash, as a shared line's often does" {
+  with_server(() => {
+    (director, ann) = (log_in("director"), volunteer("ann", "C3", "C4"))
+    hymn = add_piece(director, "Hymn")
+    men = put_part(director, hymn, "Tenor%2FBass", "G3")
+    expect ann.get(hymn).json_at("voices") == `["Tenor/Bass"]`
+    expect ann.get(men).body == part_body("G3")
+    expect ann.post("/passages?voice=Tenor%2FBass", "").text_at("voice") == "Tenor/Bass"
+    expect ann.get("{men}/edit-list").int_at("missing.size") == 1
+    expect director.delete(men).int_at("withdrawn.size") == 1
+  })
+}
+
 test "a deleted piece takes its parts with it" {
   with_server(() => {
     director = log_in("director")
