@@ -47,6 +47,8 @@ one, and write out repeats and verses in full. A *phrase* is the notes from one 
 it goes on after a rest, the service shows it as `carries_on` on the next note, so that the singer
 knows what to sing. It works that out again whenever a part is entered.
 
+**Voices.** A name goes in a URL percent-encoded, so Tenor/Bass is `Tenor%2FBass`. Case matters.
+
 **Edit lists.** Start with `duration_ms` of silence. For each of the `clips`, cut its `duration_ms` from
 the recording at `reference`, starting at `take_from_ms`, and put that at `at_ms`. Its `notes` are
 positions in the part, counted from 0, up to but not including `to`. Until the list is `finished`,

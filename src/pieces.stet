@@ -1,7 +1,7 @@
 // The routes for the choir's pieces and their voice parts. Every member may read them.
 import error
 import json { Json }
-import server/http { Created, Reply, Request, Response, SignedIn, Staff }
+import server/http { Created, Reply, Request, Response, SignedIn, Staff, WithSlashes }
 import server/verbs { Verbs }
 import ./edit_list { EditList }
 import ./music { Note, Tempo }
@@ -13,14 +13,14 @@ pub fn add_routes(edit router: http.Router<Text>) {
   router.read("GET /pieces", list)
   router.read("GET /pieces/:id", show)
   router.write("DELETE /pieces/:id", delete)
-  router.read("GET /pieces/:id/parts/:voice", show_part)
-  router.read("GET /pieces/:id/parts/:voice/edit-list", show_edit_list)
-  router.write("DELETE /pieces/:id/parts/:voice", delete_part)
+  router.read("GET /pieces/:id/parts/:voice*", show_part)
+  router.read("GET /pieces/:id/parts/:voice*/edit-list", show_edit_list)
+  router.write("DELETE /pieces/:id/parts/:voice*", delete_part)
 
   // The longest part fits even if every letter of its words is escaped.
   router.with(http.Options { max_body: 4 << 20 }, group => {
     // allow(mass-assignment): the director sets a note's fields, and `carries_on` is overwritten.
-    group.write("PUT /pieces/:id/parts/:voice", put_part)
+    group.write("PUT /pieces/:id/parts/:voice*", put_part)
   })
 }
 
@@ -73,10 +73,10 @@ fn put_part(
   director: Staff<Text>,
   request: Request,
   id: Str,
-  voice: Str,
+  voice: WithSlashes,
   new: NewPart,
 ) -> Response {
-  name = error.check_field("voice", Voice.of(voice), "must have 1 to 40 bytes")
+  name = error.check_field("voice", Voice.of(voice.text), "must have 1 to 40 bytes")
   database.write(request, director, (state, _) => {
     if not state.pieces.has(id) { fail error.not_found() }
     state.parts.put((id, name), Part.of(new.notes))
@@ -84,20 +84,20 @@ fn put_part(
   })
 }
 
-fn show_part(_: SignedIn<Text>, request: Request, id: Str, voice: Str) -> PartView {
+fn show_part(_: SignedIn<Text>, request: Request, id: Str, voice: WithSlashes) -> PartView {
   database.read(request, state => PartView {
-    notes: error.found(state.parts.get((id, voice))).notes,
+    notes: error.found(state.parts.get((id, voice.text))).notes,
   })
 }
 
-fn delete_part(director: Staff<Text>, request: Request, id: Str, voice: Str) -> Response {
+fn delete_part(director: Staff<Text>, request: Request, id: Str, voice: WithSlashes) -> Response {
   database.write(request, director, (state, _) => {
-    if not state.parts.has((id, voice)) { fail error.not_found() }
-    state.parts.remove((id, voice))
+    if not state.parts.has((id, voice.text)) { fail error.not_found() }
+    state.parts.remove((id, voice.text))
     http.json_of(200, ChangedPart { withdrawn: work.withdraw_outdated(edit state, id) })
   })
 }
 
-fn show_edit_list(_: SignedIn<Text>, request: Request, id: Str, voice: Str) -> EditList {
-  database.read(request, state => error.found(edit_list.of_part(state, id, voice)))
+fn show_edit_list(_: SignedIn<Text>, request: Request, id: Str, voice: WithSlashes) -> EditList {
+  database.read(request, state => error.found(edit_list.of_part(state, id, voice.text)))
 }
