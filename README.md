@@ -102,10 +102,13 @@ sent again with the same `Idempotency-Key` header isn't done twice.
 - Work comes from the piece and voice that were asked for. A singer with an offer is only turned away if
   no unrequested phrase there fits their range and their time. The passage that's chosen from a part is
   one phrase, or lasts a minute at most.
-- A take is only refused if there's no such passage, or another has its reference.
+- A take is only refused if there's no such passage, or another has its reference. Accepting it
+  changes no other passage.
 - A new offer only withdraws that singer's open passages, and only those that are out of range or that
   there's no time for beside the ones kept. A correction withdraws exactly the piece's open passages
   that have a phrase which is no longer in it.
+- Deleting a piece removes its parts, passages and takes, and no others. When a singer leaves, their
+  offer and open passages go, and every other passage stays.
 - Looking up a passage by its id succeeds only for its singer or a director. One singer's offer makes no
   difference to another's own offer, the work that they'd be given, a passage that they look up or an
   edit list (src/privacy.stet).

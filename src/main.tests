@@ -81,6 +81,22 @@ test "a deleted piece takes its parts with it" {
   })
 }
 
+test "deleting a piece leaves another's parts, takes and open passages alone" {
+  with_server(() => {
+    (director, ann) = (log_in("director"), volunteer("ann", "C4", "C5"))
+    alto = put_part(director, add_piece(director, "Hymn"), "alto", "C4 rest:8 D4")
+    _ = accept(director, ask_and_get(ann, "C4"), "a.wav")
+    _ = ask_and_get(ann, "D4")
+    before = ann.get("{alto}/edit-list").body
+
+    psalm = add_piece(director, "Psalm")
+    _ = put_part(director, psalm, "alto", "C4 rest:8 D4")
+    _ = ask_and_get(ann, "C4")
+    expect director.delete(psalm).status() == 204
+    expect ann.get("{alto}/edit-list").body == before
+  })
+}
+
 test "a mistake in a part is refused, and the reply says where it is" {
   with_server(() => {
     director = log_in("director")

@@ -146,6 +146,8 @@ pub fn accept(edit state: State, id: Str, accepted: Take) -> Passage {
         == (old state).sung_ms(was.singer) + if was.accepted is none { was.duration_ms } else { 0 }
   }
 
+  claim state.passages.differs_only_at(old state.passages, id)
+
   // It's only refused if there's no such passage, or another has that reference.
   claim if fails {
     (old state).passages.row(id) is none or any other: Text {
@@ -336,20 +338,52 @@ fn current_phrases(state: State, piece: Str) -> PhraseSet {
 // Deletes a piece with its parts, passages and takes.
 pub fn delete_piece(edit state: State, piece: Str) {
   claim every id: Text {
-    state.passages.row(id) is not some(passage) or passage.piece != piece
+    was = (old state).passages.row(id)
+    identical(
+      state.passages.row(id),
+      if was is some(it) and it.piece == piece { none } else { was },
+    )
   }
 
+  claim every key: (Text, Text) {
+    identical(state.parts.row(key), if key.0 == piece { none } else { (old state).parts.row(key) })
+  }
+
+  claim state.pieces.row(piece) is none and state.pieces.differs_only_at(old state.pieces, piece)
+
   _ = state.parts.remove_range(:under(piece))
-  for id in state.passages.all_with_key(it => it.piece, piece).keys() { state.passages.remove(id) }
+  remove_passages(edit state, state.passages.all_with_key(it => it.piece, piece).keys())
   state.pieces.remove(piece)
 }
 
 // Forgets a member who has left, and frees their open passages. Their takes stay with the choir.
 // The library makes this change as that member.
 pub fn remove_singer(edit state: State, edit tx: Tx, _member: Str) {
-  for id in state.passages.all_with_key(it => it.open_for, tx.user_id).keys() {
-    state.passages.remove(id)
+  claim every id: Text {
+    was = (old state).passages.row(id)
+    is_freed = was is some(passage) and passage.is_open_for(tx.user_id)
+    identical(state.passages.row(id), if is_freed { none } else { was })
   }
 
+  claim state.singers.row(tx.user_id) is none
+
+  remove_passages(edit state, state.passages.all_with_key(it => it.open_for, tx.user_id).keys())
   state.singers.remove(tx.user_id)
+}
+
+fn remove_passages(edit state: State, ids: [Text]) {
+  claim every id: Text {
+    identical(state.passages.row(id), if ids.has(id) { none } else { (old state).passages.row(id) })
+  }
+
+  for done, gone in ids {
+    invariant every id: Text {
+      identical(
+        state.passages.row(id),
+        if ids[..done].has(id) { none } else { (old state).passages.row(id) },
+      )
+    }
+
+    state.passages.remove(gone)
+  }
 }
