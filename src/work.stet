@@ -376,14 +376,5 @@ fn remove_passages(edit state: State, ids: [Text]) {
     identical(state.passages.row(id), if ids.has(id) { none } else { (old state).passages.row(id) })
   }
 
-  for done, gone in ids {
-    invariant every id: Text {
-      identical(
-        state.passages.row(id),
-        if ids[..done].has(id) { none } else { (old state).passages.row(id) },
-      )
-    }
-
-    state.passages.remove(gone)
-  }
+  for id in ids { state.passages.remove(id) }
 }
