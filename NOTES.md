@@ -13,6 +13,18 @@
   one piece. So a unison phrase is sung once for all its voices. Two pieces never share a take.
 - **Are F#4 and Gb4 identical? Are "Lord" and "Lord,"?** Assumed not. Music is compared as it's
   written, since asking twice does less harm than using the wrong take.
+- **Is a "_" or "-" a word?** Assumed so. Only a note with no words carries on a syllable. Two runs that
+  are written with "_" after a rest would share a take, whatever their syllables.
+- **May every member see the takes' references?** Assumed so, since they're in the edit lists. A name
+  like "ann-amen.wav" then shows who sang it, despite rule 9. Edit lists could be for the director alone.
+- **May one recording hold several passages?** Assumed not, so that a reference that's pasted twice is
+  caught. A singer who sends one long file needs a reference for each, such as "ann.wav#2".
+- **Should a removed singer be kept out?** They can join again until the server is started with a new
+  `JOIN_CODE`. One singer can also hold all the work, until she withdraws it or removes them.
+- **May the last director leave?** Assumed so. Nobody can then enter music until the server is started
+  with a `DIRECTOR_NAME` that's never been used, and any singer can take her old name.
+- **Is asking for a voice that no piece has an error?** Assumed not. `?voice=alto` gets `no_work` when
+  the part is called "Alto", though an unknown `?piece=` gets 404.
 
 ## Rules that must always hold
 
@@ -29,8 +41,8 @@
 
 ## Other rules
 
-- Work comes from the oldest piece first, then its voices in alphabetical order, then the earliest
-  phrase that fits.
+- Work comes from the oldest piece first, then its voices from A to Z and then a to z, then the
+  earliest phrase that fits.
 - A singer may hold several passages at once. They never expire, but the director can withdraw them.
 - `minutes` is a total, which includes open passages and takes already accepted. To sing more, raise it.
 - A passage that's withdrawn before it has a take gives its time back. Once a take is accepted the time
@@ -44,6 +56,8 @@
 - A piece has one tempo, from 20 to 400. It and the title can't be changed once the piece is added.
 - A reference can be the take of only one passage, in any piece. References are compared exactly.
 - When a singer leaves or is removed, their offer and open passages go, and their accepted takes stay.
+- A request for work that's repeated with its `Idempotency-Key` gets the first reply for a day, even if
+  that passage has since been withdrawn, as by a narrower range.
 - Starting with a new `DIRECTOR_NAME` adds another director. One can leave, but can't be removed.
 - Limits: 1,000 members, 1,000 pieces, 16 parts in a piece, 5,000 notes and rests in a part and 500,000
   in all, and 10,000 minutes in an offer. A note is from octave 0 to 8, and lasts from 1/64 of a beat to

@@ -111,7 +111,8 @@ sent again with the same `Idempotency-Key` header isn't done twice.
   offer and open passages go, and every other passage stays.
 - Looking up a passage by its id succeeds only for its singer or a director. One singer's offer makes no
   difference to another's own offer, the work that they'd be given, a passage that they look up or an
-  edit list (src/privacy.stet).
+  edit list (src/privacy.stet). Others can still see which phrases become requested or free, as when a
+  new offer withdraws a passage, and a take's reference may give away who sang it.
 
 **Where the proofs stop.** They take the store's and the sign-in library's word for what those do, and
 say nothing of a request that panics, which saves nothing. The ones about all of the saved data start
