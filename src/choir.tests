@@ -31,6 +31,16 @@ pub fn add_piece(director: TestClient, title: Str, tempo: Int = 60) -> Text {
 
 pub fn part_body(written: Str) -> Text { json.object().put("notes", notes(written)).finish() }
 
+// A part of one-beat notes and rests, each with any words at all, or with `words` left out.
+pub fn typed_body(typed: [(Text, Text?)]) -> Text {
+  entries = typed.map(((pitch, words)) => {
+    field = if words is some(text) { `,"words":` + json.quote(text) } else { "" }
+    `{"pitch":` + json.quote(pitch) + `,"beats":1` + field + "}"
+  })
+
+  `{"notes":[` + entries.join(",") + "]}"
+}
+
 // Enters a part from shorthand, and returns its path.
 pub fn put_part(director: TestClient, piece: Str, voice: Str, written: Str) -> Text {
   path = "{piece}/parts/{voice}"

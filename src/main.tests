@@ -6,7 +6,7 @@ import server/scenarios { Reply, TestClient, anonymous, becomes_true }
 import server/two_worlds
 import ./choir {
   accept, add_piece, ask, ask_and_get, volunteer, join, log_in, offer, part_body, put_part, sign_up,
-  test_settings,
+  test_settings, typed_body,
 }
 
 with scenarios
@@ -349,6 +349,52 @@ test "correcting a syllable asks again for the run that carries it on" {
     corrected = director.put(alto, shown.replace(`"words":"Glo"`, `"words":"A"`))
     expect corrected.int_at("withdrawn.size") == 1
     _ = ask_and_get(ann, "E4:1::A")
+  })
+}
+
+// Accepts a take with no lead-in, and returns where each clip of the finished track begins in it.
+fn finish_track(director: TestClient, part: Str, passage: Str) -> List<Int> {
+  expect accept(director, passage, "a.wav").status() == 200
+  list = director.get("{part}/edit-list")
+  expect list.json_at("finished") == "true"
+  List.filled_by(list.int_at("clips.size"), clip => list.int_at("clips.{clip}.take_from_ms"))
+}
+
+test "runs that are written with extender marks each keep their own syllable" {
+  with_server(() => {
+    (director, ann) = (log_in("director"), volunteer("ann", "C3", "C6"))
+    music = "C4:1:Glo rest E4:1:_ F4:1:_ rest D4:1:A rest E4:1:_ F4:1:_"
+    alto = put_part(director, add_piece(director, "Hymn"), "alto", music)
+    passage = ask_and_get(ann, "C4:1:Glo rest E4:1::Glo F4 rest D4:1:A rest E4:1::A F4")
+    expect ann.get(passage).int_at("duration_ms") == 9_000
+    expect finish_track(director, alto, passage) == [0, 2_000, 5_000, 7_000]
+  })
+}
+
+test "a run with extender marks is a repeat of the same run without them" {
+  with_server(() => {
+    (director, ann) = (log_in("director"), volunteer("ann", "C3", "C6"))
+    alto = "{add_piece(director, "Hymn")}/parts/alto"
+    with_marks: List<(Text, Text?)> = [("C4", "A"), ("rest", none), ("E4", "-"), ("F4", " _")]
+    without: List<(Text, Text?)> = [("C4", "A"), ("rest", none), ("E4", none), ("F4", none)]
+    expect director.put(alto, typed_body(with_marks + [("rest", none)] + without)).status() == 200
+
+    passage = ask_and_get(ann, "C4:1:A rest E4:1::A F4")
+    expect ann.get(passage).int_at("duration_ms") == 4_000
+    again = ask(ann)
+    expect again.status() == 409 and again.text_at("error") == "no_work"
+    expect finish_track(director, alto, passage) == [0, 2_000, 0, 2_000]
+  })
+}
+
+test "extender marks read back as no words, even on a rest, but a syllable keeps its hyphen" {
+  with_server(() => {
+    director = log_in("director")
+    alto = "{add_piece(director, "Hymn")}/parts/alto"
+    body = typed_body([("C4", "Glo-"), ("D4", "-ri"), ("E4", "—"), ("rest", "_")])
+    expect director.put(alto, body).status() == 200
+    shown = director.get(alto)
+    expect List.filled_by(4, at => shown.text_at("notes.{at}.words")) == ["Glo-", "-ri", "", ""]
   })
 }
 
