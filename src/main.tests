@@ -398,6 +398,49 @@ test "extender marks read back as no words, even on a rest, but a syllable keeps
   })
 }
 
+table Mark   | written: Str {
+  underscore | "_"
+  hyphen     | "-"
+  en_dash    | "–"
+  em_dash    | "—"
+  space      | " "
+}
+
+// Some of these look like marks, or share bytes with one.
+const not_marks: List<Text> = ["A", "é", ".", "~", "\t", "\u{a0}", "−", "―", "…", "＿"]
+
+type Marks = List<Mark> where it.size <= 6
+type NotMark = Int where 0 <= it < 10
+
+// What's typed on a note or a rest: only marks, or marks on each side of something else.
+type Typed = rest(Marks) | held(Marks) | syllable(Marks, NotMark, Marks)
+
+fn written(marks: [Mark]) -> Text { marks.map(mark => copy mark.written).join("") }
+
+test "a part with any extender marks is the same as the part without them" (typed: [Typed; 12]) {
+  var with_marks: List<(Text, Text?)> = [("C4", "Glo")], without = copy with_marks
+  for entry in typed {
+    (pitch, words) = match entry {
+      :rest(marks) => ("rest", written(marks))
+      :held(marks) => ("E4", written(marks))
+      :syllable(before, other, after) => ("E4", written(before) + not_marks[other] + written(after))
+    }
+
+    with_marks.push((pitch, words))
+    without.push((pitch, if entry is :syllable(_, _, _) { some(words) } else { none }))
+  }
+
+  with_server(() => {
+    director = log_in("director")
+    hymn = add_piece(director, "Hymn")
+    expect director.put("{hymn}/parts/marked", typed_body(with_marks)).status() == 200
+    expect director.put("{hymn}/parts/plain", typed_body(without)).status() == 200
+    shown = director.get("{hymn}/parts/marked")
+    expect shown.body == director.get("{hymn}/parts/plain").body
+    for at, (_, words) in without { expect shown.text_at("notes.{at}.words") == (words else "") }
+  })
+}
+
 // ## Tempos
 
 test "a singer's minutes are counted at each piece's own tempo" {

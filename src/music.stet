@@ -136,6 +136,14 @@ pub Sound is FromText {
 // What's sung on one note. It's empty where the last syllable carries on.
 pub type Words = Text where it.size <= 100
 
+// Scores print underscores, hyphens, en dashes or em dashes under a held syllable. By themselves,
+// or with spaces, they're no words.
+pub fn is_wordless(typed: Str) -> Bool { typed.chars.all(c => c is '_' | '-' | '–' | '—' | ' ') }
+
+pub spec fn has_no_extenders(notes: [Note]) -> Bool {
+  every note in notes { note.words.is_empty() or not is_wordless(note.words) }
+}
+
 // A note or a rest. Two are `==` only if their pitches, lengths and words all are. On the first
 // note of a phrase, `carries_on` is any syllable that goes on from before the rest
 // (syllables.stet).

@@ -3,7 +3,7 @@ import json
 import sha256
 import server/saved_state { Tx }
 import server/store
-import ./music { lasts, ms_per_minute, Note, Range, Tempo }
+import ./music { has_no_extenders, lasts, ms_per_minute, Note, Range, Tempo }
 import ./open_time { open_ms }
 import ./passages { Capacity, duration_ms }
 import ./phrases { has_no_repeat, has_phrase, is_cut_from, phrases }
@@ -336,6 +336,13 @@ pub State is saved_state.Stored {
       proved require if soundness.shares_no_take(before) { soundness.shares_no_take(after) }
 
       proved require if soundness.names_syllables(before) { soundness.names_syllables(after) }
+
+      // No part is entered with extender marks for words, though an old one may keep them.
+      proved require every key: (Text, Text) {
+        if parts.row(key) is some(part) and before.parts.row(key) != part {
+          has_no_extenders(part.notes)
+        }
+      }
 
       // A new passage is cut at rests from its part as that stands.
       proved require every id: Text {
