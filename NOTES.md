@@ -13,8 +13,6 @@
   one piece. So a unison phrase is sung once for all its voices. Two pieces never share a take.
 - **Are F#4 and Gb4 identical? Are "Lord" and "Lord,"?** Assumed not. Music is compared as it's
   written, since asking twice does less harm than using the wrong take.
-- **Is a "_" or "-" a word?** Assumed so. Only a note with no words carries on a syllable. Two runs that
-  are written with "_" after a rest would share a take, whatever their syllables.
 - **May every member see the takes' references?** Assumed so, since they're in the edit lists. A name
   like "ann-amen.wav" then shows who sang it, despite rule 9. Edit lists could be for the director alone.
 - **May one recording hold several passages?** Assumed not, so that a reference that's pasted twice is
@@ -38,6 +36,7 @@
 7. Only the director enters music and accepts takes.
 8. Every time is at its piece's tempo, which never changes, and a take is only used in its own piece.
 9. Only a singer and the director are shown that singer's offer, or that a passage is theirs.
+10. A part entered with extender marks is treated just as the same part entered without them.
 
 ## Other rules
 
@@ -51,6 +50,8 @@
   fit the minutes, keeping older ones first.
 - Correcting or deleting a part withdraws the open passages that have a phrase which is no longer in
   the piece. Accepted takes are kept, and used wherever their phrases still match.
+- The extender marks are just the five characters that README.md lists, so a tab, a no-break space or a
+  minus sign is a word. A run of marks alone isn't held to the limit on a note's words.
 - In data from before `carries_on`, a passage that begins part way through a syllable doesn't count for
   its first phrase, which is asked for again. If it's open, the next correction withdraws it.
 - A piece has one tempo, from 20 to 400. It and the title can't be changed once the piece is added.

@@ -47,6 +47,12 @@ one, and write out repeats and verses in full. A *phrase* is the notes from one 
 it goes on after a rest, the service shows it as `carries_on` on the next note, so that the singer
 knows what to sing. It works that out again whenever a part is entered.
 
+**Extender marks.** Words that are only underscores (`_`), hyphens (`-`), en dashes (`–`), em dashes (`—`)
+and spaces are the same as leaving `words` out, on a note or a rest, and are shown back as `""`. Words
+with any other character, such as "Glo-", stay exactly as written. A part that an earlier release saved
+with such marks keeps them as words until it's entered again, and those phrases may then be asked for
+again. So enter it again, since until then runs on different syllables can share a take.
+
 **Voices.** A name goes in a URL percent-encoded, so Tenor/Bass is `Tenor%2FBass`. Case matters.
 
 **Edit lists.** Start with `duration_ms` of silence. For each of the `clips`, cut its `duration_ms` from
@@ -86,12 +92,14 @@ sent again with the same `Idempotency-Key` header isn't done twice.
 - No phrase is in two passages of a piece, or twice in one. No reference is the take of two passages.
 - A phrase that begins part way through a syllable names that syllable, so equal phrases have the same
   syllable on every note.
+- No part is entered with words that are only extender marks.
 - A piece's tempo and title never change, and no part or passage outlasts its piece. Nothing about a
   passage changes but its take.
 - Only a director changes music and takes. Only a singer changes their own range and minutes, and no
   singer changes or withdraws another's passage.
 
 **Proved of the functions that the routes call,** for every input:
+- A part has the pitches, lengths and words that were typed, with no words in place of extender marks.
 - An edit list has each phrase of its part once, as a clip or as missing, and both are in order. It's
   finished exactly when nothing is missing, which is when every sung note is in a clip.
 - Each clip is cut from an accepted take of the same piece, at a place with the same pitches, lengths
@@ -119,11 +127,12 @@ say nothing of a request that panics, which saves nothing. The ones about all of
 from a new server, and nothing goes back over rows that an earlier release saved. These feed the proofs,
 or use their answers, and are only tested:
 - reading pitches and lengths from text, and working out a pitch's height
+- which characters are extender marks
 - that each route passes the request's values to those functions, and writes their answers as JSON
 
 **Checked at every change,** which isn't saved if it breaks one: the limits on pieces, parts and notes,
 which aren't proved. The proved rules about saved data are checked too, on the rows that change, except
-for where a passage is cut and which syllable a phrase names.
+for where a passage is cut, which syllable a phrase names, and extender marks.
 
 **Only tested:** the rest, including the order in which work is given and kept, the longest rest in a
 passage, who's shown the lists of passages and singers, the join code, leaving, requests that arrive

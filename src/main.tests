@@ -398,6 +398,22 @@ test "extender marks read back as no words, even on a rest, but a syllable keeps
   })
 }
 
+test "the limit on words is for syllables, and a rest still can't have one" {
+  with_server(() => {
+    director = log_in("director")
+    alto = "{add_piece(director, "Hymn")}/parts/alto"
+    line = "—".repeat(40)
+    expect director.put(alto, typed_body([("C4", line), ("rest", line)])).status() == 200
+    expect director.get(alto).body == part_body("C4 rest")
+
+    expect director.put(alto, typed_body([("C4", "a".repeat(100))])).status() == 200
+    too_long = director.put(alto, typed_body([("C4", "a" + "_".repeat(100))]))
+    expect too_long.text_at("field") == "notes[0].words"
+    expect director.put(alto, typed_body([("C4", none), ("rest", "a_")])).text_at("field")
+      == "notes[1]"
+  })
+}
+
 table Mark   | written: Str {
   underscore | "_"
   hyphen     | "-"

@@ -152,6 +152,19 @@ pub data Note is Json { pitch: Sound, beats: Beats, words: Words = "", carries_o
 
 pub fn Note.is_sung(self) -> Bool { @pitch is :sung(_) }
 
+type TypedWords = Text where it.size <= 100 or is_wordless(it), "must have at most 100 bytes"
+
+// A note or a rest as the director types it, which may be with extender marks. She may send back a
+// `carries_on` that she was shown, and it's ignored.
+pub data TypedNote { pitch: Sound, beats: Beats, words: TypedWords = "", carries_on: Words? = none }
+  where pitch is :sung(_) or is_wordless(words), "can't be a rest with words"
+
+pub TypedNote is Json
+
+pub fn TypedNote.to_note(self) -> Note {
+  Note { pitch: @pitch, beats: @beats, words: if is_wordless(@words) { "" } else { @words } }
+}
+
 pub fn total_ticks(notes: [Note]) -> Int { notes.sum(note => Int(note.beats.ticks)) }
 
 // `ms` is how long these notes and rests last, rounded up.

@@ -5,7 +5,7 @@ import server/http { Created, Reply, Request, Response, SignedIn, Staff, WithSla
 import server/verbs { Verbs }
 import ./edit_list { EditList }
 import ./music { Note, Tempo }
-import ./state { database, Part, PartNotes, Piece, State, Title, Voice }
+import ./state { database, Part, Piece, State, Title, TypedNotes, Voice }
 import ./work
 
 pub fn add_routes(edit router: http.Router<Text>) {
@@ -64,7 +64,7 @@ fn delete(director: Staff<Text>, request: Request, id: Str) -> Response {
 
 // ## Parts
 
-data NewPart is Json { notes: PartNotes }
+data NewPart is Json { notes: TypedNotes }
 data PartView is Json { notes: List<Note> }
 data ChangedPart is Json { withdrawn: List<Text> }
 
@@ -79,7 +79,7 @@ fn put_part(
   name = error.check_field("voice", Voice.of(voice.text), "must have 1 to 40 bytes")
   database.write(request, director, (state, _) => {
     if not state.pieces.has(id) { fail error.not_found() }
-    state.parts.put((id, name), Part.of(new.notes))
+    state.parts.put((id, name), Part.from_typed(new.notes))
     http.json_of(200, ChangedPart { withdrawn: work.withdraw_outdated(edit state, id) })
   })
 }

@@ -3,7 +3,9 @@ import json
 import sha256
 import server/saved_state { Tx }
 import server/store
-import ./music { has_no_extenders, lasts, ms_per_minute, Note, Range, Tempo }
+import ./music {
+  has_no_extenders, is_wordless, lasts, ms_per_minute, Note, Range, Tempo, TypedNote,
+}
 import ./open_time { open_ms }
 import ./passages { Capacity, duration_ms }
 import ./phrases { has_no_repeat, has_phrase, is_cut_from, phrases }
@@ -30,6 +32,25 @@ pub fn Part.of(entered: PartNotes) -> Part {
   claim never panics  // So every saved part can be upgraded.
 
   Part { notes: marked(entered) }
+}
+
+pub type TypedNotes = List<TypedNote>
+  where it.size <= 5_000, "can't have more than 5,000 notes and rests",
+    it.any(note => note.pitch is :sung(_)), "must have a sung note"
+
+// Extender marks are dropped here and not in `Part.of`, so that an old part keeps matching its
+// takes.
+pub fn Part.from_typed(typed: TypedNotes) -> Part {
+  claim never panics  // So its limits are those of `PartNotes`.
+  claim is_marked(result.notes) and result.notes.size == typed.size
+  claim every at in 0..typed.size {
+    (note, entry) = (result.notes[at], typed[at])
+    note.pitch == entry.pitch
+      and note.beats == entry.beats
+      and if is_wordless(entry.words) { note.words.is_empty() } else { note.words == entry.words }
+  }
+
+  Part.of(typed.map(note => note.to_note()))
 }
 
 // Version 1 was just the notes, without `carries_on`.

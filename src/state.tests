@@ -221,3 +221,8 @@ test "rows from before `carries_on` are marked as far as their own notes tell" {
   expect Passage.upgrade(saved)
     == Passage { ..passage_for("ann", "C4 rest D4:1:Glo rest E4:1::Glo"), accepted }
 }
+
+test "an old part and its passages keep their extender marks, so that they still match" {
+  music = notes("C4:1:Glo rest E4:1:_")
+  expect Part.upgrade(music).notes == music and marked(music) == music
+}
