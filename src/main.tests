@@ -1,8 +1,9 @@
 // These scenes run the real server on a simulated network, disk and clock.
+import json
 import tasks
 import server/access_test { Customer }
 import server/request_search
-import server/scenarios { Reply, TestClient, anonymous, becomes_true }
+import server/scenarios { Reply, TestClient, anonymous, becomes_true, start, wait }
 import server/two_worlds
 import ./choir {
   accept, add_piece, ask, ask_and_get, volunteer, join, log_in, offer, part_body, put_part, sign_up,
@@ -24,6 +25,43 @@ test "joining takes the choir's code" {
     expect join("director", "a guess").status() == 403  // It doesn't show that the name is taken.
     expect sign_up("ann").post("/logout", "").status() == 204
     expect log_in("ann").post("/logout", "").status() == 204
+  })
+}
+
+// Restarts the server with another director, and logs her in.
+fn add_director(name: Str) -> TestClient {
+  start(["DIRECTOR_NAME={name}", "DIRECTOR_PASSWORD={name} password"])
+  log_in(name)
+}
+
+fn leave_as(member: TestClient, password: Str) -> Reply {
+  member.call("DELETE", "/me", json.object().put("password", password).finish())
+}
+
+test "the last director can't leave, but one may while another remains" {
+  with_server(() => {
+    director = log_in("director")
+    refusal = leave_as(director, "director password")
+    expect refusal.status() == 409 and refusal.text_at("error") == "last_director"
+    _ = add_piece(director, "Hymn")
+    expect join("director", "sing unto the Lord").status() == 409
+
+    naomi = add_director("naomi")
+    expect leave_as(director, "director password").status() == 204
+    expect leave_as(naomi, "naomi password").text_at("error") == "last_director"
+  })
+}
+
+test "ten minutes after logging in, leaving takes the member's password" {
+  with_server(() => {
+    (director, ann) = (log_in("director"), sign_up("ann"))
+    wait(11m)
+    for member in [director, ann] {
+      expect member.delete("/me").status() == 403
+      expect leave_as(member, "a wrong guess").text_at("error") == "bad_password"
+    }
+
+    expect leave_as(ann, "ann password").status() == 204
   })
 }
 
