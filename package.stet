@@ -8,3 +8,5 @@ limits src/main.stet
   may edit ($DATA or data) including $MORE_DATA
   // This would leave a route out of the proofs of the rules.
   nobody may use saved_state.Tx.skip_proof
+  // This skips the rules, so it would let the last director leave.
+  nobody may use members.delete_account

@@ -52,6 +52,27 @@ test "the last director can't leave, but one may while another remains" {
   })
 }
 
+test "however the directors try to go, and even all at once, exactly one stays" {
+  with_server(() => {
+    var directors: List<TestClient> = [log_in("director")]
+    for name in ["naomi", "orpah"].first_items(each(0..3)) { directors.push(add_director(name)) }
+
+    ann = sign_up("ann")
+    everyone = directors[0].get("/singers")
+    for at in 0..directors.size {
+      account = "/singers/{everyone.text_at("singers.{at}.id")}"
+      for member in directors + [ann] { expect member.delete(account).status() == 403 }
+    }
+
+    // A singer doesn't count as another director, and isn't kept from leaving.
+    replies = simulate(only: [], () => tasks.map(directors + [ann], member => member.delete("/me")))
+    expect replies.count(reply => reply.status() == 204) == directors.size
+    stayed =
+      replies.find_where(reply => reply.contains("last_director")) else panic("all have left")
+    _ = add_piece(directors[stayed], "Hymn")
+  })
+}
+
 test "ten minutes after logging in, leaving takes the member's password" {
   with_server(() => {
     (director, ann) = (log_in("director"), sign_up("ann"))

@@ -1,5 +1,8 @@
-// A short way for tests to write music.
+// A short way for tests to write music, and to make a change as the director.
+import server/members
+import server/saved_state { Tx }
 import ./music { Beats, Note, Pitch, Range, Sound }
+import ./state { database, director_role }
 
 // Reads notes such as "C4:2:Glo D4 rest:1/2". Each is a pitch, its beats (1 if they're left out),
 // its words, and any syllable that it carries on, as in "E4:1::Glo".
@@ -19,4 +22,12 @@ pub fn pitch(written: Str) -> Pitch { Pitch.read(written) else panic("bad pitch"
 
 pub fn range(lowest: Str, highest: Str) -> Range {
   Range { lowest: pitch(lowest), highest: pitch(highest) }
+}
+
+// A change by the director, in a choir that has her account.
+pub fn director_tx() -> Tx {
+  var tx = saved_state.fake_tx("director", Moment.epoch(), role: director_role)
+  account = members.add_account(edit tx, "director", members.no_password(), database)
+  members.set_role(edit tx, account.id, director_role, members.allowed_by_app(), database)
+  tx
 }

@@ -1,6 +1,7 @@
 // The stored data, and the rules that every change to it has to pass.
 import json
 import sha256
+import server/members { Members }
 import server/saved_state { Tx }
 import server/store
 import ./music {
@@ -233,6 +234,12 @@ pub State is saved_state.Stored {
     State { pieces, parts, singers, passages } = after
     is_director = tx.role >= director_role
 
+    // Only a director's own change can remove one. Singers aren't held to this, since old data may
+    // have no director.
+    if is_director {
+      tx.guard_rule("the choir keeps a director", has_director(tx.members))
+    }
+
     has_same_music = pieces.all_changes(before.pieces, (_, _, _) => false)
       and parts.all_changes(before.parts, (_, _, _) => false)
     kept_music = tx.keeps_rule("only the director enters music", is_director or has_same_music)
@@ -373,6 +380,10 @@ pub State is saved_state.Stored {
       }
     }
   }
+}
+
+pub fn has_director(choir: Members) -> Bool {
+  choir.list().items.any(member => member.role >= director_role and not member.disabled)
 }
 
 fn State.fits_offer(self, member: Str) -> Bool {

@@ -1,6 +1,6 @@
 // These tests break each rule in `State.rules` on purpose. The routes never do, so nothing else
 // would notice if a rule were weakened or removed.
-import ./shorthand { notes, range }
+import ./shorthand { director_tx, notes, range }
 import ./work
 
 fn sample_state() -> State {
@@ -22,8 +22,13 @@ fn sample_state() -> State {
 // Returns the name of the rule that refuses this edit, or "" if none does.
 fn broken_rule(user_id: Str, make_edit: fn(edit State)) -> Text {
   before = sample_state()
-  role = if user_id == "director" { director_role } else { 0 }
-  var after = copy before, tx = saved_state.fake_tx(user_id, Moment.epoch(), role: role)
+  var after = copy before
+  var tx = if user_id == "director" {
+    director_tx()
+  } else {
+    saved_state.fake_tx(user_id, Moment.epoch())
+  }
+
   make_edit(edit after)
   saved_state.run_rules(before, after, edit tx)
   if tx.broken_rule is some(rule) { "{rule.text()}" } else { "" }
@@ -35,6 +40,20 @@ test "only the director enters music" {
     == "only the director enters music"
   expect broken_rule("ann", state => state.parts.put(("hymn", "alto"), Part.of(notes("G4"))))
     == "only the director enters music"
+}
+
+test "the choir keeps a director" {
+  var tx = director_tx()
+  (id, anyone) = (copy tx.members.list().items[0].id, members.allowed_by_app())
+  _ = members.add_account(edit tx, "ann", members.no_password(), database)
+  match each(0..3) {
+    0 => members.remove_account(edit tx, id, anyone, database)
+    1 => members.set_role(edit tx, id, 0, anyone, database)
+    else => members.disable(edit tx, id, anyone, database)
+  }
+
+  saved_state.run_rules(State {}, State {}, edit tx)
+  expect tx.broken_rule.map(rule => "{rule.text()}") == "the choir keeps a director"
 }
 
 test "only a singer changes their offer" {

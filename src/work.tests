@@ -1,8 +1,8 @@
 // A choir does generated things in a generated order, and the rules are checked after each.
 import server/saved_state
 import ./edit_list { EditList }
-import ./shorthand { notes, range }
-import ./state { director_role, Part, Piece }
+import ./shorthand { director_tx, notes, range }
+import ./state { Part, Piece }
 
 // There are few of each, so that phrases repeat and steps collide. Most differ from the first in
 // only a pitch, a length or a word. The last carries on whichever word came before it.
@@ -91,7 +91,7 @@ fn Step.tx(self) -> Tx {
   match self {
     :offer(singer, _, _, _) | :leave(singer) | :ask(singer, _) =>
       saved_state.fake_tx("{singer}", Moment.epoch())
-    else => saved_state.fake_tx("director", Moment.epoch(), role: director_role)
+    else => director_tx()
   }
 }
 
