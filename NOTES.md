@@ -19,8 +19,6 @@
   caught. A singer who sends one long file needs a reference for each, such as "ann.wav#2".
 - **Should a removed singer be kept out?** They can join again until the server is started with a new
   `JOIN_CODE`. One singer can also hold all the work, until she withdraws it or removes them.
-- **May the last director leave?** Assumed so. Nobody can then enter music until the server is started
-  with a `DIRECTOR_NAME` that's never been used, and any singer can take her old name.
 - **Is asking for a voice that no piece has an error?** Assumed not. `?voice=alto` gets `no_work` when
   the part is called "Alto", though an unknown `?piece=` gets 404.
 
@@ -37,6 +35,7 @@
 8. Every time is at its piece's tempo, which never changes, and a take is only used in its own piece.
 9. Only a singer and the director are shown that singer's offer, or that a passage is theirs.
 10. A part entered with extender marks is treated just as the same part entered without them.
+11. The choir's last director can never leave.
 
 ## Other rules
 
@@ -59,7 +58,8 @@
 - When a singer leaves or is removed, their offer and open passages go, and their accepted takes stay.
 - A request for work that's repeated with its `Idempotency-Key` gets the first reply for a day, even if
   that passage has since been withdrawn, as by a narrower range.
-- Starting with a new `DIRECTOR_NAME` adds another director. One can leave, but can't be removed.
+- Starting with a new `DIRECTOR_NAME` adds another director. One can leave while another remains, but
+  can't be removed. Her password is checked before she's told that she's the last.
 - Limits: 1,000 members, 1,000 pieces, 16 parts in a piece, 5,000 notes and rests in a part and 500,000
   in all, and 10,000 minutes in an offer. A note is from octave 0 to 8, and lasts from 1/64 of a beat to
   1,000 beats, in whole 20,160ths. A title has up to 200 bytes, a voice's name 40, a note's words 100

@@ -65,7 +65,7 @@ positions in the part, counted from 0, up to but not including `to`. Until the l
 | Route | Who | What |
 |-|-|-|
 | `POST /join`, `POST /login` | anyone | Returns a `token`, to send as a bearer token |
-| `POST /logout`, `DELETE /me` | member | Leaving needs `{"password": …}`, ten minutes after logging in |
+| `POST /logout`, `DELETE /me` | member | Leaving needs `{"password": …}`, ten minutes after logging in. The last director gets 409 `last_director` |
 | `PUT /me/offer`, `GET /me/offer` | member | A range and minutes. The reply to a PUT lists any passages `withdrawn` |
 | `POST /passages` | member | Asks for work, with `?piece=` or `?voice=` if wanted. 409 `no_work` if nothing fits |
 | `GET /passages`, `GET /passages/:id` | member | Their own, or all for the director. The list takes `?open=true`, `?limit=`, and its `next` as `?from=` |
@@ -131,7 +131,7 @@ or use their answers, and are only tested:
 - that each route passes the request's values to those functions, and writes their answers as JSON
 
 **Checked at every change,** which isn't saved if it breaks one: the limits on pieces, parts and notes,
-which aren't proved. The proved rules about saved data are checked too, on the rows that change, except
+and that the choir keeps a director, which aren't proved. The proved rules about saved data are checked too, on the rows that change, except
 for where a passage is cut, which syllable a phrase names, and extender marks.
 
 **Only tested:** the rest, including the order in which work is given and kept, the longest rest in a

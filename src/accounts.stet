@@ -9,7 +9,7 @@ import server/http { Anyone, NoLimit, Request, Response, SignedIn, Staff }
 import server/members
 import server/rate
 import server/verbs { Verbs }
-import ./state { database }
+import ./state { database, director_role, has_director }
 import ./work
 
 pub fn add_routes(edit router: http.Router<Text>) {
@@ -66,7 +66,18 @@ fn log_out(caller: SignedIn<Text>, request: Request) -> Response {
 // Ten minutes after logging in, a member has to send their password to do this.
 fn leave(caller: SignedIn<Text>, request: Request) -> Response {
   password = account.password_if_sent(request)
-  members.delete_account(request, caller, password, database, password_grace: 600s)
+  members.confirm_caller(request, caller, password, database, grace: 600s)
+
+  // This is one change, so two directors who leave at once can't each count on the other.
+  database.write(request, caller, (_, tx) => {
+    is_director = tx.role >= director_role
+    members.remove_account(edit tx, copy tx.user_id, members.as_self(), database)
+    if is_director and not has_director(tx.members) {
+      fail error.conflict("the choir's last director can't leave", code: "last_director")
+    }
+
+    http.empty(204)
+  })
 }
 
 fn remove(director: Staff<Text>, request: Request, id: Str) -> Response {
