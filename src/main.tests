@@ -241,6 +241,69 @@ test "a singer may ask for one piece or one voice" {
   })
 }
 
+// Asks for work, and returns the passage's voice, or else the refusal's status and code.
+fn ask_for(singer: TestClient, query: Str) -> Text {
+  reply = singer.post("/passages?{query}", "")
+  if reply.status() == 201 { return reply.text_at("voice") }
+  "{reply.status()} {reply.text_at("error")}"
+}
+
+test "a voice is asked for in any capitals, and one that no piece has isn't found" {
+  with_server(() => {
+    (director, ann) = (log_in("director"), volunteer("ann", "C3", "C6"))
+    hymn = add_piece(director, "Hymn")
+    _ = put_part(director, hymn, "Tenor", "C4:1:t")
+    _ = put_part(director, hymn, "alto", "C4:1:a")
+    expect ask_for(ann, "voice=TENOR") == "Tenor"
+    expect ask_for(ann, "voice=tenor") == "409 no_work"
+    expect ask_for(ann, "voice=tenner") == "404 no_such_voice"
+    expect ask_for(ann, "voice=") == "alto"
+  })
+}
+
+test "a voice's name has to match exactly, but for the case of A to Z" {
+  with_server(() => {
+    (director, ann) = (log_in("director"), volunteer("ann", "C3", "C6"))
+    _ = put_part(director, add_piece(director, "Hymn"), "T%C3%A9nor%5B", "C4")
+    for other in ["T%C3%89NOR%5B", "Tenor%5B", "T%C3%A9nor%7B", "T%C3%A9nor", "T%C3%A9nor%5B%20"] {
+      expect ask_for(ann, "voice={other}") == "404 no_such_voice"
+    }
+
+    expect ask_for(ann, "voice=t%C3%A9NOR%5B") == "Ténor["
+  })
+}
+
+test "a voice is only looked for in the piece that's named, after the piece and before the offer" {
+  with_server(() => {
+    (director, ann) = (log_in("director"), volunteer("ann", "C3", "C6"))
+    expect ask_for(ann, "voice=bass") == "404 no_such_voice"
+    expect ask_for(ann, "voice=") == "409 no_work"
+
+    hymn = add_piece(director, "Hymn")
+    _ = put_part(director, hymn, "alto", "C4:1:a")
+    _ = put_part(director, add_piece(director, "Psalm"), "Bass", "C3:1:b")
+    in_hymn = "piece={hymn.trim_prefix("/pieces/")}"
+    for singer in [ann, director] {
+      expect ask_for(singer, "voice=bass&piece=unknown") == "404 not_found"
+      expect ask_for(singer, "voice=bass&{in_hymn}") == "404 no_such_voice"
+    }
+
+    expect ask_for(director, "voice=bass") == "409 no_offer"
+    expect ask_for(ann, "voice=bass") == "Bass"
+  })
+}
+
+test "two voices that differ only in case are two parts, and asking for one covers both" {
+  with_server(() => {
+    (director, ann) = (log_in("director"), volunteer("ann", "C3", "C6"))
+    hymn = add_piece(director, "Hymn")
+    _ = put_part(director, hymn, "alto", "C4:1:a")
+    _ = put_part(director, hymn, "Alto", "D4:1:b")
+    expect ann.get("{hymn}/parts/ALTO").status() == 404
+    expect List.filled_by(3, _ => ask_for(ann, "voice=alto")) == ["Alto", "alto", "409 no_work"]
+  })
+}
+
 test "singers who ask at the same time never get the same music, or more than they offered" {
   with_server(() => {
     (director, ann, bo) = (log_in("director"), sign_up("ann"), sign_up("bo"))
