@@ -30,15 +30,18 @@ pub type Question =
   | passage(id: Text)
   | edit_list(piece: Text, voice: Text)
 
-type Answer = offer(OfferView?) | passage(Passage?) | edit_list(EditList?) | refused(error.Error)
+type Answer =
+  | offer(OfferView?)
+  | passage(Passage)
+  | edit_list(EditList?)
+  | turned_away(work.Refusal)
+  | refused(error.Error)
 
 fn answer(state: State, viewer: Viewer, question: Question) -> Answer {
   match question {
     :own_offer => :offer(singers.view(state, viewer.id))
-    :work(preference, now) => {
-      capacity = state.capacity(viewer.id) else return :passage(none)
-      :passage(work.next_passage(state, viewer.id, capacity, preference, now))
-    }
+    :work(preference, now) =>
+      :passage(work.find(state, viewer.id, preference, now) catch why { return :turned_away(why) })
     :passage(id) =>
       :passage(access.passage(state, viewer, id) catch refusal { return :refused(refusal) })
     :edit_list(piece, voice) => :edit_list(edit_list.of_part(state, piece, voice))

@@ -54,16 +54,20 @@ fn view(state: State, id: Str, passage: Passage) -> PassageView {
 
 data Asking is http.Query { piece: Text? = none, voice: Text? = none }
 
+fn explain(refusal: work.Refusal) -> error.Error {
+  match refusal {
+    :no_such_piece => error.not_found()
+    :no_such_voice => error.new(404, "there's no part for that voice", code: "no_such_voice")
+    :no_offer => error.conflict("give your range and minutes first", code: "no_offer")
+    :no_work => error.conflict("nothing that's left fits your range and minutes", code: "no_work")
+  }
+}
+
 // The passage is chosen and saved in one change, so two singers can't both be given it.
 fn ask_for_work(caller: SignedIn<Text>, request: Request, asking: Asking) -> Response {
   preference = work.Preference { piece: asking.piece, voice: asking.voice }
   database.write(request, caller, (state, tx) => {
-    if asking.piece is some(piece) and not state.pieces.has(piece) { fail error.not_found() }
-    capacity = state.capacity(tx.user_id)
-      else fail error.conflict("give your range and minutes first", code: "no_offer")
-    passage = work.next_passage(state, tx.user_id, capacity, preference, tx.now)
-      else fail error.conflict("nothing that's left fits your range and minutes", code: "no_work")
-
+    passage = work.find(state, tx.user_id, preference, tx.now) catch why { fail explain(why) }
     id = tx.new_id()
     state.passages.insert(id, passage)
     Created(view(state, id, passage)).respond()

@@ -29,6 +29,57 @@ spec fn has_no_work(
 
 spec fn is_wanted(wanted: Text?, name: Str) -> Bool { wanted is not some(only) or name == only }
 
+spec fn is_wanted_voice(wanted: Text?, name: Str) -> Bool {
+  wanted is not some(only) or name.equals_no_case_ascii(only)
+}
+
+// None of the parts that were asked for has work for the singer.
+spec fn is_exhausted(state: State, preference: Preference, capacity: Capacity) -> Bool {
+  every id: Text {
+    every voice: Text {
+      if is_wanted(preference.piece, id)
+          and is_wanted_voice(preference.voice, voice)
+          and state.pieces.row(id) is some(piece)
+          and state.parts.row((id, voice)) is some(part) {
+        has_no_work(state, id, part.notes, piece.tempo, capacity)
+      }
+    }
+  }
+}
+
+spec fn lacks_piece(state: State, preference: Preference) -> Bool {
+  preference.piece is some(id) and state.pieces.row(id) is none
+}
+
+spec fn lacks_voice(state: State, preference: Preference) -> Bool {
+  preference.voice is not none and every key: (Text, Text) {
+    if is_wanted(preference.piece, key.0) and is_wanted_voice(preference.voice, key.1) {
+      state.parts.row(key) is none
+    }
+  }
+}
+
+pub type Refusal = no_such_piece | no_such_voice | no_offer | no_work
+
+// Returns the passage for a singer who asks for work, or fails with the reason that there's none.
+pub fn find(state: State, singer: Str, preference: Preference, now: Moment) -> Passage {
+  claim if lacks_piece(state, preference) {
+    fails Refusal.no_such_piece
+  } else if lacks_voice(state, preference) {
+    fails Refusal.no_such_voice
+  } else if state.capacity(singer) is not some(capacity) {
+    fails Refusal.no_offer
+  } else if succeeds {
+    is_wanted(preference.piece, result.piece) and is_wanted_voice(preference.voice, result.voice)
+  } else {
+    fails Refusal.no_work and is_exhausted(state, preference, capacity)
+  }
+
+  if preference.piece is some(piece) and not state.pieces.has(piece) { fail Refusal.no_such_piece }
+  capacity = state.capacity(singer) else fail Refusal.no_offer
+  next_passage(state, singer, capacity, preference, now) else fail Refusal.no_work
+}
+
 // Returns the next passage for a singer, from the oldest piece that has one for them.
 pub fn next_passage(
   state: State,
@@ -41,7 +92,7 @@ pub fn next_passage(
     passage.singer == singer
       and passage.accepted is none
       and is_wanted(preference.piece, passage.piece)
-      and is_wanted(preference.voice, passage.voice)
+      and is_wanted_voice(preference.voice, passage.voice)
       and state.is_from_score(passage)
       and state.is_unrequested(passage.piece, passage.notes)
       and is_within(passage.notes, capacity.range)
@@ -49,18 +100,7 @@ pub fn next_passage(
   }
 
   // A singer is only turned away if none of the parts that they asked for has work for them.
-  claim if result is none {
-    every id: Text {
-      every voice: Text {
-        if is_wanted(preference.piece, id)
-            and is_wanted(preference.voice, voice)
-            and state.pieces.row(id) is some(piece)
-            and state.parts.row((id, voice)) is some(part) {
-          has_no_work(state, id, part.notes, piece.tempo, capacity)
-        }
-      }
-    }
-  }
+  claim if result is none { is_exhausted(state, preference, capacity) }
 
   for row in state.pieces.all() {
     (piece, tempo) = (row.key(), row.value().tempo)
@@ -82,7 +122,7 @@ fn next_in_piece(
   only_voice: Text?,
 ) -> (Text, List<Note>)? {
   claim if result is some((voice, notes)) {
-    is_wanted(only_voice, voice)
+    is_wanted_voice(only_voice, voice)
       and state.parts.row((piece, voice)) is some(part)
       and is_cut_from(part.notes, notes)
       and state.is_unrequested(piece, notes)
@@ -91,7 +131,7 @@ fn next_in_piece(
 
   claim if result is none {
     every voice: Text {
-      if is_wanted(only_voice, voice) and state.parts.row((piece, voice)) is some(part) {
+      if is_wanted_voice(only_voice, voice) and state.parts.row((piece, voice)) is some(part) {
         has_no_work(state, piece, part.notes, tempo, capacity)
       }
     }
@@ -100,7 +140,7 @@ fn next_in_piece(
   requested = requested_phrases(state, piece)
   for row in state.parts.all().under(piece) {
     invariant every voice: Text {
-      if is_wanted(only_voice, voice)
+      if is_wanted_voice(only_voice, voice)
           and state.parts.row((piece, voice)) is some(part)
           and not _rest.rows_left().has((piece, voice)) {
         has_no_work(state, piece, part.notes, tempo, capacity)
