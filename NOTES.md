@@ -19,8 +19,6 @@
   caught. A singer who sends one long file needs a reference for each, such as "ann.wav#2".
 - **Should a removed singer be kept out?** They can join again until the server is started with a new
   `JOIN_CODE`. One singer can also hold all the work, until she withdraws it or removes them.
-- **Is asking for a voice that no piece has an error?** Assumed not. `?voice=alto` gets `no_work` when
-  the part is called "Alto", though an unknown `?piece=` gets 404.
 
 ## Rules that must always hold
 
@@ -36,6 +34,8 @@
 9. Only a singer and the director are shown that singer's offer, or that a passage is theirs.
 10. A part entered with extender marks is treated just as the same part entered without them.
 11. The choir's last director can never leave.
+12. A singer who asks for a voice, in any capitals, gets `no_work` only if that voice exists and
+    nothing left in it fits.
 
 ## Other rules
 

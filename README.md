@@ -53,7 +53,11 @@ with any other character, such as "Glo-", stay exactly as written. A part that a
 with such marks keeps them as words until it's entered again, and those phrases may then be asked for
 again. So enter it again, since until then runs on different syllables can share a take.
 
-**Voices.** A name goes in a URL percent-encoded, so Tenor/Bass is `Tenor%2FBass`. Case matters.
+**Voices.** A name goes in a URL percent-encoded, so Tenor/Bass is `Tenor%2FBass`. In a path it's
+exact, so "Alto" and "alto" can be two parts. `?voice=` ignores the case of A to Z, and so covers both.
+An empty one means any voice. A request for work is refused for the first of these that applies: 404
+`not_found` for an unknown `?piece=`, 404 `no_such_voice` if that piece, or else every piece, lacks the
+voice, 409 `no_offer`, and 409 `no_work`.
 
 **Edit lists.** Start with `duration_ms` of silence. For each of the `clips`, cut its `duration_ms` from
 the recording at `reference`, starting at `take_from_ms`, and put that at `at_ms`. Its `notes` are
@@ -107,8 +111,9 @@ sent again with the same `Idempotency-Key` header isn't done twice.
   passage of the piece, and it comes with the narrowest range that has its notes.
 - The times of the clips, the missing phrases and the whole track are right to the millisecond, at the
   piece's tempo.
-- Work comes from the piece and voice that were asked for. A singer with an offer is only turned away if
-  no unrequested phrase there fits their range and their time. The passage that's chosen from a part is
+- Work comes from the piece and voice that were asked for, in any capitals. Each refusal gives the first
+  reason that's true, so a singer only gets `no_work` if any piece and voice that they named exist, and no
+  unrequested phrase there fits their range and their time. The passage that's chosen from a part is
   one phrase, or lasts a minute at most.
 - A take is only refused if there's no such passage, or another has its reference. Accepting it
   changes no other passage.

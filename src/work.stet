@@ -8,7 +8,7 @@ import ./phrases { add_phrases, has_phrase, is_cut_from, is_phrase, phrases, Phr
 import ./soundness
 import ./state { Minutes, Passage, Singer, State, Take }
 
-// A singer may ask for one piece, one voice or both.
+// A singer may ask for one piece, one voice or both. The voice may be in any capitals.
 pub data Preference { piece: Text? = none, voice: Text? = none }
 
 // Each phrase of the part has been requested already, or doesn't fit the singer.
@@ -76,8 +76,23 @@ pub fn find(state: State, singer: Str, preference: Preference, now: Moment) -> P
   }
 
   if preference.piece is some(piece) and not state.pieces.has(piece) { fail Refusal.no_such_piece }
+  if not has_voice(state, preference) { fail Refusal.no_such_voice }
   capacity = state.capacity(singer) else fail Refusal.no_offer
   next_passage(state, singer, capacity, preference, now) else fail Refusal.no_work
+}
+
+// Whether a piece that was asked for has the voice. It's true if any voice will do.
+fn has_voice(state: State, preference: Preference) -> Bool {
+  claim result == not lacks_voice(state, preference)
+
+  wanted = preference.voice else return true
+  for row in state.parts.all() {
+    (piece, voice) = row.key()
+    if preference.piece is some(only) and piece != only { continue }
+    if voice.equals_no_case_ascii(wanted) { return true }
+  }
+
+  false
 }
 
 // Returns the next passage for a singer, from the oldest piece that has one for them.
@@ -148,7 +163,7 @@ fn next_in_piece(
     }
 
     (voice, part) = (row.key().1, row.value().notes)
-    if only_voice is some(wanted) and voice != wanted { continue }
+    if only_voice is some(wanted) and not voice.equals_no_case_ascii(wanted) { continue }
     span = choose(part, tempo, capacity, requested) else continue
     return (copy voice, copy span.notes_in(part))
   }
