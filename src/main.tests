@@ -304,6 +304,17 @@ test "two voices that differ only in case are two parts, and asking for one cove
   })
 }
 
+test "work comes in the alphabetical order of the voices, though they're listed capitals first" {
+  with_server(() => {
+    (director, ann) = (log_in("director"), volunteer("ann", "C3", "C6"))
+    hymn = add_piece(director, "Hymn")
+    _ = put_part(director, hymn, "Tenor", "C4:1:t")
+    _ = put_part(director, hymn, "alto", "C4:1:a")
+    expect List.filled_by(2, _ => ask(ann).text_at("voice")) == ["alto", "Tenor"]
+    expect ann.get(hymn).json_at("voices") == `["Tenor","alto"]`
+  })
+}
+
 test "singers who ask at the same time never get the same music, or more than they offered" {
   with_server(() => {
     (director, ann, bo) = (log_in("director"), sign_up("ann"), sign_up("bo"))
