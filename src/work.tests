@@ -242,3 +242,41 @@ test "the rules hold at every step, and the tracks can always be finished" (step
   for id in choir.state.passages.all().keys() { choir.record(id) }
   expect choir.check_tracks()
 }
+
+// ## The order of work
+
+// Each character, and its place in the alphabet. "_" comes between the capitals and the small
+// letters in ASCII, and only A to Z have another case.
+table Character   | written: Str | place: Int {
+  space           | " "          | 0
+  underscore      | "_"          | 1
+  capital_a       | "A"          | 2
+  small_a         | "a"          | 2
+  capital_z       | "Z"          | 3
+  small_z         | "z"          | 3
+  capital_e_acute | "É"          | 4
+  small_e_acute   | "é"          | 5
+}
+
+type Name = List<Character> where 1 <= it.size <= 3
+
+fn spelled(name: Name) -> Text { name.map(it => copy it.written).join("") }
+
+test "work comes by piece, and then by voice as if in lower case" (names: [Name; 8]) {
+  var choir = Choir {}, expected = List<(Text, Text)>()
+  for piece in 0..2 {
+    choir.take_step(:add_piece(piece, 60))
+    voices = Set.of(names[piece * 2..]).keys()
+    for at, name in voices {
+      choir.state.parts.put(("{piece}", spelled(name)), Part.of(notes("C4:1:{at}")))
+    }
+
+    for name in voices.sorted_by(it => (it.map(letter => letter.place), spelled(it))) {
+      expected.push(("{piece}", spelled(name)))
+    }
+  }
+
+  choir.take_step(:offer(0, 0, 2, 2))
+  while choir.ask("0", Preference {}) {}
+  expect choir.state.passages.all().values().map(it => (copy it.piece, copy it.voice)) == expected
+}
