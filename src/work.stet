@@ -153,22 +153,27 @@ fn next_in_piece(
   }
 
   requested = requested_phrases(state, piece)
-  for row in state.parts.all().under(piece) {
-    invariant every voice: Text {
-      if is_wanted_voice(only_voice, voice)
-          and state.parts.row((piece, voice)) is some(part)
-          and not _rest.rows_left().has((piece, voice)) {
-        has_no_work(state, piece, part.notes, tempo, capacity)
-      }
-    }
-
-    (voice, part) = (row.key().1, row.value().notes)
+  for voice in voices_in_order(state, piece) {
     if only_voice is some(wanted) and not voice.equals_no_case_ascii(wanted) { continue }
-    span = choose(part, tempo, capacity, requested) else continue
-    return (copy voice, copy span.notes_in(part))
+    found = state.parts.read((piece, voice), part => {
+      choose(part.notes, tempo, capacity, requested).map(span => copy span.notes_in(part.notes))
+    })
+
+    if found is some(some(notes)) { return (copy voice, copy notes) }
   }
 
   none
+}
+
+// A piece's voices, ordered as if A to Z were lower case. The sort is stable, so a tie keeps the
+// table's order, which has capitals first.
+fn voices_in_order(state: State, piece: Str) -> List<Text> {
+  claim every voice: Text {
+    result.has(voice) == (state.parts.row((piece, voice)) is not none)
+  }
+
+  voices = state.parts.all().under(piece).keys().map(((_, voice)) => copy voice)
+  voices.sorted_by(voice => voice.lower_ascii())
 }
 
 fn requested_phrases(state: State, piece: Str) -> PhraseSet {
