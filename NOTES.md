@@ -2,23 +2,7 @@
 
 ## Open questions
 
-- **Is one server for one choir?** Assumed so. It has one director, and singers join with a code that
-  she gives them.
-- **What do a singer's minutes count?** Assumed: the length of the music, with the rests inside a
-  passage. Time for learning it, or for second tries, isn't added.
-- **What is comfortable?** Assumed: up to a minute of music, with no rest of over four beats. A longer
-  stretch with no rest can't be cut, so it's asked for whole, of someone who has the minutes. A hymn
-  that's printed without rests needs its breaths entered as short rests.
-- **How far does "repeated music" reach?** Assumed: whole phrases, from rest to rest, in any voice of
-  one piece. So a unison phrase is sung once for all its voices. Two pieces never share a take.
-- **Are F#4 and Gb4 identical? Are "Lord" and "Lord,"?** Assumed not. Music is compared as it's
-  written, since asking twice does less harm than using the wrong take.
-- **May every member see the takes' references?** Assumed so, since they're in the edit lists. A name
-  like "ann-amen.wav" then shows who sang it, despite rule 9. Edit lists could be for the director alone.
-- **May one recording hold several passages?** Assumed not, so that a reference that's pasted twice is
-  caught. A singer who sends one long file needs a reference for each, such as "ann.wav#2".
-- **Should a removed singer be kept out?** They can join again until the server is started with a new
-  `JOIN_CODE`. One singer can also hold all the work, until she withdraws it or removes them.
+None.
 
 ## Rules that must always hold
 
@@ -39,6 +23,27 @@
 
 ## Other rules
 
+The owner has settled these:
+- One server is for one choir. It starts with one director, and singers join with a code that she gives
+  them.
+- A singer's minutes count the length of the music, with the rests inside a passage. Time for learning
+  it, or for second tries, isn't added.
+- A comfortable passage is up to a minute of music, with no rest of over four beats. A longer stretch
+  with no rest can't be cut, so it's asked for whole, of someone who has the minutes. A hymn that's
+  printed without rests needs its breaths entered as short rests.
+- "Repeated music" is whole phrases, from rest to rest, in any voice of one piece. So a unison phrase is
+  sung once for all its voices. Two pieces never share a take.
+- Music is compared as it's written, so F#4 isn't Gb4, and "Lord" isn't "Lord,".
+- Every member may see edit lists and their references, even if a name like "ann-amen.wav" shows who
+  sang it. The director chooses those names, and the choir hears the takes anyway.
+- A reference serves one passage, in any piece, and references are compared exactly. A singer who sends
+  one long file needs a reference for each passage, such as "ann.wav#2".
+- A removed singer may rejoin until the server is started with a new `JOIN_CODE`. One singer may hold all
+  the work, until the director withdraws it or removes them.
+- A request that's repeated with its `Idempotency-Key` gets its first reply for a day, even if that
+  passage has since been withdrawn, as by a narrower range.
+
+And the rest:
 - Work comes from the oldest piece first, then its voices in order as if A to Z were lower case, with
   capitals first in a tie, then the earliest phrase that fits. Lists of voices have A to Z before a to z.
 - A singer may hold several passages at once. They never expire, but the director can withdraw them.
@@ -54,10 +59,7 @@
 - In data from before `carries_on`, a passage that begins part way through a syllable doesn't count for
   its first phrase, which is asked for again. If it's open, the next correction withdraws it.
 - A piece has one tempo, from 20 to 400. It and the title can't be changed once the piece is added.
-- A reference can be the take of only one passage, in any piece. References are compared exactly.
 - When a singer leaves or is removed, their offer and open passages go, and their accepted takes stay.
-- A request for work that's repeated with its `Idempotency-Key` gets the first reply for a day, even if
-  that passage has since been withdrawn, as by a narrower range.
 - Starting with a new `DIRECTOR_NAME` adds another director. One can leave while another remains, but
   can't be removed. Her password is checked before she's told that she's the last.
 - Limits: 1,000 members, 1,000 pieces, 16 parts in a piece, 5,000 notes and rests in a part and 500,000
