@@ -112,8 +112,8 @@ sent again with the same `Idempotency-Key` header isn't done twice.
 - The times of the clips, the missing phrases and the whole track are right to the millisecond, at the
   piece's tempo.
 - Work comes from the piece and voice that were asked for, in any capitals. Each refusal gives the first
-  reason that's true, so a singer only gets `no_work` if any piece and voice that they named exist, and no
-  unrequested phrase there fits their range and their time. The passage that's chosen from a part is
+  reason that's true, so a singer only gets `no_work` if the piece or voice that they named exists, and
+  no unrequested phrase there fits their range and their time. The passage that's chosen from a part is
   one phrase, or lasts a minute at most.
 - A take is only refused if there's no such passage, or another has its reference. Accepting it
   changes no other passage.
@@ -136,8 +136,9 @@ or use their answers, and are only tested:
 - that each route passes the request's values to those functions, and writes their answers as JSON
 
 **Checked at every change,** which isn't saved if it breaks one: the limits on pieces, parts and notes,
-and that the choir keeps a director, which aren't proved. The proved rules about saved data are checked too, on the rows that change, except
-for where a passage is cut, which syllable a phrase names, and extender marks.
+and that no director's change leaves the choir without one. Those aren't proved. The proved rules about
+saved data are checked too, on the rows that change, except for where a passage is cut, which syllable a
+phrase names, and extender marks.
 
 **Only tested:** the rest, including the order in which work is given and kept, the longest rest in a
 passage, who's shown the lists of passages and singers, the join code, leaving, requests that arrive

@@ -234,8 +234,8 @@ pub State is saved_state.Stored {
     State { pieces, parts, singers, passages } = after
     is_director = tx.role >= director_role
 
-    // Only a director's own change can remove one. Singers aren't held to this, since old data may
-    // have no director.
+    // A singer has no permission to remove a director. Singers aren't held to this, since old data
+    // may have none.
     if is_director {
       tx.guard_rule("the choir keeps a director", has_director(tx.members))
     }
