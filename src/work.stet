@@ -153,7 +153,14 @@ fn next_in_piece(
   }
 
   requested = requested_phrases(state, piece)
-  for voice in voices_in_order(state, piece) {
+  voices = voices_in_order(state, piece)
+  for done, voice in voices {
+    invariant every earlier in voices[..done] {
+      if is_wanted_voice(only_voice, earlier) and state.parts.row((piece, earlier)) is some(part) {
+        has_no_work(state, piece, part.notes, tempo, capacity)
+      }
+    }
+
     if only_voice is some(wanted) and not voice.equals_no_case_ascii(wanted) { continue }
     found = state.parts.read((piece, voice), part => {
       choose(part.notes, tempo, capacity, requested).map(span => copy span.notes_in(part.notes))
