@@ -8,10 +8,10 @@ None.
 
 1. No singer gets a note outside their stated range.
 2. No singer is asked for more minutes than they offered.
-3. A passage starts and ends at a rest, or at an end of the part.
-4. Repeated music is requested only once.
+3. A passage starts and ends at a rest, a breath or an end of the part.
+4. Repeated music, such as a refrain, is requested only once, however it ends.
 5. Passages share a take only when their notes, rhythms and words are identical. A syllable that
-   carries on over a rest is one of the next phrase's words.
+   carries on over a rest or a breath is one of the next phrase's words.
 6. A finished edit list covers every sung note of the part exactly once and in order.
 7. Only the director enters music and accepts takes.
 8. Every time is at its piece's tempo, which never changes, and a take is only used in its own piece.
@@ -20,6 +20,10 @@ None.
 11. The choir's last director can never leave.
 12. A singer who asks for a voice, in any capitals, gets `no_work` only if that voice exists and
     nothing left in it fits.
+13. A finished track sings every verse in order, with the same pitches, words and times as the part
+    written out in full without breaths.
+14. A passage lies within the one verse that it names. That's the verse it was cut from, and a later
+    correction doesn't change it.
 
 ## Other rules
 
@@ -29,10 +33,10 @@ The owner has settled these:
 - A singer's minutes count the length of the music, with the rests inside a passage. Time for learning
   it, or for second tries, isn't added.
 - A comfortable passage is up to a minute of music, with no rest of over four beats. A longer stretch
-  with no rest can't be cut, so it's asked for whole, of someone who has the minutes. A hymn that's
-  printed without rests needs its breaths entered as short rests.
-- "Repeated music" is whole phrases, from rest to rest, in any voice of one piece. So a unison phrase is
-  sung once for all its voices. Two pieces never share a take.
+  with no rest or breath can't be cut, so it's asked for whole, of someone who has the minutes.
+- "Repeated music" is whole phrases, in any voice of one piece. So a unison phrase is sung once for all
+  its voices. A breath in the middle makes two phrases, which don't share a take with the unbroken one.
+  Two pieces never share a take.
 - Music is compared as it's written, so F#4 isn't Gb4, and "Lord" isn't "Lord,".
 - Every member may see edit lists and their references, even if a name like "ann-amen.wav" shows who
   sang it. The director chooses those names, and the choir hears the takes anyway.
@@ -54,6 +58,13 @@ And the rest:
   fit the minutes, keeping older ones first.
 - Correcting or deleting a part withdraws the open passages that have a phrase which is no longer in
   the piece. Accepted takes are kept, and used wherever their phrases still match.
+- Changing breaths or verses is such a correction. A passage that's kept shows the breaths that it was
+  cut with, even if its phrases now end another way.
+- A verse whose first note has no words carries on the last syllable of the verse before, as it would if
+  the part were written out.
+- The short form compares the verses' words after extender marks are dropped, so `["_", ""]` reads back
+  as `""`. It always has `verses`, even if that's 1.
+- Parts from before verses have one verse and no breaths, and their passages are from verse 1.
 - The extender marks are just the five characters that README.md lists, so a tab, a no-break space or a
   minus sign is a word. A run of marks alone isn't held to the limit on a note's words.
 - In data from before `carries_on`, a passage that begins part way through a syllable doesn't count for
@@ -62,7 +73,7 @@ And the rest:
 - When a singer leaves or is removed, their offer and open passages go, and their accepted takes stay.
 - Starting with a new `DIRECTOR_NAME` adds another director. One can leave while another remains, but
   can't be removed. Her password is checked before she's told that she's the last.
-- Limits: 1,000 members, 1,000 pieces, 16 parts in a piece, 5,000 notes and rests in a part and 500,000
-  in all, and 10,000 minutes in an offer. A note is from octave 0 to 8, and lasts from 1/64 of a beat to
-  1,000 beats, in whole 20,160ths. A title has up to 200 bytes, a voice's name 40, a note's words 100
-  and a reference 2,000.
+- Limits: 1,000 members, 1,000 pieces, 16 parts in a piece, 20 verses in a part, 5,000 notes and rests
+  in a part and 500,000 in all, with the verses written out, and 10,000 minutes in an offer. A note is
+  from octave 0 to 8, and lasts from 1/64 of a beat to 1,000 beats, in whole 20,160ths. A title has up to
+  200 bytes, a voice's name 40, a note's words 100 in each verse and a reference 2,000.
