@@ -29,7 +29,9 @@ pub fn add_piece(director: TestClient, title: Str, tempo: Int = 60) -> Text {
   "/pieces/{added.text_at("id")}"
 }
 
-pub fn part_body(written: Str) -> Text { json.object().put("notes", notes(written)).finish() }
+fn notes_json(written: Str) -> Text { json.encode(notes(written).map(note => note.view())) }
+
+pub fn part_body(written: Str) -> Text { `{"notes":` + notes_json(written) + "}" }
 
 // A part of one-beat notes and rests, each with any words at all, or with `words` left out.
 pub fn typed_body(typed: [(Text, Text?)]) -> Text {
@@ -65,7 +67,7 @@ pub fn ask(singer: TestClient) -> Reply { singer.post("/passages", "") }
 // Asks for work, expects this music, and returns the passage's path.
 pub fn ask_and_get(singer: TestClient, written: Str) -> Text {
   passage = ask(singer)
-  expect passage.json_at("notes") == json.encode(notes(written))
+  expect passage.json_at("notes") == notes_json(written)
   "/passages/{passage.text_at("id")}"
 }
 

@@ -590,6 +590,60 @@ test "a part with any extender marks is the same as the part without them" (type
   })
 }
 
+// ## Breaths
+
+test "a breath is only shown where it's true, and a rest can't have one" {
+  with_server(() => {
+    director = log_in("director")
+    alto = "{add_piece(director, "Hymn")}/parts/alto"
+    typed = `{"notes":[{"pitch":"C4","beats":1,"breath":true},`
+      + `{"pitch":"D4","beats":1,"breath":false},{"pitch":"rest","beats":1,"breath":false}]}`
+    expect director.put(alto, typed).status() == 200
+
+    refusal = director.put(alto, part_body("C4 rest'"))
+    expect refusal.status() == 400 and refusal.text_at("field") == "notes[1]"
+    expect director.get(alto).body
+      == `{"notes":[{"pitch":"C4","beats":"1","words":"","breath":true},`
+        + `{"pitch":"D4","beats":"1","words":""},{"pitch":"rest","beats":"1","words":""}]}`
+  })
+}
+
+test "a high line between two breaths is left for someone else" {
+  with_server(() => {
+    (director, ann) = (log_in("director"), volunteer("ann", "C4", "C5"))
+    music = "C4:1:a D4:1:b' A5:1:c G5:1:d' E4:1:e"
+    alto = put_part(director, add_piece(director, "Hymn"), "alto", music)
+    expect ann.get(ask_and_get(ann, "C4:1:a D4:1:b'")).int_at("duration_ms") == 2_000
+    expect ann.get(ask_and_get(ann, "E4:1:e")).int_at("duration_ms") == 1_000
+    expect ask_for(ann, "") == "409 no_work"
+
+    list = ann.get("{alto}/edit-list")
+    expect list.int_at("duration_ms") == 5_000 and list.int_at("missing.size") == 3
+    expect list.json_at("missing.1.notes") == `{"from":2,"to":4}`
+    expect list.json_at("missing.1.range") == `{"lowest":"G5","highest":"A5"}`
+    expect not list.json_at("missing.1").contains("passage")
+  })
+}
+
+// A number from each of an edit list's clips.
+fn of_clips(list: Reply, field: Str) -> List<Int> {
+  List.filled_by(list.int_at("clips.size"), clip => list.int_at("clips.{clip}.{field}"))
+}
+
+test "a syllable is held over a breath, and the clips on either side meet exactly" {
+  with_server(() => {
+    (director, ann) = (log_in("director"), volunteer("ann", "C3", "C6"))
+    hymn = add_piece(director, "Hymn", 70)
+    alto = put_part(director, hymn, "alto", "C4:1:Glo' E4:1:_' D4:1:A' E4")
+    passage = ask_and_get(ann, "C4:1:Glo' E4:1::Glo' D4:1:A' E4:1::A")
+    expect accept(director, passage, "a.wav").int_at("duration_ms") == 3_429
+
+    list = ann.get("{alto}/edit-list")
+    expect of_clips(list, "at_ms") == [0, 858, 1_715, 2_572]
+    expect of_clips(list, "duration_ms") == [858, 857, 857, 857]
+  })
+}
+
 // ## Tempos
 
 test "a singer's minutes are counted at each piece's own tempo" {

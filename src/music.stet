@@ -145,24 +145,57 @@ pub spec fn has_no_extenders(notes: [Note]) -> Bool {
 }
 
 // A note or a rest. Two are `==` only if their pitches, lengths and words all are. On the first
-// note of a phrase, `carries_on` is any syllable that goes on from before the rest
-// (syllables.stet).
-pub data Note is Json { pitch: Sound, beats: Beats, words: Words = "", carries_on: Words? = none }
-  where pitch is :sung(_) or words.is_empty(), "can't be a rest with words"
+// note of a phrase, `carries_on` is any syllable that goes on from the phrase before
+// (syllables.stet). A `breath` ends the phrase after this note, and takes no time.
+pub data Note {
+  pitch: Sound,
+  beats: Beats,
+  words: Words = "",
+  carries_on: Words? = none,
+  breath: Bool = false,
+} where pitch is :sung(_) or words.is_empty(), "can't be a rest with words"
+
+pub Note is Json
 
 pub fn Note.is_sung(self) -> Bool { @pitch is :sung(_) }
+
+// Whether a sung note after this one begins a new phrase.
+pub fn Note.is_break(self) -> Bool { @pitch is :rest or @breath }
+
+// A note in a reply. It always has `words`, and only has `breath` where that's true.
+pub data NoteView {
+  pitch: Sound,
+  beats: Beats,
+  words: Words,
+  carries_on: Words?,
+  breath: Bool = false,
+}
+
+pub NoteView is Json { omits_defaults = true }
+
+pub fn Note.view(self) -> NoteView {
+  NoteView { pitch: @pitch, beats: @beats, words: @words, carries_on: @carries_on, breath: @breath }
+}
 
 type TypedWords = Text where it.size <= 100 or is_wordless(it), "must have at most 100 bytes"
 
 // A note or a rest as the director types it, which may be with extender marks. She may send back a
 // `carries_on` that she was shown, and it's ignored.
-pub data TypedNote { pitch: Sound, beats: Beats, words: TypedWords = "", carries_on: Words? = none }
-  where pitch is :sung(_) or is_wordless(words), "can't be a rest with words"
+pub data TypedNote {
+  pitch: Sound,
+  beats: Beats,
+  words: TypedWords = "",
+  carries_on: Words? = none,
+  breath: Bool = false,
+}
+  where pitch is :sung(_) or is_wordless(words), "can't be a rest with words",
+    pitch is :sung(_) or not breath, "can't be a rest with a breath"
 
 pub TypedNote is Json
 
 pub fn TypedNote.to_note(self) -> Note {
-  Note { pitch: @pitch, beats: @beats, words: if is_wordless(@words) { "" } else { @words } }
+  words = if is_wordless(@words) { "" } else { @words }
+  Note { pitch: @pitch, beats: @beats, words, breath: @breath }
 }
 
 pub fn total_ticks(notes: [Note]) -> Int { notes.sum(note => Int(note.beats.ticks)) }

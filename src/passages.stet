@@ -1,9 +1,11 @@
-// Choosing the passage that a singer is asked for: one or more phrases in a row, with the rests
+// Choosing the passage that a singer is asked for: one or more phrases in a row, with any rests
 // between them.
 import ./music {
   is_within, lasts, milliseconds, ms_per_minute, Note, Range, Tempo, ticks_per_beat, total_ticks,
 }
-import ./phrases { has_no_repeat, has_phrase, is_cut_at_rests, is_phrase, phrases, PhraseSet, Span }
+import ./phrases {
+  has_no_repeat, has_phrase, is_cut_at_breaks, is_phrase, phrases, PhraseSet, Span,
+}
 
 // A passage isn't made longer than this, though one phrase may be.
 const comfortable_ms = ms_per_minute
@@ -53,7 +55,7 @@ pub spec fn is_all_new(notes: [Note], requested: PhraseSet) -> Bool {
 
 // Once a passage is cut out of its part, it has the same phrases as it had there.
 proof fn stays_new(part: [Note], passage: Span, requested: PhraseSet) {
-  require is_cut_at_rests(part, passage), is_new(part, passage, requested)
+  require is_cut_at_breaks(part, passage), is_new(part, passage, requested)
   claim is_all_new(part[passage.from..passage.to], requested)
 
   notes = part[passage.from..passage.to]
@@ -75,7 +77,7 @@ pub fn Capacity.allows(self, notes: [Note], tempo: Tempo) -> Bool {
 // Starts at the first phrase that the singer can sing and that hasn't been requested, and goes on
 // for as long as the next phrase is like that too and the whole stays comfortable.
 pub fn choose(part: [Note], tempo: Tempo, capacity: Capacity, requested: PhraseSet) -> Span? {
-  claim if result is some(span) { is_cut_at_rests(part, span) }
+  claim if result is some(span) { is_cut_at_breaks(part, span) }
   claim if result is some(span) { fits(part[span.from..span.to], tempo, capacity) }
 
   // No phrase in the passage has been requested before, or comes twice in it.

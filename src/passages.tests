@@ -41,6 +41,12 @@ test "a passage stays within a minute, unless it has no rest to cut at" {
   expect passages("C4:50 D4:50 rest E4") == [notes("C4:50 D4:50"), notes("E4")]
 }
 
+test "a passage goes on through a breath, or ends there under the same rules as at a rest" {
+  expect passages("C4:30' D4:30' E4") == [notes("C4:30' D4:30'"), notes("E4")]
+  expect passages("C4' A5' D4' rest:5 E4") == [notes("C4'"), notes("D4'"), notes("E4")]
+  expect passages("C4:11' D4:4' E4:6' F4", 10) == [notes("D4:4' E4:6'")]
+}
+
 test "that minute is at the piece's tempo, and a long rest is in beats at any tempo" {
   expect passages("C4:60 rest:4 D4:56 rest E4", tempo: 120)
     == [notes("C4:60 rest:4 D4:56"), notes("E4")]

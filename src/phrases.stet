@@ -1,5 +1,5 @@
-// Cutting music at its rests. A phrase is a run of sung notes from one rest to the next. It's the
-// smallest thing that's requested, shared or joined.
+// Cutting music at its breaks, which are its rests and breaths. A phrase is a run of sung notes
+// from one break to the next. It's the smallest thing that's requested, shared or joined.
 import json { Json }
 import ./music { Note }
 
@@ -8,17 +8,20 @@ pub data Span is Json { from: Size, to: Size } where from < to
 
 pub fn Span.notes_in(self, notes: [Note]) -> [Note] { notes[@from..@to] }
 
-// The span begins and ends on sung notes, and on each side is a rest or an end of the music.
-pub spec fn is_cut_at_rests(notes: [Note], span: Span) -> Bool {
+// The span begins and ends on sung notes, and on each side is a rest, a breath or an end of the
+// music.
+pub spec fn is_cut_at_breaks(notes: [Note], span: Span) -> Bool {
   span.to <= notes.size
     and notes[span.from].pitch is :sung(_)
     and notes[span.to - 1].pitch is :sung(_)
-    and (span.from == 0 or notes[span.from - 1].pitch is :rest)
-    and (span.to == notes.size or notes[span.to].pitch is :rest)
+    and (span.from == 0 or notes[span.from - 1].pitch is :rest or notes[span.from - 1].breath)
+    and (span.to == notes.size or notes[span.to].pitch is :rest or notes[span.to - 1].breath)
 }
 
 pub spec fn is_phrase(notes: [Note], span: Span) -> Bool {
-  is_cut_at_rests(notes, span) and every at in span.from..span.to { notes[at].pitch is :sung(_) }
+  is_cut_at_breaks(notes, span)
+    and (every at in span.from..span.to { notes[at].pitch is :sung(_) })
+    and every at in span.from..span.to - 1 { not notes[at].breath }
 }
 
 pub spec fn is_in_order(spans: [Span]) -> Bool {
@@ -42,8 +45,9 @@ pub fn phrases(notes: [Note]) -> List<Span> {
 
   var found = List<Span>(), from = 0
   for at, note in notes {
-    if note.is_sung() { continue }
-    if from < at { found.push(Span { from, to: at }) }
+    if not note.is_break() { continue }
+    to = if note.is_sung() { at + 1 } else { at }
+    if from < to { found.push(Span { from, to }) }
     from = at + 1
   }
 
@@ -59,7 +63,7 @@ pub spec fn has_phrase(notes: [Note], music: [Note]) -> Bool {
 
 pub spec fn is_cut_from(part: [Note], notes: [Note]) -> Bool {
   any span: Span {
-    is_cut_at_rests(part, span) and part[span.from..span.to] == notes
+    is_cut_at_breaks(part, span) and part[span.from..span.to] == notes
   }
 }
 

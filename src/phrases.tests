@@ -7,6 +7,8 @@ fn cuts(written: Str) -> List<(Int, Int)> {
 expect cuts("") == [] and cuts("rest rest") == []
 expect cuts("C4 D4 E4") == [(0, 3)]
 expect cuts("rest C4 D4 rest rest E4 rest") == [(1, 3), (5, 6)]
+expect cuts("C4 D4' E4' F4") == [(0, 2), (2, 3), (3, 4)]
+expect cuts("C4' rest D4'") == [(0, 1), (2, 3)]
 
 test "phrases are the same only if their pitches, rhythms and words all are" {
   var set = PhraseSet()

@@ -4,7 +4,7 @@ import json { Json }
 import server/http { Created, Reply, Request, Response, SignedIn, Staff, WithSlashes }
 import server/verbs { Verbs }
 import ./edit_list { EditList }
-import ./music { Note, Tempo }
+import ./music { NoteView, Tempo }
 import ./state { database, Part, Piece, State, Title, TypedNotes, Voice }
 import ./work
 
@@ -65,7 +65,7 @@ fn delete(director: Staff<Text>, request: Request, id: Str) -> Response {
 // ## Parts
 
 data NewPart is Json { notes: TypedNotes }
-data PartView is Json { notes: List<Note> }
+data PartView is Json { notes: List<NoteView> }
 data ChangedPart is Json { withdrawn: List<Text> }
 
 // Enters a part, or corrects one by replacing it.
@@ -86,7 +86,7 @@ fn put_part(
 
 fn show_part(_: SignedIn<Text>, request: Request, id: Str, voice: WithSlashes) -> PartView {
   database.read(request, state => PartView {
-    notes: error.found(state.parts.get((id, voice.text))).notes,
+    notes: error.found(state.parts.get((id, voice.text))).notes.map(note => note.view()),
   })
 }
 

@@ -4,7 +4,7 @@ import json { Json }
 import server/http { Created, MaybeStaff, Reply, Request, Response, SignedIn, Staff }
 import server/verbs { Verbs }
 import ./access
-import ./music { Note }
+import ./music { NoteView }
 import ./state { database, LeadInMs, Passage, Reference, State, Take }
 import ./work
 
@@ -27,7 +27,7 @@ data PassageView {
   singer: Text,
   requested_at: Moment,
   duration_ms: Int,
-  notes: List<Note>,
+  notes: List<NoteView>,
   accepted: TakeBody?,
 }
 
@@ -44,7 +44,7 @@ fn view(state: State, id: Str, passage: Passage) -> PassageView {
     singer: passage.singer,
     requested_at: passage.requested_at,
     duration_ms: passage.duration_ms,
-    notes: passage.notes,
+    notes: passage.notes.map(note => note.view()),
     accepted: passage.accepted.map(it => TakeBody {
       reference: it.reference,
       lead_in_ms: it.lead_in_ms,

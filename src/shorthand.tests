@@ -5,15 +5,16 @@ import ./music { Beats, Note, Pitch, Range, Sound }
 import ./state { database, director_role }
 
 // Reads notes such as "C4:2:Glo D4 rest:1/2". Each is a pitch, its beats (1 if they're left out),
-// its words, and any syllable that it carries on, as in "E4:1::Glo".
+// its words, and any syllable that it carries on, as in "E4:1::Glo". A final ' is a breath.
 pub fn notes(written: Str) -> List<Note> {
   written.words().map(word => {
-    fields = word.split(':').list()
+    fields = word.trim_suffix("'").split(':').list()
     Note {
       pitch: Sound.read(fields[0]) else panic("bad pitch"),
       beats: Beats.read(fields.get(1) else "1") else panic("bad length"),
       words: fields.get(2) else "",
       carries_on: fields.get(3).map(it => copy it),
+      breath: word.ends_with("'"),
     }
   })
 }

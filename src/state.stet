@@ -48,6 +48,7 @@ pub fn Part.from_typed(typed: TypedNotes) -> Part {
     (note, entry) = (result.notes[at], typed[at])
     note.pitch == entry.pitch
       and note.beats == entry.beats
+      and note.breath == entry.breath
       and if is_wordless(entry.words) { note.words.is_empty() } else { note.words == entry.words }
   }
 
@@ -210,7 +211,7 @@ pub spec fn State.is_requested(self, piece: Str, music: [Note]) -> Bool {
   }
 }
 
-// The passage is cut at rests from its voice's part, and lasts as long as that does at its piece's
+// The passage is cut at breaks from its voice's part, and lasts as long as that does at its piece's
 // tempo.
 pub spec fn State.is_from_score(self, passage: Passage) -> Bool {
   @pieces.row(passage.piece) is some(piece)
@@ -372,7 +373,7 @@ pub State is saved_state.Stored {
         }
       }
 
-      // A new passage is cut at rests from its part as that stands.
+      // A new passage is cut at rests or breaths from its part as that stands.
       proved require every id: Text {
         if before.passages.row(id) is none and passages.row(id) is some(passage) {
           after.is_from_score(passage)

@@ -1,5 +1,6 @@
-// A note with no words carries on the last syllable, even over a rest. Phrases are requested and
-// compared by themselves, so one that begins part way through a syllable has to say which.
+// A note with no words carries on the last syllable, even over a rest or a breath. Phrases are
+// requested and compared by themselves, so one that begins part way through a syllable has to say
+// which.
 import ./music { Note, Words }
 import ./phrases { is_phrase, Span }
 
@@ -11,7 +12,8 @@ spec fn last_syllable(notes: [Note]) -> Words? {
 
 spec fn carried_to(notes: [Note], at: Size) -> Words? {
   note = notes[at]
-  if note.pitch is :sung(_) and note.words.is_empty() and at > 0 and notes[at - 1].pitch is :rest {
+  follows_break = at > 0 and (notes[at - 1].pitch is :rest or notes[at - 1].breath)
+  if note.pitch is :sung(_) and note.words.is_empty() and follows_break {
     last_syllable(notes[..at])
   } else {
     none
@@ -37,7 +39,7 @@ pub fn marked(notes: [Note]) -> List<Note> {
       out[done] == Note { ..notes[done], carries_on: out[done].carries_on }
     }
 
-    begins_phrase = note.is_sung() and at > 0 and not notes[at - 1].is_sung()
+    begins_phrase = note.is_sung() and at > 0 and notes[at - 1].is_break()
     carries_on = if begins_phrase and note.words.is_empty() { copy syllable } else { none }
     out.push(Note { ..note, carries_on })
     if not note.words.is_empty() { syllable = note.words }
