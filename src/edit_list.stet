@@ -3,7 +3,7 @@
 import json { Json }
 import ./music { is_range_of, lasts, Note, Range, range_of, Tempo }
 import ./passages { duration_ms }
-import ./phrases { has_phrase, is_phrase, phrases, Span }
+import ./phrases { has_phrase, is_phrase, music_of, phrases, Span }
 import ./state { Part, Passage, Piece, State }
 
 // Play `duration_ms` of the take, from `take_from_ms`, at `at_ms` in the track. That sings `notes`
@@ -78,7 +78,7 @@ spec fn plays(clip: Clip, part: [Note], tempo: Tempo, passage: Passage) -> Bool 
     and clip.reference == accepted.reference
     and is_placed(part, tempo, clip.notes, clip.at_ms, clip.duration_ms)
     and passage_to <= passage.notes.size
-    and passage.notes[clip.passage_from..passage_to] == part[from..to]
+    and music_of(passage.notes[clip.passage_from..passage_to]) == music_of(part[from..to])
     and lasts(passage.notes[..clip.passage_from], tempo, clip.take_from_ms - accepted.lead_in_ms)
 }
 
@@ -89,7 +89,8 @@ spec fn describes(gap: Gap, part: [Note], tempo: Tempo) -> Bool {
 }
 
 spec fn has_gap(passage: Passage, part: [Note], gap: Gap) -> Bool {
-  gap.notes.to <= part.size and has_phrase(passage.notes, part[gap.notes.from..gap.notes.to])
+  gap.notes.to <= part.size
+    and has_phrase(passage.notes, music_of(part[gap.notes.from..gap.notes.to]))
 }
 
 // The saved passage that the clip names is of this piece, so it was sung at this tempo.
@@ -170,7 +171,7 @@ fn assemble(part: [Note], tempo: Tempo, passages: [(Text, Passage)]) -> EditList
         or any gap in missing { gap.notes == spans[at] }
     }
 
-    source = sources.get(phrase.notes_in(part))
+    source = sources.get(phrase.music_in(part))
     if source is some(found) and clip_of(part, tempo, phrase, passages, found) is some(clip) {
       clips.push(clip)
     } else {
@@ -200,7 +201,7 @@ data Source { passage: Size, from: Size }
 spec fn is_sung_at(music: [Note], passages: [(Text, Passage)], source: Source) -> Bool {
   source.passage < passages.size
     and source.from + music.size <= passages[source.passage].1.notes.size
-    and passages[source.passage].1.notes[source.from..source.from + music.size] == music
+    and music_of(passages[source.passage].1.notes[source.from..source.from + music.size]) == music
     and has_phrase(passages[source.passage].1.notes, music)
 }
 
@@ -215,7 +216,7 @@ fn locate_phrases(passages: [(Text, Passage)]) -> Map<List<Note>, Source> {
   var sources = Map<List<Note>, Source>()
   for at, (_, passage) in passages {
     for phrase in phrases(passage.notes) {
-      sources.put(phrase.notes_in(passage.notes), Source { passage: at, from: phrase.from })
+      sources.put(phrase.music_in(passage.notes), Source { passage: at, from: phrase.from })
     }
   }
 
@@ -231,7 +232,7 @@ fn clip_of(
   source: Source,
 ) -> Clip? {
   proved require phrase.to <= part.size
-    and is_sung_at(part[phrase.from..phrase.to], passages, source)
+    and is_sung_at(music_of(part[phrase.from..phrase.to]), passages, source)
   claim (result is none) == (passages[source.passage].1.accepted is none)
   claim if result is some(clip) {
     clip.notes == phrase

@@ -644,6 +644,35 @@ test "a syllable is held over a breath, and the clips on either side meet exactl
   })
 }
 
+test "a line is asked for once, whether it ends at a breath, a rest or the end of any voice" {
+  with_server(() => {
+    (director, ann) = (log_in("director"), volunteer("ann", "C3", "C6"))
+    (hymn, amen) = (add_piece(director, "Hymn"), "C4:1:A D4:1:men")
+    alto = put_part(director, hymn, "alto", "{amen}' {amen} rest {amen}")
+    tenor = put_part(director, hymn, "tenor", amen)
+    passage = ask_and_get(ann, "{amen}'")
+    expect ask_for(ann, "") == "409 no_work"
+    expect accept(director, passage, "a.wav", 500).int_at("duration_ms") == 2_000
+
+    list = ann.get("{alto}/edit-list")
+    expect list.json_at("finished") == "true" and of_clips(list, "at_ms") == [0, 2_000, 5_000]
+    expect of_clips(list, "take_from_ms") == [500, 500, 500]
+    expect ann.get("{tenor}/edit-list").json_at("finished") == "true"
+  })
+}
+
+test "changing a breath withdraws a passage only if that changes its phrases" {
+  with_server(() => {
+    (director, ann) = (log_in("director"), volunteer("ann", "C3", "C6"))
+    alto = put_part(director, add_piece(director, "Hymn"), "alto", "C4' D4 E4")
+    passage = ask_and_get(ann, "C4' D4 E4")
+    expect director.put(alto, part_body("C4 rest D4 E4'")).json_at("withdrawn") == "[]"
+    expect ann.get(passage).json_at("notes.0.breath") == "true"
+    expect director.put(alto, part_body(each("C4' D4' E4", "C4 D4 E4"))).int_at("withdrawn.size")
+      == 1
+  })
+}
+
 // ## Tempos
 
 test "a singer's minutes are counted at each piece's own tempo" {

@@ -144,9 +144,9 @@ pub spec fn has_no_extenders(notes: [Note]) -> Bool {
   every note in notes { note.words.is_empty() or not is_wordless(note.words) }
 }
 
-// A note or a rest. Two are `==` only if their pitches, lengths and words all are. On the first
-// note of a phrase, `carries_on` is any syllable that goes on from the phrase before
-// (syllables.stet). A `breath` ends the phrase after this note, and takes no time.
+// A note or a rest. On the first note of a phrase, `carries_on` is any syllable that goes on from
+// the phrase before (syllables.stet). A `breath` ends the phrase after this note, and takes no
+// time. `==` compares that too, so compare phrases by `Span.music_in`.
 pub data Note {
   pitch: Sound,
   beats: Beats,

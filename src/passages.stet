@@ -4,7 +4,7 @@ import ./music {
   is_within, lasts, milliseconds, ms_per_minute, Note, Range, Tempo, ticks_per_beat, total_ticks,
 }
 import ./phrases {
-  has_no_repeat, has_phrase, is_cut_at_breaks, is_phrase, phrases, PhraseSet, Span,
+  has_no_repeat, has_phrase, is_cut_at_breaks, is_phrase, music_of, phrases, PhraseSet, Span,
 }
 
 // A passage isn't made longer than this, though one phrase may be.
@@ -37,9 +37,9 @@ spec fn is_phrase_of(part: [Note], passage: Span, phrase: Span) -> Bool {
 spec fn is_new(part: [Note], passage: Span, requested: PhraseSet) -> Bool {
   every phrase: Span {
     if is_phrase_of(part, passage, phrase) {
-      not requested.has(part[phrase.from..phrase.to]) and every other: Span {
+      not requested.has(music_of(part[phrase.from..phrase.to])) and every other: Span {
         if is_phrase_of(part, passage, other) and other != phrase {
-          part[other.from..other.to] != part[phrase.from..phrase.to]
+          music_of(part[other.from..other.to]) != music_of(part[phrase.from..phrase.to])
         }
       }
     }
@@ -94,7 +94,7 @@ pub fn choose(part: [Note], tempo: Tempo, capacity: Capacity, requested: PhraseS
   claim if result is none {
     every phrase: Span {
       if is_phrase(part, phrase) {
-        requested.has(part[phrase.from..phrase.to])
+        requested.has(music_of(part[phrase.from..phrase.to]))
           or not fits(part[phrase.from..phrase.to], tempo, capacity)
       }
     }
@@ -102,23 +102,24 @@ pub fn choose(part: [Note], tempo: Tempo, capacity: Capacity, requested: PhraseS
 
   spans = phrases(part)
   first = try spans.find_where(phrase => {
-    notes = phrase.notes_in(part)
-    capacity.allows(notes, tempo) and not requested.has(notes)
+    capacity.allows(phrase.notes_in(part), tempo) and not requested.has(phrase.music_in(part))
   })
 
   var passage = spans[first], included = PhraseSet()
-  included.add(passage.notes_in(part))
+  included.add(passage.music_in(part))
   for next in first + 1..spans.size {
     invariant passage.from == spans[first].from and passage.to == spans[next - 1].to
     invariant is_new(part, passage, requested)
     invariant every earlier: Span {
-      if is_phrase_of(part, passage, earlier) { included.has(part[earlier.from..earlier.to]) }
+      if is_phrase_of(part, passage, earlier) {
+        included.has(music_of(part[earlier.from..earlier.to]))
+      }
     }
 
     phrase = spans[next]
-    notes = phrase.notes_in(part)
+    music = phrase.music_in(part)
     longer = Span { from: passage.from, to: phrase.to }
-    if requested.has(notes) or included.has(notes) { break }
+    if requested.has(music) or included.has(music) { break }
     if not capacity.allows(longer.notes_in(part), tempo) { break }
     if total_ticks(part[passage.to..phrase.from]) > longest_rest_ticks { break }
     if duration_ms(longer.notes_in(part), tempo) > comfortable_ms { break }
@@ -127,7 +128,7 @@ pub fn choose(part: [Note], tempo: Tempo, capacity: Capacity, requested: PhraseS
       if is_phrase_of(part, longer, each) { each == phrase or is_phrase_of(part, passage, each) }
     }
 
-    included.add(notes)
+    included.add(music)
     passage = longer
   }
 

@@ -8,6 +8,17 @@ pub data Span is Json { from: Size, to: Size } where from < to
 
 pub fn Span.notes_in(self, notes: [Note]) -> [Note] { notes[@from..@to] }
 
+// What's sung, which is the same whether it ends at a breath, a rest or the end of the part.
+pub spec fn music_of(notes: [Note]) -> [Note] { notes.map(note => Note { ..note, breath: false }) }
+
+pub fn Span.music_in(self, notes: [Note]) -> List<Note> {
+  claim result == music_of(notes[@from..@to])
+
+  var music = copy @notes_in(notes)
+  for edit note in music { note.breath = false }
+  music
+}
+
 // The span begins and ends on sung notes, and on each side is a rest, a breath or an end of the
 // music.
 pub spec fn is_cut_at_breaks(notes: [Note], span: Span) -> Bool {
@@ -57,7 +68,7 @@ pub fn phrases(notes: [Note]) -> List<Span> {
 
 pub spec fn has_phrase(notes: [Note], music: [Note]) -> Bool {
   any span: Span {
-    is_phrase(notes, span) and notes[span.from..span.to] == music
+    is_phrase(notes, span) and music_of(notes[span.from..span.to]) == music
   }
 }
 
@@ -71,13 +82,13 @@ pub spec fn has_no_repeat(notes: [Note]) -> Bool {
   every one: Span {
     every other: Span {
       if is_phrase(notes, one) and is_phrase(notes, other) and one != other {
-        notes[one.from..one.to] != notes[other.from..other.to]
+        music_of(notes[one.from..one.to]) != music_of(notes[other.from..other.to])
       }
     }
   }
 }
 
-// Phrases, known by their music and not by where they stand.
+// Phrases, known by their music and not by where they stand or how they end.
 pub type PhraseSet = Set<List<Note>>
 
 pub fn add_phrases(edit set: PhraseSet, notes: [Note]) {
@@ -85,5 +96,5 @@ pub fn add_phrases(edit set: PhraseSet, notes: [Note]) {
     set.has(music) == ((old set).has(music) or has_phrase(notes, music))
   }
 
-  for phrase in phrases(notes) { set.add(phrase.notes_in(notes)) }
+  for phrase in phrases(notes) { set.add(phrase.music_in(notes)) }
 }

@@ -18,3 +18,12 @@ test "phrases are the same only if their pitches, rhythms and words all are" {
   add_phrases(edit set, notes(each("C5:1:A D4:2:men", "C4:2:A D4:1:men", "C4:1:Ho D4:2:ly")))
   expect set.size == 2
 }
+
+test "a phrase is the same however it ends, but a breath in the middle makes two others" {
+  var set = PhraseSet()
+  add_phrases(edit set, notes("C4 D4' C4 D4 rest C4 D4' rest C4 D4"))
+  expect set.keys() == [notes("C4 D4")]
+
+  add_phrases(edit set, notes("C4' D4"))
+  expect set.keys() == [notes("C4 D4"), notes("C4"), notes("D4")]
+}

@@ -151,7 +151,7 @@ PassageIndexes is store.Indexes<Text, Passage> {
 
     // Nothing looks a phrase up here. It makes the store refuse a second request for one.
     for phrase in phrases(passage.notes) {
-      hash = sha256.sha256(json.encode(phrase.notes_in(passage.notes)))
+      hash = sha256.sha256(json.encode(phrase.music_in(passage.notes)))
       @phrase.add_unique((passage.piece, hash))
     }
   }

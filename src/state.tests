@@ -187,6 +187,7 @@ test "the store refuses a second request for a phrase, unless it's in another pi
   var state = sample_state()
   state.passages.put("first", passage_for("ann", "C4 rest D4 E4"))
   expect state.passages.has_conflict("second", passage_for("bo", "F4 rest D4 E4"))
+  expect state.passages.has_conflict("second", passage_for("bo", "D4 E4' F4"))
   expect not state.passages.has_conflict("second", passage_for("bo", "F4 rest D4"))
   expect not state.passages.has_conflict("second", Passage {
     ..passage_for("bo", "C4"),

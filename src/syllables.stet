@@ -2,7 +2,7 @@
 // requested and compared by themselves, so one that begins part way through a syllable has to say
 // which.
 import ./music { Note, Words }
-import ./phrases { is_phrase, Span }
+import ./phrases { is_phrase, music_of, Span }
 
 // The syllable that's being sung when these notes end, or none if they have no words.
 spec fn last_syllable(notes: [Note]) -> Words? {
@@ -51,7 +51,8 @@ pub fn marked(notes: [Note]) -> List<Note> {
 // Two equal phrases are sung to the same syllables, whatever comes before each in its part.
 pub proof fn equal_phrases_sound_alike(a: [Note], in_a: Span, b: [Note], in_b: Span, count: Size) {
   require is_marked(a), is_marked(b), is_phrase(a, in_a), is_phrase(b, in_b)
-  require a[in_a.from..in_a.to] == b[in_b.from..in_b.to], 0 < count <= in_a.to - in_a.from
+  require music_of(a[in_a.from..in_a.to]) == music_of(b[in_b.from..in_b.to])
+  require 0 < count <= in_a.to - in_a.from
   claim last_syllable(a[..in_a.from + count]) == last_syllable(b[..in_b.from + count])
   decreases count
 

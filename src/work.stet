@@ -4,7 +4,9 @@ import server/saved_state { Tx }
 import ./music { is_within, Note, Range, Tempo }
 import ./open_time { open_ms }
 import ./passages { Capacity, choose, duration_ms, fits }
-import ./phrases { add_phrases, has_phrase, is_cut_from, is_phrase, phrases, PhraseSet, Span }
+import ./phrases {
+  add_phrases, has_phrase, is_cut_from, is_phrase, music_of, phrases, PhraseSet, Span,
+}
 import ./soundness
 import ./state { Minutes, Passage, Singer, State, Take }
 
@@ -21,7 +23,7 @@ spec fn has_no_work(
 ) -> Bool {
   every phrase: Span {
     if is_phrase(part, phrase) {
-      state.is_requested(piece, part[phrase.from..phrase.to])
+      state.is_requested(piece, music_of(part[phrase.from..phrase.to]))
         or not fits(part[phrase.from..phrase.to], tempo, capacity)
     }
   }
@@ -341,7 +343,7 @@ spec fn is_outdated(state: State, piece: Str, id: Text) -> Bool {
     and passage.accepted is none
     and any phrase: Span {
       is_phrase(passage.notes, phrase)
-        and not is_in_piece(state, piece, passage.notes[phrase.from..phrase.to])
+        and not is_in_piece(state, piece, music_of(passage.notes[phrase.from..phrase.to]))
     }
 }
 
@@ -373,7 +375,7 @@ pub fn withdraw_outdated(edit state: State, piece: Str) -> List<Text> {
       )
     }
 
-    is_current = phrases(passage.notes).all(phrase => current.has(phrase.notes_in(passage.notes)))
+    is_current = phrases(passage.notes).all(phrase => current.has(phrase.music_in(passage.notes)))
     if passage.is_open() and not is_current {
       state.passages.remove(id)
       withdrawn.push(id)
