@@ -33,6 +33,28 @@ fn notes_json(written: Str) -> Text { json.encode(notes(written).map(note => not
 
 pub fn part_body(written: Str) -> Text { `{"notes":` + notes_json(written) + "}" }
 
+// A part with verses. Words such as "one|two" are a list, with a text for each verse.
+pub fn hymn_body(written: Str, verses: Int?) -> Text {
+  entries = written.words().map(word => {
+    fields = word.trim_suffix("'").split(':').list()
+    texts = (fields.get(2) else "").split('|').map(text => copy text)
+    var entry = json.object().put("pitch", fields[0]).put("beats", fields.get(1) else "1")
+    entry = if texts.size == 1 { entry.put("words", texts[0]) } else { entry.put("words", texts) }
+    if word.ends_with("'") { entry = entry.put("breath", true) }
+    entry.finish_raw()
+  })
+
+  body = if verses is some(count) { json.object().put("verses", count) } else { json.object() }
+  body.put("notes", entries).finish()
+}
+
+// Enters an alto part with verses in a new piece, and returns its path.
+pub fn put_hymn(director: TestClient, written: Str, verses: Int) -> Text {
+  path = "{add_piece(director, "Hymn")}/parts/alto"
+  expect director.put(path, hymn_body(written, verses)).status() == 200
+  path
+}
+
 // A part of one-beat notes and rests, each with any words at all, or with `words` left out.
 pub fn typed_body(typed: [(Text, Text?)]) -> Text {
   entries = typed.map(((pitch, words)) => {

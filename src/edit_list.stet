@@ -121,7 +121,7 @@ spec fn has_reason(state: State, piece: Str, gap: Gap, part: [Note]) -> Bool {
 // Returns none if there's no such part.
 pub fn of_part(state: State, piece: Str, voice: Str) -> EditList? {
   claim if state.pieces.row(piece) is some(Piece { tempo, .. })
-      and state.parts.row((piece, voice)) is some(Part { notes: part }) {
+      and state.parts.row((piece, voice)) is some(Part { notes: part, .. }) {
     result is some(list)
       and accounts_for(list, part)
       and lasts(part, tempo, list.duration_ms)

@@ -6,8 +6,8 @@ import server/request_search
 import server/scenarios { Reply, TestClient, anonymous, becomes_true, start, wait }
 import server/two_worlds
 import ./choir {
-  accept, add_piece, ask, ask_and_get, volunteer, join, log_in, offer, part_body, put_part, sign_up,
-  test_settings, typed_body,
+  accept, add_piece, ask, ask_and_get, volunteer, hymn_body, put_hymn, join, log_in, offer,
+  part_body, put_part, sign_up, test_settings, typed_body,
 }
 
 with scenarios
@@ -673,6 +673,61 @@ test "changing a breath withdraws a passage only if that changes its phrases" {
   })
 }
 
+// ## Verses
+
+const three_verses = "C4:1:one|two|three D4' G4:1:A E4:1:men"
+
+test "a part reads back with its verses written out, and a breath between them" {
+  with_server(() => {
+    director = log_in("director")
+    expect director.get(put_hymn(director, three_verses, 3)).body == part_body(
+      "C4:1:one D4' G4:1:A E4:1:men' C4:1:two D4' G4:1:A E4:1:men' C4:1:three D4' G4:1:A E4:1:men"
+    )
+    expect director.get(put_hymn(director, "C4:1:a|b rest", 2)).body
+      == part_body("C4:1:a rest C4:1:b rest")
+  })
+}
+
+test "each verse has its own extender marks, and may carry on from the verse before" {
+  with_server(() => {
+    director = log_in("director")
+    expect director.get(put_hymn(director, "C4:1:a|_ rest:1:-| D4:1:—|b E4:1:c-|", 2)).body
+      == part_body("C4:1:a rest D4:1::a E4:1:c-' C4:1::c- rest D4:1:b E4")
+  })
+}
+
+test "verses that don't suit the notes are refused, and change nothing" {
+  with_server(() => {
+    (director, ann) = (log_in("director"), volunteer("ann", "C3", "C6"))
+    alto = put_part(director, add_piece(director, "Hymn"), "alto", "G4")
+    passage = ask_and_get(ann, "G4")
+    one_note = `{"notes":[{"pitch":"C4","beats":1,"words":WORDS}]}`
+    mistakes: List<(Text, Text)> = [
+      (hymn_body("C4 rest'", 2), "notes[1]"),
+      (hymn_body("C4", 0), "verses"),
+      (hymn_body("C4", 21), "verses"),
+      (hymn_body("C4 D4:1:a|b", 3), "notes[1].words"),
+      (hymn_body("C4:1:a|b", none), "notes[0].words"),
+      (hymn_body("C4 rest:1:|", 3), "notes[1].words"),
+      (hymn_body("C4 rest:1:|la", 2), "notes[1]"),
+      (hymn_body("C4 ".repeat(251), 20), "notes"),
+      (one_note.replace("WORDS", "[]"), "notes[0].words"),
+      (one_note.replace("WORDS", "[null]"), "notes[0].words[0]"),
+      (one_note.replace("WORDS", json.encode(["a".repeat(101)])), "notes[0].words[0]"),
+    ]
+
+    for (body, field) in mistakes {
+      refusal = director.put(alto, body)
+      expect refusal.status() == 400 and refusal.text_at("field") == field
+    }
+
+    expect director.get(alto).body == part_body("G4") and ann.get(passage).status() == 200
+    expect director.put(alto, one_note.replace("WORDS", `["a"]`)).status() == 200
+    expect director.put(alto, hymn_body("C4 ".repeat(250), 20)).status() == 200
+    expect director.get(alto).int_at("notes.size") == 5_000
+  })
+}
+
 // ## Tempos
 
 test "a singer's minutes are counted at each piece's own tempo" {
@@ -890,6 +945,7 @@ test "whatever fails, a take and its singer's time are saved together" {
 // Each singer is a customer, with one accepted take and one open passage.
 fn set_up_singer(name: Str) -> Customer {
   (director, singer) = (log_in("director"), volunteer(name, "C4", "C5"))
+  _ = put_hymn(director, "G5:1:a|b' A5:1:c", 2)  // This shows the tests a list of words.
 
   // Each verse is a passage, so there's still work however often the tests ask for it.
   verses = List.filled_by(60, verse => "C4:1:{verse} rest:8").join(" ")

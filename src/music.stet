@@ -179,22 +179,41 @@ pub fn Note.view(self) -> NoteView {
 
 type TypedWords = Text where it.size <= 100 or is_wordless(it), "must have at most 100 bytes"
 
+// A note's words: one text for every verse, as in a refrain, or one for each.
+pub type Lyrics = same(TypedWords) | by_verse(List<TypedWords>)
+pub Lyrics is Json { tag = :untagged }
+
+fn Lyrics.are_wordless(self) -> Bool {
+  match self {
+    :same(text) => is_wordless(text)
+    :by_verse(texts) => texts.all(text => is_wordless(text))
+  }
+}
+
 // A note or a rest as the director types it, which may be with extender marks. She may send back a
 // `carries_on` that she was shown, and it's ignored.
 pub data TypedNote {
   pitch: Sound,
   beats: Beats,
-  words: TypedWords = "",
+  words: Lyrics = :same(""),
   carries_on: Words? = none,
   breath: Bool = false,
 }
-  where pitch is :sung(_) or is_wordless(words), "can't be a rest with words",
+  where pitch is :sung(_) or words.are_wordless(), "can't be a rest with words",
     pitch is :sung(_) or not breath, "can't be a rest with a breath"
 
 pub TypedNote is Json
 
-pub fn TypedNote.to_note(self) -> Note {
-  words = if is_wordless(@words) { "" } else { @words }
+// The note as it's sung after this many earlier verses.
+pub fn TypedNote.to_note(self, earlier: Size) -> Note {
+  require @words is not :by_verse(listed) or earlier < listed.size
+
+  typed = match @words {
+    :same(text) => text
+    :by_verse(texts) => texts[earlier]
+  }
+
+  words = if is_wordless(typed) { "" } else { typed }
   Note { pitch: @pitch, beats: @beats, words, breath: @breath }
 }
 

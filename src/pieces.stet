@@ -5,7 +5,8 @@ import server/http { Created, Reply, Request, Response, SignedIn, Staff, WithSla
 import server/verbs { Verbs }
 import ./edit_list { EditList }
 import ./music { NoteView, Tempo }
-import ./state { database, Part, Piece, State, Title, TypedNotes, Voice }
+import ./state { database, max_notes, Part, Piece, State, Title, TypedNotes, Voice }
+import ./verses { has_words_for, Verses }
 import ./work
 
 pub fn add_routes(edit router: http.Router<Text>) {
@@ -64,9 +65,24 @@ fn delete(director: Staff<Text>, request: Request, id: Str) -> Response {
 
 // ## Parts
 
-data NewPart is Json { notes: TypedNotes }
+data NewPart is Json { notes: TypedNotes, verses: Verses = 1 }
 data PartView is Json { notes: List<NoteView> }
 data ChangedPart is Json { withdrawn: List<Text> }
+
+// Refuses notes that don't suit the number of verses, and says where.
+fn NewPart.to_part(self) -> Part {
+  if @notes.find_where(note => not has_words_for(note, @verses)) is some(at) {
+    refusal = error.bad_request("a list of words must have one text for each verse")
+    fail error.with_field(refusal, "notes[{at}].words")
+  }
+
+  if @verses * @notes.size > max_notes {
+    refusal = error.bad_request("the verses can't have more than 5,000 notes and rests in all")
+    fail error.with_field(refusal, "notes")
+  }
+
+  Part.from_typed(@notes, @verses)
+}
 
 // Enters a part, or corrects one by replacing it.
 fn put_part(
@@ -77,9 +93,10 @@ fn put_part(
   new: NewPart,
 ) -> Response {
   name = error.check_field("voice", Voice.of(voice.text), "must have 1 to 40 bytes")
+  part = new.to_part()
   database.write(request, director, (state, _) => {
     if not state.pieces.has(id) { fail error.not_found() }
-    state.parts.put((id, name), Part.from_typed(new.notes))
+    state.parts.put((id, name), part)
     http.json_of(200, ChangedPart { withdrawn: work.withdraw_outdated(edit state, id) })
   })
 }

@@ -4,14 +4,13 @@ import sha256
 import server/members { Members }
 import server/saved_state { Tx }
 import server/store
-import ./music {
-  has_no_extenders, is_wordless, lasts, ms_per_minute, Note, Range, Tempo, TypedNote,
-}
+import ./music { has_no_extenders, lasts, ms_per_minute, Note, Range, Tempo, TypedNote }
 import ./open_time { open_ms }
 import ./passages { Capacity, duration_ms }
 import ./phrases { has_no_repeat, has_phrase, is_cut_from, phrases }
 import ./soundness
 import ./syllables { is_marked, marked }
+import ./verses { has_words_for, is_written_out, Verses, written_out }
 
 // The director's role in server/members. Singers have role 0.
 pub const director_role = 1
@@ -22,11 +21,17 @@ pub data Piece { title: Title, tempo: Tempo }
 
 pub type Voice = Text where 1 <= it.size <= 40
 
+pub const max_notes = 5_000
+
 pub type PartNotes = List<Note>
-  where it.size <= 5_000, "can't have more than 5,000 notes and rests",
+  where it.size <= max_notes, "can't have more than 5,000 notes and rests",
     it.any(note => note.is_sung()), "must have a sung note"
 
-pub data Part { notes: PartNotes }
+// `notes` has all the verses, written out. They're equally long, and no phrase runs from one into
+// the next.
+pub data Part { notes: PartNotes, verses: Verses = 1 }
+  where notes.size % verses == 0,
+    every done in 1..verses { notes[done * (notes.size / verses) - 1].is_break() }
 
 pub fn Part.of(entered: PartNotes) -> Part {
   claim is_marked(result.notes)
@@ -36,23 +41,18 @@ pub fn Part.of(entered: PartNotes) -> Part {
 }
 
 pub type TypedNotes = List<TypedNote>
-  where it.size <= 5_000, "can't have more than 5,000 notes and rests",
+  where it.size <= max_notes, "can't have more than 5,000 notes and rests",
     it.any(note => note.pitch is :sung(_)), "must have a sung note"
 
 // Extender marks are dropped here and not in `Part.of`, so that an old part keeps matching its
 // takes.
-pub fn Part.from_typed(typed: TypedNotes) -> Part {
+pub fn Part.from_typed(typed: TypedNotes, verses: Verses) -> Part {
+  require verses * typed.size <= max_notes, typed.all(entry => has_words_for(entry, verses))
   claim never panics  // So its limits are those of `PartNotes`.
-  claim is_marked(result.notes) and result.notes.size == typed.size
-  claim every at in 0..typed.size {
-    (note, entry) = (result.notes[at], typed[at])
-    note.pitch == entry.pitch
-      and note.beats == entry.beats
-      and note.breath == entry.breath
-      and if is_wordless(entry.words) { note.words.is_empty() } else { note.words == entry.words }
-  }
+  claim is_marked(result.notes) and has_no_extenders(result.notes)
+  claim result.verses == verses and is_written_out(result.notes, typed, verses)
 
-  Part.of(typed.map(note => note.to_note()))
+  Part { notes: marked(written_out(typed, verses)), verses }
 }
 
 // Version 1 was just the notes, without `carries_on`.

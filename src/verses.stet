@@ -1,0 +1,48 @@
+// A hymn is entered as it's printed, with its notes once for all the verses, and is saved written
+// out in full.
+import ./music { is_wordless, Note, TypedNote }
+
+pub type Verses = Int where 1 <= it <= 20
+
+// Each list of words has exactly one text for each verse.
+pub fn has_words_for(typed: TypedNote, verses: Verses) -> Bool {
+  typed.words is not :by_verse(texts) or texts.size == verses
+}
+
+// The note is what was typed, as it's sung after this many earlier verses.
+spec fn is_sung_as(note: Note, typed: TypedNote, earlier: Int) -> Bool {
+  note.pitch == typed.pitch and note.beats == typed.beats and match typed.words {
+    :same(text) => has_words(note, text)
+    :by_verse(texts) => 0 <= earlier < texts.size and has_words(note, texts[earlier])
+  }
+}
+
+spec fn has_words(note: Note, text: Str) -> Bool {
+  if is_wordless(text) { note.words.is_empty() } else { note.words == text }
+}
+
+// The notes are the typed ones, once for each verse and in order. They have the breaths that were
+// typed, and one more where a verse ends on a sung note and another follows.
+pub spec fn is_written_out(notes: [Note], typed: [TypedNote], verses: Verses) -> Bool {
+  notes.size == verses * typed.size and every earlier in 0..verses {
+    every at, entry in typed {
+      note = notes[earlier * typed.size + at]
+      leads_on = at == typed.size - 1 and earlier < verses - 1
+      is_sung_as(note, entry, earlier)
+        and note.breath == (entry.breath or (leads_on and entry.pitch is :sung(_)))
+    }
+  }
+}
+
+pub fn written_out(typed: [TypedNote], verses: Verses) -> List<Note> {
+  require typed.all(entry => has_words_for(entry, verses))
+  claim is_written_out(result, typed, verses)
+
+  var notes = List<Note>()
+  for earlier in 0..verses {
+    if edit notes.last() is some(last) and last.is_sung() { last.breath = true }
+    for entry in typed { notes.push(entry.to_note(earlier)) }
+  }
+
+  notes
+}
