@@ -728,6 +728,52 @@ test "verses that don't suit the notes are refused, and change nothing" {
   })
 }
 
+// Asks for work, expects this verse and duration, and returns the passage's path.
+fn ask_for_verse(singer: TestClient, verse: Int, duration_ms: Int) -> Text {
+  passage = ask(singer)
+  expect passage.int_at("verse") == verse and passage.int_at("duration_ms") == duration_ms
+  "/passages/{passage.text_at("id")}"
+}
+
+// The passages of `three_verses`. Only the first has the refrain.
+fn ask_for_three_verses(singer: TestClient) -> List<Text> {
+  [
+    ask_for_verse(singer, 1, 4_000),
+    ask_for_verse(singer, 2, 2_000),
+    ask_for_verse(singer, 3, 2_000),
+  ]
+}
+
+test "a hymn is shared out by verses, and its refrain is sung once" {
+  with_server(() => {
+    (director, ann) = (log_in("director"), volunteer("ann", "C3", "C6"))
+    alto = put_hymn(director, three_verses, 3)
+    passages = ask_for_three_verses(ann)
+    expect ask_for(ann, "") == "409 no_work"
+    expect ann.get(passages[0]).json_at("notes.3.breath") == "true"
+    for at, passage in passages { expect accept(director, passage, "{at}.wav").status() == 200 }
+
+    list = ann.get("{alto}/edit-list")
+    expect list.json_at("finished") == "true" and list.int_at("duration_ms") == 12_000
+    expect List.filled_by(6, clip => list.text_at("clips.{clip}.reference"))
+      == ["0.wav", "0.wav", "1.wav", "0.wav", "2.wav", "0.wav"]
+    expect of_clips(list, "take_from_ms") == [0, 2_000, 0, 2_000, 0, 2_000]
+    expect list.json_at("clips.5.notes") == `{"from":10,"to":12}`
+  })
+}
+
+test "a passage never runs into the next verse, as it would if they were entered as one" {
+  with_server(() => {
+    (director, ann) = (log_in("director"), volunteer("ann", "C3", "C6"))
+    _ = put_hymn(director, "C4:1:a|b rest", 2)
+    for verse in [1, 2] { _ = ask_for_verse(ann, verse, 1_000) }
+
+    _ = put_part(director, add_piece(director, "Psalm"), "alto", "C4:1:a rest C4:1:b rest")
+    _ = ask_for_verse(ann, 1, 3_000)
+    expect ask_for(ann, "") == "409 no_work"
+  })
+}
+
 // ## Tempos
 
 test "a singer's minutes are counted at each piece's own tempo" {

@@ -1,11 +1,12 @@
-// Choosing the passage that a singer is asked for: one or more phrases in a row, with any rests
-// between them.
+// Choosing the passage that a singer is asked for: one or more phrases in a row from one verse,
+// with any rests between them.
 import ./music {
   is_within, lasts, milliseconds, ms_per_minute, Note, Range, Tempo, ticks_per_beat, total_ticks,
 }
 import ./phrases {
   has_no_repeat, has_phrase, is_cut_at_breaks, is_phrase, music_of, phrases, PhraseSet, Span,
 }
+import ./verses { is_in_verse, verse_at, VerseSize }
 
 // A passage isn't made longer than this, though one phrase may be.
 const comfortable_ms = ms_per_minute
@@ -75,14 +76,26 @@ pub fn Capacity.allows(self, notes: [Note], tempo: Tempo) -> Bool {
 }
 
 // Starts at the first phrase that the singer can sing and that hasn't been requested, and goes on
-// for as long as the next phrase is like that too and the whole stays comfortable.
-pub fn choose(part: [Note], tempo: Tempo, capacity: Capacity, requested: PhraseSet) -> Span? {
+// for as long as the next phrase is like that too, is in the same verse, and leaves the whole
+// comfortable.
+pub fn choose(
+  part: [Note],
+  verse_size: VerseSize,
+  tempo: Tempo,
+  capacity: Capacity,
+  requested: PhraseSet,
+) -> Span? {
   claim if result is some(span) { is_cut_at_breaks(part, span) }
   claim if result is some(span) { fits(part[span.from..span.to], tempo, capacity) }
 
   // No phrase in the passage has been requested before, or comes twice in it.
   claim if result is some(span) { is_new(part, span, requested) }
   claim if result is some(span) { is_all_new(part[span.from..span.to], requested) }
+
+  // Phrases are only joined within a verse.
+  claim if result is some(span) {
+    is_phrase(part, span) or is_in_verse(span, verse_at(span.from, verse_size), verse_size)
+  }
 
   // It's one phrase, or else lasts a minute at most, which is as many beats as the tempo.
   claim if result is some(span) {
@@ -107,6 +120,7 @@ pub fn choose(part: [Note], tempo: Tempo, capacity: Capacity, requested: PhraseS
 
   var passage = spans[first], included = PhraseSet()
   included.add(passage.music_in(part))
+  verse_end = verse_at(passage.from, verse_size) * verse_size
   for next in first + 1..spans.size {
     invariant passage.from == spans[first].from and passage.to == spans[next - 1].to
     invariant is_new(part, passage, requested)
@@ -119,6 +133,7 @@ pub fn choose(part: [Note], tempo: Tempo, capacity: Capacity, requested: PhraseS
     phrase = spans[next]
     music = phrase.music_in(part)
     longer = Span { from: passage.from, to: phrase.to }
+    if phrase.to > verse_end { break }
     if requested.has(music) or included.has(music) { break }
     if not capacity.allows(longer.notes_in(part), tempo) { break }
     if total_ticks(part[passage.to..phrase.from]) > longest_rest_ticks { break }

@@ -2,11 +2,16 @@ import ./phrases { add_phrases }
 import ./shorthand { notes, range }
 
 // Returns each passage in turn that a singer from C4 to C5 gets, by default at a beat a second.
-fn passages(written: Str, seconds: Int = 600, tempo: Tempo = 60) -> List<List<Note>> {
+fn passages(
+  written: Str,
+  seconds: Int = 600,
+  tempo: Tempo = 60,
+  verses: Int = 1,
+) -> List<List<Note>> {
   part = notes(written)
   var capacity = Capacity { range: range("C4", "C5"), ms_left: seconds * 1_000 }
   var requested = PhraseSet(), found = List<List<Note>>()
-  while choose(part, tempo, capacity, requested) is some(span) {
+  while choose(part, part.size / verses, tempo, capacity, requested) is some(span) {
     passage = span.notes_in(part)
     add_phrases(edit requested, passage)
     capacity.ms_left -= duration_ms(passage, tempo)
@@ -30,6 +35,12 @@ test "a repeat is asked for once, even inside one passage" {
 
 test "a second verse isn't a repeat" {
   expect passages("C4:1:one rest C4:1:two") == [notes("C4:1:one rest C4:1:two")]
+}
+
+test "a passage stays in its verse, even one that begins or ends with a rest" {
+  expect passages("C4' D4' E4' F4", verses: 2) == [notes("C4' D4'"), notes("E4' F4")]
+  expect passages("C4 rest D4 rest", verses: 2) == [notes("C4"), notes("D4")]
+  expect passages("rest C4' rest D4", verses: 2) == [notes("C4'"), notes("D4")]
 }
 
 test "a passage ends before a rest of over four beats" {

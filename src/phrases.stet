@@ -72,12 +72,6 @@ pub spec fn has_phrase(notes: [Note], music: [Note]) -> Bool {
   }
 }
 
-pub spec fn is_cut_from(part: [Note], notes: [Note]) -> Bool {
-  any span: Span {
-    is_cut_at_breaks(part, span) and part[span.from..span.to] == notes
-  }
-}
-
 pub spec fn has_no_repeat(notes: [Note]) -> Bool {
   every one: Span {
     every other: Span {

@@ -23,6 +23,7 @@ data PassageView {
   piece: Text,
   title: Text,
   voice: Text,
+  verse: Int,
   tempo: Int,
   singer: Text,
   requested_at: Moment,
@@ -40,6 +41,7 @@ fn view(state: State, id: Str, passage: Passage) -> PassageView {
     piece: passage.piece,
     title: piece.title,
     voice: passage.voice,
+    verse: passage.verse,
     tempo: piece.tempo,
     singer: passage.singer,
     requested_at: passage.requested_at,

@@ -7,10 +7,10 @@ import server/store
 import ./music { has_no_extenders, lasts, ms_per_minute, Note, Range, Tempo, TypedNote }
 import ./open_time { open_ms }
 import ./passages { Capacity, duration_ms }
-import ./phrases { has_no_repeat, has_phrase, is_cut_from, phrases }
+import ./phrases { has_no_repeat, has_phrase, is_cut_at_breaks, phrases, Span }
 import ./soundness
 import ./syllables { is_marked, marked }
-import ./verses { has_words_for, is_written_out, Verses, written_out }
+import ./verses { has_words_for, is_in_verse, is_written_out, Verses, VerseSize, written_out }
 
 // The director's role in server/members. Singers have role 0.
 pub const director_role = 1
@@ -32,6 +32,17 @@ pub type PartNotes = List<Note>
 pub data Part { notes: PartNotes, verses: Verses = 1 }
   where notes.size % verses == 0,
     every done in 1..verses { notes[done * (notes.size / verses) - 1].is_break() }
+
+pub fn Part.verse_size(self) -> VerseSize { @notes.size / @verses }
+
+// These notes are cut at breaks from this one verse of the part.
+pub spec fn Part.has_passage(self, verse: Int, notes: [Note]) -> Bool {
+  any span: Span {
+    is_cut_at_breaks(@notes, span)
+      and is_in_verse(span, verse, @verse_size())
+      and @notes[span.from..span.to] == notes
+  }
+}
 
 pub fn Part.of(entered: PartNotes) -> Part {
   claim is_marked(result.notes)
@@ -80,10 +91,11 @@ pub type LeadInMs = Int where 0 <= it <= 86_400_000
 pub data Take { reference: Reference, lead_in_ms: LeadInMs }
 
 // A passage that a singer has been asked for. It has its own copy of the music, so it always says
-// what they were asked to sing, even if the part is corrected later.
+// what they were asked to sing, and from which verse, even if the part is corrected later.
 pub data Passage {
   piece: Text,
   voice: Text,
+  verse: Verses = 1,
   singer: Text,
   notes: List<Note>,
   duration_ms: Int,
@@ -211,12 +223,12 @@ pub spec fn State.is_requested(self, piece: Str, music: [Note]) -> Bool {
   }
 }
 
-// The passage is cut at breaks from its voice's part, and lasts as long as that does at its piece's
-// tempo.
+// The passage is cut at breaks from the verse of its voice's part that it names, and lasts as long
+// as that does at its piece's tempo.
 pub spec fn State.is_from_score(self, passage: Passage) -> Bool {
   @pieces.row(passage.piece) is some(piece)
     and @parts.row((passage.piece, passage.voice)) is some(part)
-    and is_cut_from(part.notes, passage.notes)
+    and part.has_passage(passage.verse, passage.notes)
     and lasts(passage.notes, piece.tempo, passage.duration_ms)
 }
 
@@ -373,7 +385,7 @@ pub State is saved_state.Stored {
         }
       }
 
-      // A new passage is cut at rests or breaths from its part as that stands.
+      // A new passage is cut at rests or breaths from one verse of its part as that stands.
       proved require every id: Text {
         if before.passages.row(id) is none and passages.row(id) is some(passage) {
           after.is_from_score(passage)

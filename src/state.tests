@@ -172,6 +172,7 @@ test "a passage starts out open, and changes only by getting a take" {
   changed = each(
     Passage { ..sung, duration_ms: 1 },
     Passage { ..sung, piece: "slow" },
+    Passage { ..sung, verse: 2 },
     Passage { ..sung, singer: "ann" },
     Passage { ..sung, singer: "ann", accepted: none },
   )

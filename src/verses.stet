@@ -1,8 +1,19 @@
 // A hymn is entered as it's printed, with its notes once for all the verses, and is saved written
 // out in full.
 import ./music { is_wordless, Note, TypedNote }
+import ./phrases { Span }
 
 pub type Verses = Int where 1 <= it <= 20
+
+// How many notes and rests one verse has.
+pub type VerseSize = Size where it > 0
+
+// The verse that a position in the written-out notes falls in, counted from 1.
+pub fn verse_at(at: Size, verse_size: VerseSize) -> Int { at / verse_size + 1 }
+
+pub spec fn is_in_verse(span: Span, verse: Int, verse_size: VerseSize) -> Bool {
+  (verse - 1) * verse_size <= span.from and span.to <= verse * verse_size
+}
 
 // Each list of words has exactly one text for each verse.
 pub fn has_words_for(typed: TypedNote, verses: Verses) -> Bool {

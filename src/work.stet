@@ -4,11 +4,10 @@ import server/saved_state { Tx }
 import ./music { is_within, Note, Range, Tempo }
 import ./open_time { open_ms }
 import ./passages { Capacity, choose, duration_ms, fits }
-import ./phrases {
-  add_phrases, has_phrase, is_cut_from, is_phrase, music_of, phrases, PhraseSet, Span,
-}
+import ./phrases { add_phrases, has_phrase, is_phrase, music_of, phrases, PhraseSet, Span }
 import ./soundness
 import ./state { Minutes, Passage, Singer, State, Take }
+import ./verses { verse_at, Verses }
 
 // A singer may ask for one piece, one voice or both. The voice may be in any capitals.
 pub data Preference { piece: Text? = none, voice: Text? = none }
@@ -122,26 +121,27 @@ pub fn next_passage(
   for row in state.pieces.all() {
     (piece, tempo) = (row.key(), row.value().tempo)
     if preference.piece is some(wanted) and piece != wanted { continue }
-    (voice, notes) = next_in_piece(state, piece, tempo, capacity, preference.voice) else continue
+    (voice, verse, notes) =
+      next_in_piece(state, piece, tempo, capacity, preference.voice) else continue
     duration = duration_ms(notes, tempo)
-    return Passage { piece, voice, singer, notes, duration_ms: duration, requested_at: now }
+    return Passage { piece, voice, verse, singer, notes, duration_ms: duration, requested_at: now }
   }
 
   none
 }
 
-// Returns a voice, and a passage from its part.
+// Returns a voice, a verse of its part, and a passage from that.
 fn next_in_piece(
   state: State,
   piece: Str,
   tempo: Tempo,
   capacity: Capacity,
   only_voice: Text?,
-) -> (Text, List<Note>)? {
-  claim if result is some((voice, notes)) {
+) -> (Text, Verses, List<Note>)? {
+  claim if result is some((voice, verse, notes)) {
     is_wanted_voice(only_voice, voice)
       and state.parts.row((piece, voice)) is some(part)
-      and is_cut_from(part.notes, notes)
+      and part.has_passage(verse, notes)
       and state.is_unrequested(piece, notes)
       and fits(notes, tempo, capacity)
   }
@@ -165,10 +165,11 @@ fn next_in_piece(
 
     if only_voice is some(wanted) and not voice.equals_no_case_ascii(wanted) { continue }
     found = state.parts.read((piece, voice), part => {
-      choose(part.notes, tempo, capacity, requested).map(span => copy span.notes_in(part.notes))
+      span = try choose(part.notes, part.verse_size(), tempo, capacity, requested)
+      some((verse_at(span.from, part.verse_size()), copy span.notes_in(part.notes)))
     })
 
-    if found is some(some(notes)) { return (copy voice, copy notes) }
+    if found is some(some((verse, notes))) { return (copy voice, verse, copy notes) }
   }
 
   none
