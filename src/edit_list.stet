@@ -4,12 +4,15 @@ import json { Json }
 import ./music { is_range_of, lasts, Note, Range, range_of, Tempo }
 import ./passages { duration_ms }
 import ./phrases { has_phrase, is_phrase, music_of, phrases, Span }
-import ./state { Part, Passage, Piece, State }
+import ./state { Passage, Piece, State }
+import ./verses { is_in_verse, verse_at, VerseSize }
 
 // Play `duration_ms` of the take, from `take_from_ms`, at `at_ms` in the track. That sings `notes`
-// of the part, which are those of the passage from `passage_from` on.
+// of the part, which are those of the passage from `passage_from` on. `verse` is where they
+// fall in the part as it now stands, which may not be the verse that the passage was cut from.
 pub data Clip is Json {
   notes: Span,
+  verse: Int,
   at_ms: Int,
   duration_ms: Int,
   reference: Text,
@@ -20,7 +23,14 @@ pub data Clip is Json {
 
 // A phrase with no take yet. `passage` is its open request, if it has one. If it hasn't, the range
 // and the duration say what kind of singer it's waiting for.
-pub data Gap is Json { notes: Span, at_ms: Int, duration_ms: Int, range: Range, passage: Text? }
+pub data Gap is Json {
+  notes: Span,
+  verse: Int,
+  at_ms: Int,
+  duration_ms: Int,
+  range: Range,
+  passage: Text?,
+}
 
 pub data EditList is Json {
   finished: Bool,
@@ -60,6 +70,12 @@ spec fn sings_every_note(list: EditList, part: [Note]) -> Bool {
       any clip in list.clips { clip.notes.from <= at < clip.notes.to }
     }
   }
+}
+
+// Each clip and each gap lies within the verse that it names.
+spec fn names_verses(list: EditList, verse_size: VerseSize) -> Bool {
+  (every clip in list.clips { is_in_verse(clip.notes, clip.verse, verse_size) })
+    and every gap in list.missing { is_in_verse(gap.notes, gap.verse, verse_size) }
 }
 
 // These are the times at which the span's notes come in the part.
@@ -121,9 +137,11 @@ spec fn has_reason(state: State, piece: Str, gap: Gap, part: [Note]) -> Bool {
 // Returns none if there's no such part.
 pub fn of_part(state: State, piece: Str, voice: Str) -> EditList? {
   claim if state.pieces.row(piece) is some(Piece { tempo, .. })
-      and state.parts.row((piece, voice)) is some(Part { notes: part, .. }) {
+      and state.parts.row((piece, voice)) is some(saved) {
+    part = saved.notes
     result is some(list)
       and accounts_for(list, part)
+      and names_verses(list, saved.verse_size())
       and lasts(part, tempo, list.duration_ms)
       and list.finished == list.missing.is_empty()
       and list.finished == sings_every_note(list, part)
@@ -136,15 +154,23 @@ pub fn of_part(state: State, piece: Str, voice: Str) -> EditList? {
   }
 
   tempo = (try state.pieces.get(piece)).tempo
-  part = (try state.parts.get((piece, voice))).notes
-  assemble(part, tempo, state.passages.all_with_key(it => it.piece, piece).to_list())
+  part = try state.parts.get((piece, voice))
+  passages = state.passages.all_with_key(it => it.piece, piece).to_list()
+  assemble(part.notes, part.verse_size(), tempo, passages)
 }
 
 // `passages` is every passage of the piece, with its id.
-fn assemble(part: [Note], tempo: Tempo, passages: [(Text, Passage)]) -> EditList {
+fn assemble(
+  part: [Note],
+  verse_size: VerseSize,
+  tempo: Tempo,
+  passages: [(Text, Passage)],
+) -> EditList {
   claim accounts_for(result, part) and lasts(part, tempo, result.duration_ms)
   claim result.finished == result.missing.is_empty()
   claim result.finished == sings_every_note(result, part)
+  claim every clip in result.clips { clip.verse == verse_at(clip.notes.from, verse_size) }
+  claim every gap in result.missing { gap.verse == verse_at(gap.notes.from, verse_size) }
   claim every clip in result.clips {
     any (id, passage) in passages { id == clip.passage and plays(clip, part, tempo, passage) }
   }
@@ -171,11 +197,15 @@ fn assemble(part: [Note], tempo: Tempo, passages: [(Text, Passage)]) -> EditList
         or any gap in missing { gap.notes == spans[at] }
     }
 
+    verse = verse_at(phrase.from, verse_size)
     source = sources.get(phrase.music_in(part))
-    if source is some(found) and clip_of(part, tempo, phrase, passages, found) is some(clip) {
+    if source is some(found)
+        and clip_of(part, tempo, phrase, verse, passages, found) is some(clip) {
       clips.push(clip)
     } else {
-      missing.push(gap_of(part, tempo, phrase, source.map(it => copy passages[it.passage].0)))
+      missing.push(
+        gap_of(part, tempo, phrase, verse, source.map(it => copy passages[it.passage].0))
+      )
     }
   }
 
@@ -228,6 +258,7 @@ fn clip_of(
   part: [Note],
   tempo: Tempo,
   phrase: Span,
+  verse: Int,
   passages: [(Text, Passage)],
   source: Source,
 ) -> Clip? {
@@ -236,6 +267,7 @@ fn clip_of(
   claim (result is none) == (passages[source.passage].1.accepted is none)
   claim if result is some(clip) {
     clip.notes == phrase
+      and clip.verse == verse
       and clip.passage == passages[source.passage].0
       and plays(clip, part, tempo, passages[source.passage].1)
   }
@@ -245,6 +277,7 @@ fn clip_of(
   at_ms = start_ms(part, phrase.from, tempo)
   Clip {
     notes: phrase,
+    verse,
     at_ms,
     duration_ms: start_ms(part, phrase.to, tempo) - at_ms,
     reference: accepted.reference,
@@ -254,13 +287,15 @@ fn clip_of(
   }
 }
 
-fn gap_of(part: [Note], tempo: Tempo, phrase: Span, passage: Text?) -> Gap {
-  claim result.notes == phrase and result.passage == passage and describes(result, part, tempo)
+fn gap_of(part: [Note], tempo: Tempo, phrase: Span, verse: Int, passage: Text?) -> Gap {
+  claim result.notes == phrase and result.verse == verse and result.passage == passage
+  claim describes(result, part, tempo)
 
   at_ms = start_ms(part, phrase.from, tempo)
   range = range_of(phrase.notes_in(part)) else panic("a phrase has a sung note")
   Gap {
     notes: phrase,
+    verse,
     at_ms,
     duration_ms: start_ms(part, phrase.to, tempo) - at_ms,
     range,

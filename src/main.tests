@@ -3,7 +3,7 @@ import json
 import tasks
 import server/access_test { Customer }
 import server/request_search
-import server/scenarios { Reply, TestClient, anonymous, becomes_true, start, wait }
+import server/scenarios { Reply, TestClient, anonymous, becomes_true, kill, start, wait }
 import server/two_worlds
 import ./choir {
   accept, add_piece, ask, ask_and_get, volunteer, hymn_body, put_hymn, join, log_in, offer,
@@ -758,6 +758,7 @@ test "a hymn is shared out by verses, and its refrain is sung once" {
     expect List.filled_by(6, clip => list.text_at("clips.{clip}.reference"))
       == ["0.wav", "0.wav", "1.wav", "0.wav", "2.wav", "0.wav"]
     expect of_clips(list, "take_from_ms") == [0, 2_000, 0, 2_000, 0, 2_000]
+    expect of_clips(list, "verse") == [1, 1, 2, 2, 3, 3]
     expect list.json_at("clips.5.notes") == `{"from":10,"to":12}`
   })
 }
@@ -771,6 +772,29 @@ test "a passage never runs into the next verse, as it would if they were entered
     _ = put_part(director, add_piece(director, "Psalm"), "alto", "C4:1:a rest C4:1:b rest")
     _ = ask_for_verse(ann, 1, 3_000)
     expect ask_for(ann, "") == "409 no_work"
+  })
+}
+
+test "when a verse is dropped, a later one's passage keeps its number, and its phrase moves up" {
+  with_server(() => {
+    (director, ann) = (log_in("director"), volunteer("ann", "C3", "C6"))
+    alto = put_hymn(director, three_verses, 3)
+    passages = ask_for_three_verses(ann)
+    corrected = director.put(alto, hymn_body(three_verses.replace("two|", ""), 2))
+    expect corrected.int_at("withdrawn.size") == 1
+    expect passages[1].ends_with(corrected.text_at("withdrawn.0"))
+
+    if each(false, true) {
+      kill()
+      start([])
+    }
+
+    expect passages.map(path => ann.get(path).status()) == [200, 404, 200]
+    expect ann.get(passages[2]).int_at("verse") == 3
+    list = ann.get("{alto}/edit-list")
+    expect list.json_at("missing.2.notes") == `{"from":4,"to":6}`
+    expect list.int_at("missing.2.verse") == 2
+    expect passages[2].ends_with(list.text_at("missing.2.passage"))
   })
 }
 
