@@ -798,6 +798,34 @@ test "when a verse is dropped, a later one's passage keeps its number, and its p
   })
 }
 
+test "a part reads back short, and sending that again changes nothing" {
+  with_server(() => {
+    (director, ann) = (log_in("director"), volunteer("ann", "C3", "C6"))
+    alto = put_hymn(director, three_verses, 3)
+    _ = ask_for_three_verses(ann)
+    (full, short) = (ann.get(alto).body, ann.get("{alto}?short=true").body)
+    expect short
+      == `{"verses":3,"notes":[{"pitch":"C4","beats":"1","words":["one","two","three"]},`
+        + `{"pitch":"D4","beats":"1","words":"","breath":true},`
+        + `{"pitch":"G4","beats":"1","words":"A"},{"pitch":"E4","beats":"1","words":"men"}]}`
+
+    expect director.put(alto, short).json_at("withdrawn") == "[]"
+    expect ann.get(alto).body == full and ann.get("{alto}?short=false").body == full
+    expect ann.get("{alto}?short=true").body == short
+  })
+}
+
+test "the short form has the breaths that were entered, and lists only the words that differ" {
+  with_server(() => {
+    director = log_in("director")
+    alto = put_hymn(director, "C4:1:a|a|a' D4:1:_||- rest:1:|_| E4:1:b|_|b'", 3)
+    expect director.get("{alto}?short=true").body == hymn_body("C4:1:a' D4 rest E4:1:b||b'", 3)
+
+    plain = put_part(director, add_piece(director, "Psalm"), "alto", "C4:1:Glo rest E4")
+    expect director.get("{plain}?short=true").body == hymn_body("C4:1:Glo rest E4", 1)
+  })
+}
+
 // ## Tempos
 
 test "a singer's minutes are counted at each piece's own tempo" {

@@ -162,22 +162,7 @@ pub fn Note.is_sung(self) -> Bool { @pitch is :sung(_) }
 // Whether a sung note after this one begins a new phrase.
 pub fn Note.is_break(self) -> Bool { @pitch is :rest or @breath }
 
-// A note in a reply. It always has `words`, and only has `breath` where that's true.
-pub data NoteView {
-  pitch: Sound,
-  beats: Beats,
-  words: Words,
-  carries_on: Words?,
-  breath: Bool = false,
-}
-
-pub NoteView is Json { omits_defaults = true }
-
-pub fn Note.view(self) -> NoteView {
-  NoteView { pitch: @pitch, beats: @beats, words: @words, carries_on: @carries_on, breath: @breath }
-}
-
-type TypedWords = Text where it.size <= 100 or is_wordless(it), "must have at most 100 bytes"
+pub type TypedWords = Text where it.size <= 100 or is_wordless(it), "must have at most 100 bytes"
 
 // A note's words: one text for every verse, as in a refrain, or one for each.
 pub type Lyrics = same(TypedWords) | by_verse(List<TypedWords>)
@@ -215,6 +200,26 @@ pub fn TypedNote.to_note(self, earlier: Size) -> Note {
 
   words = if is_wordless(typed) { "" } else { typed }
   Note { pitch: @pitch, beats: @beats, words, breath: @breath }
+}
+
+// A note in a reply. It always has `words`, and only has `breath` where that's true.
+pub data NoteView {
+  pitch: Sound,
+  beats: Beats,
+  words: Lyrics,
+  carries_on: Words?,
+  breath: Bool = false,
+}
+
+pub NoteView is Json { omits_defaults = true }
+
+pub fn Note.view(self) -> NoteView {
+  words = Lyrics.same(@words)
+  NoteView { pitch: @pitch, beats: @beats, words, carries_on: @carries_on, breath: @breath }
+}
+
+pub fn TypedNote.view(self) -> NoteView {
+  NoteView { pitch: @pitch, beats: @beats, words: @words, carries_on: none, breath: @breath }
 }
 
 pub fn total_ticks(notes: [Note]) -> Int { notes.sum(note => Int(note.beats.ticks)) }

@@ -6,7 +6,7 @@ import server/verbs { Verbs }
 import ./edit_list { EditList }
 import ./music { NoteView, Tempo }
 import ./state { database, max_notes, Part, Piece, State, Title, TypedNotes, Voice }
-import ./verses { has_words_for, Verses }
+import ./verses { has_words_for, shortened, Verses }
 import ./work
 
 pub fn add_routes(edit router: http.Router<Text>) {
@@ -66,7 +66,8 @@ fn delete(director: Staff<Text>, request: Request, id: Str) -> Response {
 // ## Parts
 
 data NewPart is Json { notes: TypedNotes, verses: Verses = 1 }
-data PartView is Json { notes: List<NoteView> }
+data Reading is http.Query { short: Bool = false }
+data PartView is Json { verses: Int? = none, notes: List<NoteView> }
 data ChangedPart is Json { withdrawn: List<Text> }
 
 // Refuses notes that don't suit the number of verses, and says where.
@@ -101,9 +102,21 @@ fn put_part(
   })
 }
 
-fn show_part(_: SignedIn<Text>, request: Request, id: Str, voice: WithSlashes) -> PartView {
-  database.read(request, state => PartView {
-    notes: error.found(state.parts.get((id, voice.text))).notes.map(note => note.view()),
+// Shows a part written out in full, or else in the short form that it can be entered in.
+fn show_part(
+  _: SignedIn<Text>,
+  request: Request,
+  id: Str,
+  voice: WithSlashes,
+  reading: Reading,
+) -> PartView {
+  database.read(request, state => {
+    Part { notes, verses } = error.found(state.parts.get((id, voice.text)))
+    if reading.short {
+      PartView { verses, notes: shortened(notes, verses).map(note => note.view()) }
+    } else {
+      PartView { notes: notes.map(note => note.view()) }
+    }
   })
 }
 

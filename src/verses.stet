@@ -1,6 +1,6 @@
 // A hymn is entered as it's printed, with its notes once for all the verses, and is saved written
 // out in full.
-import ./music { is_wordless, Note, TypedNote }
+import ./music { is_wordless, Lyrics, Note, TypedNote, TypedWords }
 import ./phrases { Span }
 
 pub type Verses = Int where 1 <= it <= 20
@@ -56,4 +56,23 @@ pub fn written_out(typed: [TypedNote], verses: Verses) -> List<Note> {
   }
 
   notes
+}
+
+// Undoes `written_out`. It goes by the last verse, whose breaths are just those that were typed.
+pub fn shortened(notes: [Note], verses: Verses) -> List<TypedNote> {
+  require notes.size % verses == 0
+
+  size = notes.size / verses
+  List.filled_by(size, at => {
+    note = notes[(verses - 1) * size + at]
+    texts: List<TypedWords> =
+      List.filled_by(verses, earlier => copy notes[earlier * size + at].words)
+    words: Lyrics = if texts.all(text => text == note.words) {
+      :same(note.words)
+    } else {
+      :by_verse(texts)
+    }
+
+    TypedNote { pitch: note.pitch, beats: note.beats, words, breath: note.breath }
+  })
 }
