@@ -1,11 +1,15 @@
 // A choir does generated things in a generated order, and the rules are checked after each.
+import json
 import server/saved_state
+import ./choir { hymn_body }
 import ./edit_list { EditList }
 import ./shorthand { director_tx, notes, range }
-import ./state { Part, Piece }
+import ./state { Part, Piece, TypedNotes }
+import ./verses { shortened }
 
 // There are few of each, so that phrases repeat and steps collide. Most differ from the first in
-// only a pitch, a length or a word. The last carries on whichever word came before it.
+// only a pitch, a length, a word or how they end. E4 carries on whichever word came before it, and
+// "#" is a different word in each verse.
 const vocabulary: List<Text> = [
   "C4:20:a rest",
   "C4:20:b rest",
@@ -15,15 +19,23 @@ const vocabulary: List<Text> = [
   "C4:20:a",
   "rest:5",
   "E4:20 rest",
+  "C4:20:a'",
+  "C4:20:a' rest",
+  "E4:20'",
+  "C4:20:#'",
+  "C4:20:#",
 ]
 
+const verse_words: List<Text> = ["a", "b", ""]
+const endings: List<Text> = ["C4", "C4'", "C4 rest"]
+
 type Few = Int where 0 <= it < 3
-type Snippet = Int where 0 <= it < 8
+type Snippet = Int where 0 <= it < 13
 
 type Step =
   | add_piece(piece: Few, tempo: Tempo)
   | delete_piece(piece: Few)
-  | enter(piece: Few, voice: Few, snippets: [Snippet; 6])
+  | enter(piece: Few, voice: Few, snippets: [Snippet; 6], ending: Few, more_verses: Few)
   | delete_part(piece: Few, voice: Few)
   | offer(singer: Few, lowest: Few, highest: Few, minutes: Few)
   | leave(singer: Few)
@@ -52,8 +64,9 @@ const lead_in_ms = 700
 // The saved state, and what the tests know without it.
 type Choir {
   state: State = State {},
-  recordings: Map<Text, Recording> = Map(),  // by reference
-  sung_ms: Map<Text, Int> = Map(),           // by singer
+  recordings: Map<Text, Recording> = Map(),             // by reference
+  sung_ms: Map<Text, Int> = Map(),                      // by singer
+  scores: Map<(Text, Text), List<List<Note>>> = Map(),  // each part's verses, without breaths
   last_id: Int = 0,
 }
 
@@ -71,9 +84,29 @@ fn Choir.tempo_of(self, passage: Passage) -> Int {
 fn Choir.ask(edit self, singer: Str, preference: Preference) -> Bool {
   capacity = @state.capacity(singer) else return false
   passage = next_passage(@state, singer, capacity, preference, Moment.epoch()) else return false
+  if @scores.get((passage.piece, passage.voice)) is some(score) {
+    (verse, asked) = (score[passage.verse - 1], passage.notes.map(note => note.as_printed()))
+    expect List
+      .filled_by(verse.size, from => verse[from..].first_items(asked.size) == asked)
+      .has(true)
+  }
+
   id = @new_id()
   @state.passages.insert(id, passage)
   true
+}
+
+fn Note.as_printed(self) -> Note { Note { pitch: @pitch, beats: @beats, words: @words } }
+
+fn Choir.enter(edit self, piece: Str, voice: Str, written: Str, verses: Verses) {
+  words = verse_words[..verses]
+  body = json.parse(hymn_body(written.replace("#", words.join("|")), verses))
+  part = Part.from_typed(body.at("notes").decode<TypedNotes>(), verses)
+  expect Part.from_typed(shortened(part.notes, verses), verses) == part
+
+  @state.parts.put((piece, voice), part)
+  @scores[(piece, voice)] = words.map(word => notes(written.replace("#", word).replace("'", "")))
+  _ = withdraw_outdated(edit @state, piece)
 }
 
 fn Choir.record(edit self, id: Str) {
@@ -105,10 +138,9 @@ fn Choir.take_step(edit self, step: Step) {
       @state.pieces.insert("{piece}", Piece { title: "Hymn", tempo })
     }
     :delete_piece(piece) => delete_piece(edit @state, "{piece}")
-    :enter(piece, voice, snippets) => if @state.pieces.has("{piece}") {
+    :enter(piece, voice, snippets, ending, more_verses) => if @state.pieces.has("{piece}") {
       written = snippets.map(snippet => copy vocabulary[snippet]).join(" ")
-      @state.parts.put(("{piece}", "{voice}"), Part.of(notes("{written} C4")))
-      _ = withdraw_outdated(edit @state, "{piece}")
+      @enter("{piece}", "{voice}", "{written} {endings[ending]}", 1 + more_verses)
     }
     :delete_part(piece, voice) => {
       @state.parts.remove(("{piece}", "{voice}"))
@@ -137,12 +169,18 @@ fn ticks(music: [Note]) -> Int { music.sum(note => Int(note.beats.ticks)) }
 fn exact_ms(music: [Note], tempo: Int) -> F64 { F64(ticks(music) * 60_000) / F64(20_160 * tempo) }
 fn whole_ms(music: [Note], tempo: Int) -> Int { (ticks(music) * 60_000).ceil_div(20_160 * tempo) }
 
+fn breaths_as_rests(music: [Note]) -> List<Note> {
+  music.flat_map(note => {
+    if note.breath { [Note { ..note, breath: false }] + notes("rest") } else { [note] }
+  })
+}
+
 fn Choir.check_passages(self) {
   var asked = List<(Text, List<Note>)>()
   for passage in @state.passages.all().values() {
     expect passage.duration_ms == whole_ms(passage.notes, @tempo_of(passage))
     expect passage.accepted is not none or @state.singers.has(passage.singer)
-    for run in passage.notes.split_where(note => note.pitch is :rest) {
+    for run in breaths_as_rests(passage.notes).split_where(note => note.pitch is :rest) {
       expect run.is_empty() or not asked.has((passage.piece, copy run))
       asked.push((passage.piece, copy run))
     }
@@ -167,12 +205,14 @@ fn Choir.check_singers(self) {
 }
 
 // The notes that begin in a stretch of time, with how far into it each begins and ends. An edit
-// list's times are rounded up to a millisecond, so a note may begin just before `from_ms`.
+// list's times are rounded up to a millisecond, so a note may begin just before `from_ms`. Both
+// ends are rounded, so the note after a breath may begin in the last 2 ms, and isn't counted. No
+// note is that short.
 fn Recording.sounding(self, from_ms: Int, duration: Int) -> List<(F64, F64, Note)> {
   var heard = List<(F64, F64, Note)>()
   for at, note in @notes {
     onset = exact_ms(@notes[..at], @tempo) - F64(from_ms)
-    if note.pitch is not :rest and -1.0 < onset < F64(duration) {
+    if note.pitch is not :rest and -1.0 < onset < F64(duration - 2) {
       heard.push((onset, min(onset + exact_ms([note], @tempo), F64(duration)), note))
     }
   }
@@ -207,10 +247,15 @@ fn Choir.check_track(self, list: EditList, score: Recording) {
 // Returns whether every track is finished.
 fn Choir.check_tracks(self) -> Bool {
   var are_finished = true
-  for ((piece, voice), part) in @state.parts.all().to_list() {
+  for (piece, voice) in @state.parts.all().keys() {
     tempo = (@state.pieces.get(piece) else panic("a part has outlived its piece")).tempo
     list = edit_list.of_part(@state, piece, voice) else panic("a part has no edit list")
-    @check_track(list, Recording.of(part.notes, tempo))
+    verses = @scores.get((piece, voice)) else panic("a part has no score")
+    @check_track(list, Recording.of(verses.join([]), tempo))
+    verse_of = List.filled_by(verses.size, at => verses[at].map(_ => at + 1)).join([])
+    places =
+      list.clips.map(it => (it.notes, it.verse)) + list.missing.map(it => (it.notes, it.verse))
+    for (span, verse) in places { expect verse_of[span.from..span.to].all(it => it == verse) }
     are_finished = are_finished and list.finished
   }
 
@@ -222,7 +267,8 @@ test "the rules hold at every step, and the tracks can always be finished" (step
   var choir = Choir {}
   for piece, tempo in [45, 132] {
     choir.take_step(:add_piece(piece, tempo))
-    choir.take_step(:enter(piece, 0, [0, 1, 0, 4, 6, 3]))
+    choir.take_step(:enter(piece, 0, [0, 1, 0, 4, 6, 3], 0, 0))
+    choir.take_step(:enter(piece, 1, [11, 10, 8, 12, 7, 10], 0, 2))
   }
 
   for singer in 0..2 { choir.take_step(:offer(singer, 0, 2, 2)) }
