@@ -21,8 +21,8 @@ const store_options = saved_state.Options { members: members.Options { max_membe
 fn add_routes(edit router: http.Router<Text>) {
   accounts.add_routes(edit router)
 
-  // With the most music that the quotas allow, one change can take a third of a second. This leaves
-  // room for a slow machine. All of these routes need a signed-in member.
+  // With the most music that the quotas allow, one change can take half a second. This leaves room
+  // for a slow machine. All of these routes need a signed-in member.
   router.with(http.Options { cpu: 5s }, group => {
     pieces.add_routes(edit group)
     singers.add_routes(edit group)

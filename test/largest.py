@@ -2,7 +2,8 @@
 """Runs the built server on the most music that it allows, and kills it to see that it's all saved.
 
 Every phrase is one note with the longest words, and no two are alike, which is the most work for
-the server. PROGRAM is the server, and PORT and URL say where it's to listen.
+the server. One piece is then replaced by a hymn, whose breaths make twice as many phrases. PROGRAM
+is the server, and PORT and URL say where it's to listen.
 """
 import json
 import os
@@ -13,6 +14,7 @@ import urllib.request
 
 PARTS, PARTS_PER_PIECE, PHRASES_PER_PART = 100, 16, 2500
 SETTINGS = {"DIRECTOR_NAME": "director", "DIRECTOR_PASSWORD": "a long password", "JOIN_CODE": "psalm 150"}
+ONE_NOTE = {"notes": [{"pitch": "C4", "beats": 1}]}
 slowest = {}
 
 
@@ -61,8 +63,7 @@ def enter_music(director):
             piece = call("add piece", director, "POST", "/pieces", {"title": "Hymn", "tempo": 400}, 201)
             pieces.append(f"/pieces/{piece['id']}")
         call("enter part", director, "PUT", f"{pieces[-1]}/parts/{number}", part(number))
-    one_more = {"notes": [{"pitch": "C4", "beats": 1}]}
-    call("enter part", director, "PUT", f"{pieces[-1]}/parts/extra", one_more, 409)
+    call("enter part", director, "PUT", f"{pieces[-1]}/parts/extra", ONE_NOTE, 409)
     return pieces
 
 
@@ -76,6 +77,37 @@ def record_everything(director, singer):
     assert call("list passages", director, "GET", "/passages?limit=200")["passages"]
     for passage in passages:
         call("accept", director, "PUT", f"/passages/{passage}/take", {"reference": passage.rjust(2000, "a")})
+
+
+def hymn_part(number, verses):
+    def note(at):
+        words = [f"{number} {verse} {at}".rjust(100, "a") for verse in range(verses)]
+        return {"pitch": "C4", "beats": "1/64", "words": words, "breath": True}
+
+    return {"verses": verses, "notes": [note(at) for at in range(5000 // verses)]}
+
+
+def record_hymn(director, singer):
+    piece = call("add piece", director, "POST", "/pieces", {"title": "Hymn", "tempo": 400}, 201)["id"]
+    parts = f"/pieces/{piece}/parts"
+    for number in range(PARTS_PER_PIECE - 1):
+        call("enter hymn", director, "PUT", f"{parts}/{number}", hymn_part(number, 1))
+    hymn = hymn_part("last", 20)
+    call("enter hymn", director, "PUT", f"{parts}/last", hymn)
+
+    offer(singer, "C4")
+    for verse in [1] * (PARTS_PER_PIECE - 1) + list(range(1, 21)):
+        passage = call("ask for hymn", singer, "POST", f"/passages?piece={piece}", status=201)
+        assert passage["verse"] == verse
+        call("accept hymn", director, "PUT", f"/passages/{passage['id']}/take", {"reference": passage["id"]})
+    call("ask for hymn", singer, "POST", "/passages", status=409)
+
+    assert call("short hymn", singer, "GET", f"{parts}/last?short=true") == hymn
+    assert len(call("full hymn", singer, "GET", f"{parts}/last")["notes"]) == 5000
+    clips = call("hymn's edit list", singer, "GET", f"{parts}/last/edit-list")["clips"]
+    assert [clip["verse"] for clip in clips] == [1 + at // 250 for at in range(5000)]
+    assert all(a["at_ms"] + a["duration_ms"] == b["at_ms"] for a, b in zip(clips, clips[1:]))
+    return piece
 
 
 def main():
@@ -99,6 +131,11 @@ def main():
         call("ask", singer, "POST", "/passages", status=201)
         assert len(offer(singer, "D4")["withdrawn"]) == 1
         call("delete piece", director, "DELETE", pieces[0], status=204)
+
+        # The music is only at its limit again if every verse of the hymn counts.
+        hymn = record_hymn(director, singer)
+        call("enter part", director, "PUT", f"{pieces[-1]}/parts/extra", ONE_NOTE, 409)
+        call("delete hymn", director, "DELETE", f"/pieces/{hymn}", status=204)
 
         server.terminate()
         assert server.wait(30) == 0, "the server didn't stop cleanly"
