@@ -4,7 +4,7 @@ import json { Json }
 import ./music { is_range_of, lasts, Note, Range, range_of, Tempo }
 import ./passages { duration_ms }
 import ./phrases { has_phrase, is_phrase, music_of, phrases, Span }
-import ./state { Passage, Piece, State }
+import ./state { Passage, phrases_stay_in_their_verses, Piece, State }
 import ./verses { is_in_verse, verse_at, VerseSize }
 
 // Play `duration_ms` of the take, from `take_from_ms`, at `at_ms` in the track. That sings `notes`
@@ -156,6 +156,7 @@ pub fn of_part(state: State, piece: Str, voice: Str) -> EditList? {
   tempo = (try state.pieces.get(piece)).tempo
   part = try state.parts.get((piece, voice))
   passages = state.passages.all_with_key(it => it.piece, piece).to_list()
+  proof phrases_stay_in_their_verses(part)
   assemble(part.notes, part.verse_size(), tempo, passages)
 }
 

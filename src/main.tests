@@ -600,7 +600,7 @@ test "a breath is only shown where it's true, and a rest can't have one" {
       + `{"pitch":"D4","beats":1,"breath":false},{"pitch":"rest","beats":1,"breath":false}]}`
     expect director.put(alto, typed).status() == 200
 
-    refusal = director.put(alto, part_body("C4 rest'"))
+    refusal = director.put(alto, hymn_body("C4 rest'", none))
     expect refusal.status() == 400 and refusal.text_at("field") == "notes[1]"
     expect director.get(alto).body
       == `{"notes":[{"pitch":"C4","beats":"1","words":"","breath":true},`

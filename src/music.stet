@@ -153,7 +153,9 @@ pub data Note {
   words: Words = "",
   carries_on: Words? = none,
   breath: Bool = false,
-} where pitch is :sung(_) or words.is_empty(), "can't be a rest with words"
+}
+  where pitch is :sung(_) or words.is_empty(), "can't be a rest with words",
+    pitch is :sung(_) or not breath, "can't be a rest with a breath"
 
 pub Note is Json
 

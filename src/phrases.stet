@@ -56,6 +56,10 @@ pub fn phrases(notes: [Note]) -> List<Span> {
 
   var found = List<Span>(), from = 0
   for at, note in notes {
+    invariant from == 0 or notes[from - 1].is_break()
+    invariant from <= at and every inside in from..at { not notes[inside].is_break() }
+    invariant every span in found { is_phrase(notes, span) and span.to <= from }
+
     if not note.is_break() { continue }
     to = if note.is_sung() { at + 1 } else { at }
     if from < to { found.push(Span { from, to }) }

@@ -71,7 +71,7 @@ data PartView is Json { verses: Int? = none, notes: List<NoteView> }
 data ChangedPart is Json { withdrawn: List<Text> }
 
 // Refuses notes that don't suit the number of verses, and says where.
-fn NewPart.to_part(self) -> Part {
+fn NewPart.check_verses(self) {
   if @notes.find_where(note => not has_words_for(note, @verses)) is some(at) {
     refusal = error.bad_request("a list of words must have one text for each verse")
     fail error.with_field(refusal, "notes[{at}].words")
@@ -81,8 +81,6 @@ fn NewPart.to_part(self) -> Part {
     refusal = error.bad_request("the verses can't have more than 5,000 notes and rests in all")
     fail error.with_field(refusal, "notes")
   }
-
-  Part.from_typed(@notes, @verses)
 }
 
 // Enters a part, or corrects one by replacing it.
@@ -94,10 +92,10 @@ fn put_part(
   new: NewPart,
 ) -> Response {
   name = error.check_field("voice", Voice.of(voice.text), "must have 1 to 40 bytes")
-  part = new.to_part()
+  new.check_verses()
   database.write(request, director, (state, _) => {
     if not state.pieces.has(id) { fail error.not_found() }
-    state.parts.put((id, name), part)
+    state.parts.put((id, name), Part.from_typed(new.notes, new.verses))
     http.json_of(200, ChangedPart { withdrawn: work.withdraw_outdated(edit state, id) })
   })
 }

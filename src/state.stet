@@ -7,10 +7,12 @@ import server/store
 import ./music { has_no_extenders, lasts, ms_per_minute, Note, Range, Tempo, TypedNote }
 import ./open_time { open_ms }
 import ./passages { Capacity, duration_ms }
-import ./phrases { has_no_repeat, has_phrase, is_cut_at_breaks, phrases, Span }
+import ./phrases { has_no_repeat, has_phrase, is_cut_at_breaks, is_phrase, phrases, Span }
 import ./soundness
 import ./syllables { is_marked, marked }
-import ./verses { has_words_for, is_in_verse, is_written_out, Verses, VerseSize, written_out }
+import ./verses {
+  has_words_for, is_in_verse, is_written_out, verse_at, Verses, VerseSize, written_out,
+}
 
 // The director's role in server/members. Singers have role 0.
 pub const director_role = 1
@@ -34,6 +36,18 @@ pub data Part { notes: PartNotes, verses: Verses = 1 }
     every done in 1..verses { notes[done * (notes.size / verses) - 1].is_break() }
 
 pub fn Part.verse_size(self) -> VerseSize { @notes.size / @verses }
+
+pub proof fn phrases_stay_in_their_verses(part: Part) {
+  claim every span: Span {
+    if is_phrase(part.notes, span) {
+      is_in_verse(span, verse_at(span.from, part.verse_size()), part.verse_size())
+    }
+  } by {
+    verse = verse_at(span.from, part.verse_size())
+    prove span.from < verse * part.verse_size()
+    prove if verse < part.verses { part.notes[verse * part.verse_size() - 1].is_break() }
+  }
+}
 
 // These notes are cut at breaks from this one verse of the part.
 pub spec fn Part.has_passage(self, verse: Int, notes: [Note]) -> Bool {

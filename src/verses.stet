@@ -1,6 +1,6 @@
 // A hymn is entered as it's printed, with its notes once for all the verses, and is saved written
 // out in full.
-import ./music { is_wordless, Lyrics, Note, TypedNote, TypedWords }
+import ./music { has_no_extenders, is_wordless, Lyrics, Note, TypedNote, TypedWords }
 import ./phrases { Span }
 
 pub type Verses = Int where 1 <= it <= 20
@@ -47,20 +47,52 @@ pub spec fn is_written_out(notes: [Note], typed: [TypedNote], verses: Verses) ->
 
 pub fn written_out(typed: [TypedNote], verses: Verses) -> List<Note> {
   require typed.all(entry => has_words_for(entry, verses))
-  claim is_written_out(result, typed, verses)
+  claim is_written_out(result, typed, verses) and has_no_extenders(result)
 
-  var notes = List<Note>()
-  for earlier in 0..verses {
-    if edit notes.last() is some(last) and last.is_sung() { last.breath = true }
-    for entry in typed { notes.push(entry.to_note(earlier)) }
+  size = typed.size
+  prove every earlier in 0..verses {
+    every at in 0..size {
+      (earlier * size + at) / size == earlier and (earlier * size + at) % size == at
+    }
   }
 
-  notes
+  List.filled_by(verses * size, position => {
+    (earlier, at) = (position / size, position % size)
+    note = typed[at].to_note(earlier)
+    leads_on = at == size - 1 and earlier < verses - 1
+    Note { ..note, breath: note.breath or (leads_on and note.is_sung()) }
+  })
+}
+
+// Every verse has the pitches and rests of the last one.
+fn has_one_tune(notes: [Note], verses: Verses) -> Bool {
+  size = notes.size / verses
+  every earlier in 0..verses {
+    every at in 0..size {
+      notes[earlier * size + at].pitch == notes[(verses - 1) * size + at].pitch
+    }
+  }
 }
 
 // Undoes `written_out`. It goes by the last verse, whose breaths are just those that were typed.
 pub fn shortened(notes: [Note], verses: Verses) -> List<TypedNote> {
-  require notes.size % verses == 0
+  require notes.size % verses == 0, has_one_tune(notes, verses)
+  claim never panics
+  claim result.size * verses == notes.size
+  claim every at, entry in result {
+    last = notes[(verses - 1) * result.size + at]
+    entry.pitch == last.pitch and entry.beats == last.beats and entry.breath == last.breath
+  }
+
+  // It has each verse's words, and they're only a list if they differ.
+  claim every at, entry in result {
+    match entry.words {
+      :same(text) => every earlier in 0..verses { notes[earlier * result.size + at].words == text }
+      :by_verse(texts) => texts.size == verses
+        and (every earlier, text in texts { notes[earlier * result.size + at].words == text })
+        and any text in texts { text != texts[verses - 1] }
+    }
+  }
 
   size = notes.size / verses
   List.filled_by(size, at => {
@@ -75,4 +107,12 @@ pub fn shortened(notes: [Note], verses: Verses) -> List<TypedNote> {
 
     TypedNote { pitch: note.pitch, beats: note.beats, words, breath: note.breath }
   })
+}
+
+// The short form has just the breaths that were typed, and stands for the same part.
+pub proof fn short_form_is_the_same_part(notes: [Note], typed: [TypedNote], verses: Verses) {
+  require is_written_out(notes, typed, verses), notes.size <= Size.max_items()
+  claim shortened(notes, verses).size == typed.size
+  claim every at, entry in shortened(notes, verses) { entry.breath == typed[at].breath }
+  claim is_written_out(notes, shortened(notes, verses), verses)
 }

@@ -6,7 +6,7 @@ import ./open_time { open_ms }
 import ./passages { Capacity, choose, duration_ms, fits }
 import ./phrases { add_phrases, has_phrase, is_phrase, music_of, phrases, PhraseSet, Span }
 import ./soundness
-import ./state { Minutes, Passage, Singer, State, Take }
+import ./state { Minutes, Passage, phrases_stay_in_their_verses, Singer, State, Take }
 import ./verses { verse_at, Verses }
 
 // A singer may ask for one piece, one voice or both. The voice may be in any capitals.
@@ -165,6 +165,7 @@ fn next_in_piece(
 
     if only_voice is some(wanted) and not voice.equals_no_case_ascii(wanted) { continue }
     found = state.parts.read((piece, voice), part => {
+      proof phrases_stay_in_their_verses(part)
       span = try choose(part.notes, part.verse_size(), tempo, capacity, requested)
       some((verse_at(span.from, part.verse_size()), copy span.notes_in(part.notes)))
     })
