@@ -44,7 +44,6 @@ pub proof fn phrases_stay_in_their_verses(part: Part) {
     }
   } by {
     verse = verse_at(span.from, part.verse_size())
-    prove span.from < verse * part.verse_size()
     prove if verse < part.verses { part.notes[verse * part.verse_size() - 1].is_break() }
   }
 }

@@ -50,12 +50,6 @@ pub fn written_out(typed: [TypedNote], verses: Verses) -> List<Note> {
   claim is_written_out(result, typed, verses) and has_no_extenders(result)
 
   size = typed.size
-  prove every earlier in 0..verses {
-    every at in 0..size {
-      (earlier * size + at) / size == earlier and (earlier * size + at) % size == at
-    }
-  }
-
   List.filled_by(verses * size, position => {
     (earlier, at) = (position / size, position % size)
     note = typed[at].to_note(earlier)
