@@ -40,12 +40,31 @@ curl -s $url/pieces/$piece/parts/alto/edit-list -H "$ruth"
 **Notes.** A pitch is `"rest"`, or a letter, any of `bb`, `b`, `#` or `##`, and an octave. It's the
 pitch that sounds, with C4 as middle C, so a tenor line in treble clef is entered an octave down.
 `beats` is a number or a fraction such as `"1/3"`, and the tempo is beats a minute. Enter tied notes as
-one, and write out repeats and verses in full. A *phrase* is the notes from one rest to the next, and a
-*passage* is one or more phrases in a row, sung in tempo with the rests between them.
+one, and write out repeats other than verses. A *phrase* is the notes from one rest or breath to the
+next, and a *passage* is one or more phrases in a row from one verse, sung in tempo with any rests
+between them.
+
+**Breaths.** `"breath": true` on a sung note ends its phrase, like a rest that takes no time. Parts and
+passages only show it where it's true. A phrase is the same music whether it ends at a breath, a rest or
+the end of the part.
+
+**Verses.** Send `verses`, from 1 to 20, beside `notes`, and the notes are sung that many times. A
+note's `words` is one text for every verse, or a list with exactly one for each:
+
+```json
+{"verses": 3, "notes": [
+  {"pitch": "C4", "beats": 1, "words": ["one", "two", "three"]}, {"pitch": "D4", "beats": 1, "breath": true},
+  {"pitch": "G4", "beats": 1, "words": "A"}, {"pitch": "E4", "beats": 1, "words": "men"}]}
+```
+
+The part reads back written out in full, with a breath where a verse ends on a sung note and another
+follows. Positions and limits count those notes. With `?short=true` it reads back in the form above, to
+correct and send again. A passage's `verse` is the one that it was cut from, counted from 1. A clip's or
+a missing phrase's is where it falls in the part as it now stands.
 
 **Words.** Put each syllable on its first note, and leave `words` out of the notes that carry it on. If
-it goes on after a rest, the service shows it as `carries_on` on the next note, so that the singer
-knows what to sing. It works that out again whenever a part is entered.
+it goes on after a rest or a breath, the service shows it as `carries_on` on the next note, so that the
+singer knows what to sing. It works that out again whenever a part is entered.
 
 **Extender marks.** Words that are only underscores (`_`), hyphens (`-`), en dashes (`–`), em dashes (`—`)
 and spaces are the same as leaving `words` out, on a note or a rest, and are shown back as `""`. Words
@@ -77,7 +96,7 @@ positions in the part, counted from 0, up to but not including `to`. Until the l
 | `PUT /passages/:id/take` | director | Accepts a take, or replaces one |
 | `GET /pieces`, `GET /pieces/:id` | member | Titles, tempos and voices |
 | `POST /pieces`, `DELETE /pieces/:id` | director | Deleting a piece deletes its parts, passages and takes |
-| `GET /pieces/:id/parts/:voice`, and its `/edit-list` | member | A part's notes, and how to join its takes |
+| `GET /pieces/:id/parts/:voice`, and its `/edit-list` | member | A part's notes, with `?short=true` if wanted, and how to join its takes |
 | `PUT`, `DELETE /pieces/:id/parts/:voice` | director | Enters, corrects or deletes a part. The reply lists any passages `withdrawn` |
 | `GET /singers`, `DELETE /singers/:id` | director | Members with their offers, and removing one |
 | `GET /healthz` | anyone | Whether it's up |
@@ -92,8 +111,10 @@ sent again with the same `Idempotency-Key` header isn't done twice.
 - A singer with open passages has offered enough minutes for those and for what they've sung. A
   passage's time is that of its notes at its piece's tempo, rounded up to a millisecond. Its first take
   adds that to the time sung, which never goes down while the singer has an offer.
-- A new passage is cut from its voice's part, and starts and ends at rests or the part's ends.
-- No phrase is in two passages of a piece, or twice in one. No reference is the take of two passages.
+- A new passage is cut from its voice's part, within the one verse that it names, and starts and ends at
+  rests, breaths or the part's ends.
+- No phrase is in two passages of a piece, or twice in one, however it ends. No reference is the take of
+  two passages.
 - A phrase that begins part way through a syllable names that syllable, so equal phrases have the same
   syllable on every note.
 - No part is entered with words that are only extender marks.
@@ -103,9 +124,13 @@ sent again with the same `Idempotency-Key` header isn't done twice.
   singer changes or withdraws another's passage.
 
 **Proved of the functions that the routes call,** for every input:
-- A part has the pitches, lengths and words that were typed, with no words in place of extender marks.
+- A part has the pitches, lengths and words that were typed, for each verse in order, with no words in
+  place of extender marks. Its breaths are those that were typed, and those between its verses.
+- The short form of a part that was entered that way stands for the same written-out notes. It has just
+  the breaths that were typed, and a list of words only where the verses differ.
 - An edit list has each phrase of its part once, as a clip or as missing, and both are in order. It's
-  finished exactly when nothing is missing, which is when every sung note is in a clip.
+  finished exactly when nothing is missing, which is when every sung note is in a clip. Each clip
+  and missing phrase lies within the verse that it names.
 - Each clip is cut from an accepted take of the same piece, at a place with the same pitches, lengths
   and words as the part. A phrase is only missing if it's in the open passage that's named, or in no
   passage of the piece, and it comes with the narrowest range that has its notes.
@@ -133,18 +158,20 @@ from a new server, and nothing goes back over rows that an earlier release saved
 or use their answers, and are only tested:
 - reading pitches and lengths from text, and working out a pitch's height
 - which characters are extender marks
+- refusing words that don't suit the number of verses, and too many written-out notes
 - that each route passes the request's values to those functions, and writes their answers as JSON
 
 **Checked at every change,** which isn't saved if it breaks one: the limits on pieces, parts and notes,
 and that no director's change leaves the choir without one. Those aren't proved. The proved rules about
-saved data are checked too, on the rows that change, except for where a passage is cut, which syllable a
-phrase names, and extender marks.
+saved data are checked too, on the rows that change, except for where a passage is cut and its verse,
+which syllable a phrase names, and extender marks.
 
 **Only tested:** the rest, including the order in which work is given and kept, the longest rest in a
 passage, who's shown the lists of passages and singers, the join code, leaving, requests that arrive
 together, and crashes. Scenes that are played twice, with different secrets, look for any reply that
 gives away another singer's offer or who has a passage. Generated choirs have several pieces and tempos,
-deletions and singers who leave, and play their edit lists back against the score after every step.
-test/largest.py runs the built server on the most music that it allows.
+breaths, verses, deletions and singers who leave. After every step they play their edit lists back against
+the score, written out without breaths. test/largest.py runs the built server on the most music that it
+allows, and on the largest hymn.
 
 **Nothing checks** that a recording has what the singer was asked for, in tempo. That's the director's ear.
