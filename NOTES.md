@@ -2,7 +2,9 @@
 
 ## Open questions
 
-None.
+- Should the director be able to move a passage to someone whose offer doesn't cover it? The ticket lists
+  no such refusal, but that move would break rule 1 or 2. So it's refused, with 409 `no_offer`,
+  `out_of_range` or `not_enough_minutes`, until that singer changes their offer.
 
 ## Rules that must always hold
 
@@ -24,6 +26,8 @@ None.
     written out in full without breaths.
 14. A passage lies within the one verse that it names. That's the verse it was cut from, and a later
     correction doesn't change it.
+15. Only the director moves a passage to another singer, and only while it's open.
+16. A move changes nothing about the passage but its singer, and changes no other passage.
 
 ## Other rules
 
@@ -55,7 +59,9 @@ And the rest:
 - A passage that's withdrawn before it has a take gives its time back. Once a take is accepted the time
   stays spent, even if the take or its piece is deleted.
 - A changed offer withdraws the open passages that are outside the new range, and those that no longer
-  fit the minutes, keeping older ones first.
+  fit the minutes, keeping older ones first. A moved passage is as old as its first request.
+- A request for work that's repeated with its `Idempotency-Key` after a move still gets its first reply,
+  which names the first singer.
 - Correcting or deleting a part withdraws the open passages that have a phrase which is no longer in
   the piece. Accepted takes are kept, and used wherever their phrases still match.
 - Changing breaths or verses is such a correction. A passage that's kept shows the breaths that it was
