@@ -289,6 +289,14 @@ pub State is saved_state.Stored {
       tx.keeps_rule("only the director accepts or discards a take", is_director or has_same_takes)
     proved require kept_takes
 
+    has_same_singers = passages.all_changes(before.passages, (_, was, now) => {
+      was is none or now is none or was?.singer == now?.singer
+    })
+
+    kept_singers =
+      tx.keeps_rule("only the director moves a passage", is_director or has_same_singers)
+    proved require kept_singers
+
     has_same_notes = passages.all_changes(before.passages, (_, was, now) => {
       was is none or now is none or was?.notes == now?.notes
     })
@@ -312,14 +320,17 @@ pub State is saved_state.Stored {
     proved require kept_has_piece
 
     is_request_fixed = passages.all_changes(before.passages, (_, was, now) => match (was, now) {
-      (some(earlier), some(later)) => not later.is_open()
-        and later == Passage { ..earlier, accepted: later.accepted }
+      (some(earlier), some(later)) => if later.is_open() {
+        earlier.is_open() and later == Passage { ..earlier, singer: later.singer }
+      } else {
+        later == Passage { ..earlier, accepted: later.accepted }
+      }
       (none, some(new)) => new.is_open()
       (_, none) => true
     })
 
     kept_is_request_fixed = tx.keeps_rule(
-      "a passage starts out open, and changes only by getting a take",
+      "a passage starts out open, and changes only by moving while open or by getting a take",
       is_request_fixed,
     )
     proved require kept_is_request_fixed

@@ -10,6 +10,8 @@ fn sample_state() -> State {
   state.parts.put(("hymn", "alto"), Part.of(notes("C4 rest D4")))
   state.singers.put("ann", Singer { range: range("C4", "C5"), minutes: 1 })
   state.singers.put("bo", Singer { range: range("C4", "C5"), minutes: 1, sung_ms: 5_000 })
+  state.singers.put("low", Singer { range: range("C4", "F#4"), minutes: 1 })
+  state.singers.put("busy", Singer { range: range("C4", "C5"), minutes: 1, sung_ms: 50_001 })
   state.passages.put("open", passage_for("bo", "G4:10"))
   state.passages.put("sung", Passage {
     ..passage_for("bo", "A4:5"),
@@ -97,6 +99,27 @@ test "a singer can't change another's passage" {
     == "a singer can't change another's passage"
 }
 
+fn give(edit state: State, id: Str, singer: Str) {
+  _ = state.passages.update(id, passage => passage.singer = singer)
+}
+
+test "only the director moves a passage" {
+  expect broken_rule("director", state => give(edit state, "open", "ann")) == ""
+  expect broken_rule("bo", state => give(edit state, "open", "ann"))
+    == "only the director moves a passage"
+  expect broken_rule("ann", state => give(edit state, "open", "ann"))
+    == "a singer can't change another's passage"
+}
+
+test "a moved passage has to fit its new singer's range and minutes" {
+  expect broken_rule("director", state => give(edit state, "open", "no offer"))
+    == "a singer is only given notes in their range"
+  expect broken_rule("director", state => give(edit state, "open", "low"))
+    == "a singer is only given notes in their range"
+  expect broken_rule("director", state => give(edit state, "open", "busy"))
+    == "a singer is only given the minutes that they offered"
+}
+
 // Accepts Bo's ten seconds, and adds `counted_ms` to the time that he has sung.
 fn accept_open(edit state: State, counted_ms: Int = 10_000) {
   _ = state.singers.update("bo", singer => singer.sung_ms += counted_ms)
@@ -165,8 +188,8 @@ test "a passage's duration is that of its notes at its piece's tempo" {
   expect broken_rule("ann", state => state.passages.put("new", slow)) == ""
 }
 
-test "a passage starts out open, and changes only by getting a take" {
-  rule = "a passage starts out open, and changes only by getting a take"
+test "a passage starts out open, and changes only by moving while open or by getting a take" {
+  rule = "a passage starts out open, and changes only by moving while open or by getting a take"
   accepted = Take { reference: "a.wav", lead_in_ms: 0 }
   sung = Passage { ..passage_for("bo", "G4:10"), accepted }
   changed = each(
@@ -174,11 +197,13 @@ test "a passage starts out open, and changes only by getting a take" {
     Passage { ..sung, piece: "slow" },
     Passage { ..sung, verse: 2 },
     Passage { ..sung, singer: "ann" },
-    Passage { ..sung, singer: "ann", accepted: none },
+    Passage { ..sung, singer: "ann", accepted: none, verse: 2 },
+    Passage { ..sung, singer: "ann", accepted: none, requested_at: Moment.epoch() + 1s },
   )
   expect broken_rule("director", state => state.passages.put("open", changed)) == rule
   expect broken_rule("director", state => state.passages.put("sung", passage_for("bo", "A4:5")))
     == rule
+  expect broken_rule("director", state => give(edit state, "sung", "ann")) == rule
 
   new = Passage { ..passage_for("ann", "C4"), accepted }
   expect broken_rule("director", state => state.passages.put("new", new)) == rule
