@@ -97,3 +97,17 @@ pub fn accept(director: TestClient, passage: Str, reference: Str, lead_in_ms: In
   body = json.object().put("reference", reference).put("lead_in_ms", lead_in_ms)
   director.put("{passage}/take", body.finish())
 }
+
+// The id that the director's list of singers has for this name.
+pub fn id_of(director: TestClient, name: Str) -> Text {
+  everyone = director.get("/singers")
+  for at in 0..everyone.int_at("singers.size") {
+    if everyone.text_at("singers.{at}.name") == name { return everyone.text_at("singers.{at}.id") }
+  }
+
+  panic("no such singer")
+}
+
+pub fn move(director: TestClient, passage: Str, singer: Str) -> Reply {
+  director.put("{passage}/singer", json.object().put("singer", singer).finish())
+}

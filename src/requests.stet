@@ -14,6 +14,7 @@ pub fn add_routes(edit router: http.Router<Text>) {
   router.read("GET /passages/:id", show)
   router.write("DELETE /passages/:id", withdraw)
   router.write("PUT /passages/:id/take", accept_take)
+  router.write("PUT /passages/:id/singer", move)
 }
 
 data TakeBody is Json { reference: Reference, lead_in_ms: LeadInMs = 0 }
@@ -113,6 +114,33 @@ fn accept_take(director: Staff<Text>, request: Request, id: Str, sent: TakeBody)
   accepted = Take { reference: sent.reference, lead_in_ms: sent.lead_in_ms }
   database.write(request, director, (state, _) => {
     passage = work.accept(edit state, id, accepted)
+    http.json_of(200, view(state, id, passage))
+  })
+}
+
+data NewSinger is Json { singer: Text }
+
+fn explain_move(refusal: work.MoveRefusal) -> error.Error {
+  match refusal {
+    :no_such_passage => error.not_found("there's no such passage")
+    :no_such_singer => error.new(404, "nobody in the choir has that id", code: "no_such_singer")
+    :already_accepted =>
+      error.conflict("the passage already has a take from its singer", code: "already_accepted")
+    :no_offer => error.conflict("that singer hasn't given a range and minutes", code: "no_offer")
+    :out_of_range =>
+      error.conflict("the passage has a note outside that singer's range", code: "out_of_range")
+    :not_enough_minutes => error.conflict(
+      "the passage is longer than the time that singer has left",
+      code: "not_enough_minutes",
+    )
+  }
+}
+
+// A removed singer's offer outlasts their account for a moment, so it's the account that counts.
+fn move(director: Staff<Text>, request: Request, id: Str, sent: NewSinger) -> Response {
+  database.write(request, director, (state, tx) => {
+    member = tx.members.get(sent.singer)?.id
+    passage = work.move(edit state, id, member) catch why { fail explain_move(why) }
     http.json_of(200, view(state, id, passage))
   })
 }

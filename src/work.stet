@@ -247,6 +247,33 @@ pub fn accept(edit state: State, id: Str, accepted: Take) -> Passage {
   sung
 }
 
+pub type MoveRefusal =
+  | no_such_passage
+  | no_such_singer
+  | already_accepted
+  | no_offer
+  | out_of_range
+  | not_enough_minutes
+
+// Gives an open passage to a member whose offer covers it, and returns the passage. `member` is
+// none if the choir has nobody with the id that was sent.
+pub fn move(edit state: State, id: Str, member: Text?) -> Passage {
+  passage = state.passages.get(id) else fail MoveRefusal.no_such_passage
+  singer = member else fail MoveRefusal.no_such_singer
+  if not passage.is_open() { fail MoveRefusal.already_accepted }
+
+  // Its time has come off this singer's minutes already, so it needn't fit in what's left.
+  if passage.singer == singer { return passage }
+
+  capacity = state.capacity(singer) else fail MoveRefusal.no_offer
+  if not capacity.range.has_all(passage.notes) { fail MoveRefusal.out_of_range }
+  if passage.duration_ms > capacity.ms_left { fail MoveRefusal.not_enough_minutes }
+
+  moved = Passage { ..passage, singer }
+  state.passages.put(id, moved)
+  moved
+}
+
 // Saves a singer's offer, and withdraws their open passages that no longer fit it, whose ids it
 // returns. If the minutes are too few for them all, the older ones are kept.
 pub fn change_offer(edit state: State, member: Str, range: Range, minutes: Minutes) -> List<Text> {
