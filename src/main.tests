@@ -1137,6 +1137,106 @@ test "a passage is only moved to a singer who has the time, beside what they hol
   })
 }
 
+test "a smaller offer keeps a moved passage before one that was requested later" {
+  with_server(() => {
+    it = rehearse()
+    _ = put_part(it.director, add_piece(it.director, "Psalm"), "alto", "G4:58")
+    _ = ask_and_get(it.ann, "E4:4:c")
+    later = ask_and_get(it.bob, "G4:58")
+    _ = it.move_to_bob()
+    expect later.ends_with(offer(it.bob, "C3", "C6", 1).text_at("withdrawn.0"))
+    expect passages_of(it.bob) == [it.passage]
+  })
+}
+
+test "a request that's repeated after a move gets its first reply, and doesn't undo the move" {
+  with_server(() => {
+    it = rehearse()
+    first = ask_with_key(it.ann, 1)
+    passage = "/passages/{first.text_at("id")}"
+    expect move(it.director, passage, it.bob_id).status() == 200
+    expect ask_with_key(it.ann, 1).body == first.body
+    expect passages_of(it.ann) == [it.passage] and passages_of(it.bob) == [passage]
+  })
+}
+
+test "a passage that's handed back as it's moved is either gone or the new singer's" {
+  with_server(() => {
+    it = rehearse()
+    (moved, handed_back) = simulate(only: [], () => {
+      tasks.all(() => move(it.director, it.passage, it.bob_id), () => it.ann.delete(it.passage))
+    })
+
+    outcome = (moved.status(), handed_back.status(), passages_of(it.director), ms_left(it.bob))
+    expect outcome == (200, 404, [it.passage], 597_000) or outcome == (404, 204, [], 600_000)
+  })
+}
+
+test "a passage that's moved as its take is accepted counts for whoever ends up with it" {
+  with_server(() => {
+    it = rehearse()
+    (moved, _) = simulate(only: [], () => {
+      tasks.all(
+        () => move(it.director, it.passage, it.bob_id),
+        () => accept(it.director, it.passage, "a.wav"),
+      )
+    })
+
+    sung = [it.ann, it.bob].map(singer => singer.get("/me/offer").int_at("sung_ms"))
+    outcome = (moved.status(), copy it.director.get(it.passage).text_at("singer"), sung)
+    expect outcome == (200, it.bob_id, [0, 3_000]) or outcome == (409, it.ann_id, [3_000, 0])
+  })
+}
+
+test "a singer who narrows their range or leaves during a move doesn't end up with the passage" {
+  with_server(() => {
+    it = rehearse()
+    is_leaving = each(false, true)
+    (moved, _) = simulate(only: [], () => {
+      tasks.all(
+        () => move(it.director, it.passage, it.bob_id),
+        () => if is_leaving { it.bob.delete("/me") } else { offer(it.bob, "C3", "C4", 10) },
+      )
+    })
+
+    wait(1m)
+    if moved.status() == 200 {
+      expect passages_of(it.director) == []
+    } else {
+      expect moved.text_at("error") == if is_leaving { "no_such_singer" } else { "out_of_range" }
+      expect passages_of(it.ann) == [it.passage]
+    }
+  })
+}
+
+test "a singer who asks during a move isn't given more than their minutes" {
+  with_server(() => {
+    it = rehearse()
+    _ = put_part(it.director, add_piece(it.director, "Psalm"), "alto", "G4:58")
+    _ = ask_and_get(it.ann, "E4:4:c")
+    _ = offer(it.bob, "C3", "C6", 1)
+    (moved, asked) = simulate(only: [], () => {
+      tasks.all(() => move(it.director, it.passage, it.bob_id), () => ask(it.bob))
+    })
+
+    outcome = (moved.status(), asked.status(), ms_left(it.bob))
+    expect outcome == (200, 409, 57_000) or outcome == (409, 201, 2_000)
+  })
+}
+
+test "whatever fails, just one singer has a passage that was being moved" {
+  with_server(() => {
+    it = rehearse()
+    reply = simulate(() => move(it.director, it.passage, it.bob_id))
+
+    is_moved = it.director.get(it.passage).text_at("singer") == it.bob_id
+    if reply.end is :status(200) { expect is_moved }
+    (holder, other) = if is_moved { (it.bob, it.ann) } else { (it.ann, it.bob) }
+    expect passages_of(holder) == [it.passage] and ms_left(holder) == 597_000
+    expect passages_of(other) == [] and ms_left(other) == 600_000
+  })
+}
+
 // ## Privacy
 
 test "a singer can't tell what another has offered, or whether they have" {
@@ -1182,6 +1282,22 @@ test "a singer can tell that a passage has been requested, but not of whom" {
     theirs = "/passages/{bo.get("{alto}/edit-list").text_at("missing.1.passage")}"
     expect bo.get(theirs).status() == 404 and bo.delete(theirs).status() == 404
     worlds.also_get(["/passages?limit=1", "/passages?open=true"])
+  })
+}
+
+test "a singer whose passage is moved can't tell to whom" {
+  set_time_limit(120s)
+  two_worlds.run(with_server, worlds => {
+    it = rehearse()
+    _ = volunteer("cy", "C3", "C6")
+    cy_id = id_of(it.director, "cy")
+    _ = worlds.secretly_either(
+      it.director,
+      [it.ann, anonymous()],
+      () => move(it.director, it.passage, it.bob_id),
+      () => move(it.director, it.passage, cy_id),
+    )
+    expect it.ann.get(it.passage).status() == 404 and it.ann.delete(it.passage).status() == 404
   })
 }
 
