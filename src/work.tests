@@ -42,6 +42,7 @@ type Step =
   | ask(singer: Few, piece: Few?)
   | accept(which: Few)
   | withdraw(which: Few)
+  | move(which: Few, singer: Few)
 
 // What a singer really sang. It outlasts its passage and its piece, as a file would.
 data Recording { notes: List<Note>, tempo: Int }
@@ -120,6 +121,20 @@ fn Choir.record(edit self, id: Str) {
   _ = accept(edit @state, id, Take { reference, lead_in_ms })
 }
 
+fn Choir.edit_lists(self) -> List<EditList?> {
+  @state.parts.all().keys().map(((piece, voice)) => edit_list.of_part(@state, piece, voice))
+}
+
+// Whether or not it's refused, a move leaves all but that passage's singer as it was.
+fn Choir.move(edit self, id: Str, singer: Str) {
+  (before, lists) = (@state.passages.all().to_list(), @edit_lists())
+  is_moved = (move(edit @state, id, copy singer).singer == singer) catch _ { false }
+  expect @edit_lists() == lists
+  expect @state.passages.all().to_list() == before.map(((key, was)) => {
+    (copy key, if is_moved and key == id { Passage { ..was, singer } } else { copy was })
+  })
+}
+
 fn Step.tx(self) -> Tx {
   match self {
     :offer(singer, _, _, _) | :leave(singer) | :ask(singer, _) =>
@@ -157,6 +172,7 @@ fn Choir.take_step(edit self, step: Step) {
     :ask(singer, piece) => _ = @ask("{singer}", Preference { piece: piece.map(it => "{it}") })
     :accept(which) => if ids.get(which) is some(id) { @record(id) }
     :withdraw(which) => if ids.get(which) is some(id) { @state.passages.remove(id) }
+    :move(which, singer) => if ids.get(which) is some(id) { @move(id, "{singer}") }
   }
 
   saved_state.run_rules(before, @state, edit tx)
