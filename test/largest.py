@@ -67,6 +67,18 @@ def enter_music(director):
     return pieces
 
 
+def join(name):
+    joining = {"name": name, "password": "another password", "code": SETTINGS["JOIN_CODE"]}
+    return call("join", None, "POST", "/join", joining, 201)["token"]
+
+
+def move_everything(director, passages):
+    offer(join("bob"), "C4")
+    bob = call("list singers", director, "GET", "/singers")["singers"][-1]["id"]
+    for passage in passages:
+        assert call("move", director, "PUT", f"/passages/{passage}/singer", {"singer": bob})["singer"] == bob
+
+
 def record_everything(director, singer):
     offer(singer, "D4")
     call("ask", singer, "POST", "/passages", status=409)
@@ -74,6 +86,7 @@ def record_everything(director, singer):
     passages = [call("ask", singer, "POST", "/passages", status=201)["id"] for _ in range(PARTS)]
     call("ask", singer, "POST", "/passages", status=409)
     assert offer(singer, "B3")["withdrawn"] == []
+    move_everything(director, passages)
     assert call("list passages", director, "GET", "/passages?limit=200")["passages"]
     for passage in passages:
         call("accept", director, "PUT", f"/passages/{passage}/take", {"reference": passage.rjust(2000, "a")})
@@ -115,8 +128,7 @@ def main():
     try:
         login = {"name": "director", "password": SETTINGS["DIRECTOR_PASSWORD"]}
         director = call("log in", None, "POST", "/login", login)["token"]
-        joining = {"name": "ann", "password": "another password", "code": SETTINGS["JOIN_CODE"]}
-        singer = call("join", None, "POST", "/join", joining, 201)["token"]
+        singer = join("ann")
         pieces = enter_music(director)
         record_everything(director, singer)
 
