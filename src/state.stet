@@ -409,6 +409,15 @@ pub State is saved_state.Stored {
         }
       }
 
+      // A change that moves a passage changes no other.
+      proved require every id: Text {
+        if before.passages.row(id) is some(was)
+            and passages.row(id) is some(now)
+            and now.singer != was.singer {
+          passages.differs_only_at(before.passages, id)
+        }
+      }
+
       // A new passage is cut at rests or breaths from one verse of its part as that stands.
       proved require every id: Text {
         if before.passages.row(id) is none and passages.row(id) is some(passage) {
