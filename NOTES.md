@@ -54,7 +54,8 @@ The owner has settled these:
 And the rest:
 - Work comes from the oldest piece first, then its voices in order as if A to Z were lower case, with
   capitals first in a tie, then the earliest phrase that fits. Lists of voices have A to Z before a to z.
-- A singer may hold several passages at once. They never expire, but the director can withdraw them.
+- A singer may hold several passages at once. They never expire, but the director can move or
+  withdraw them.
 - `minutes` is a total, which includes open passages and takes already accepted. To sing more, raise it.
 - A passage that's withdrawn before it has a take gives its time back. Once a take is accepted the time
   stays spent, even if the take or its piece is deleted.

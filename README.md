@@ -78,6 +78,13 @@ An empty one means any voice. A request for work is refused for the first of the
 `not_found` for an unknown `?piece=`, 404 `no_such_voice` if that piece, or else every piece, lacks the
 voice, 409 `no_offer`, and 409 `no_work`.
 
+**Moving a passage.** The director sends `{"singer": id}`, with an id from `GET /singers`, to give an open
+passage to that singer. Only its `singer` changes, and its time goes with it. A move is refused for the
+first of these that applies: 404 `not_found` for an unknown passage, 404 `no_such_singer`, 409
+`already_accepted` if it has a take, and then 409 `no_offer`, `out_of_range` or `not_enough_minutes` if
+the new singer's offer doesn't cover it. They can change their offer, and she can then try again. Moving an
+open passage to the singer who has it gets 200, and changes nothing.
+
 **Edit lists.** Start with `duration_ms` of silence. For each of the `clips`, cut its `duration_ms` from
 the recording at `reference`, starting at `take_from_ms`, and put that at `at_ms`. Its `notes` are
 positions in the part, counted from 0, up to but not including `to`. Until the list is `finished`,
@@ -94,6 +101,7 @@ positions in the part, counted from 0, up to but not including `to`. Until the l
 | `GET /passages`, `GET /passages/:id` | member | Their own, or all for the director. The list takes `?open=true`, `?limit=`, and its `next` as `?from=` |
 | `DELETE /passages/:id` | member | Hands an open passage back. The director can withdraw any, and so discard its take |
 | `PUT /passages/:id/take` | director | Accepts a take, or replaces one |
+| `PUT /passages/:id/singer` | director | Moves an open passage to another singer, whose offer has to cover it |
 | `GET /pieces`, `GET /pieces/:id` | member | Titles, tempos and voices |
 | `POST /pieces`, `DELETE /pieces/:id` | director | Deleting a piece deletes its parts, passages and takes |
 | `GET /pieces/:id/parts/:voice`, and its `/edit-list` | member | A part's notes, with `?short=true` if wanted, and how to join its takes |
@@ -107,7 +115,7 @@ sent again with the same `Idempotency-Key` header isn't done twice.
 ## What's proved, checked and tested
 
 **Proved of the saved data,** whichever route changes it (src/state.stet and src/soundness.stet):
-- No open passage has a note outside its singer's range, even after they change their offer.
+- No open passage has a note outside its singer's range, even after it's moved or they change their offer.
 - A singer with open passages has offered enough minutes for those and for what they've sung. A
   passage's time is that of its notes at its piece's tempo, rounded up to a millisecond. Its first take
   adds that to the time sung, which never goes down while the singer has an offer.
@@ -119,7 +127,8 @@ sent again with the same `Idempotency-Key` header isn't done twice.
   syllable on every note.
 - No part is entered with words that are only extender marks.
 - A piece's tempo and title never change, and no part or passage outlasts its piece. Nothing about a
-  passage changes but its take.
+  passage changes but its take, or its singer while it's open.
+- Only a director moves a passage. A move changes nothing else about it, and no other passage.
 - Only a director changes music and takes. Only a singer changes their own range and minutes, and no
   singer changes or withdraws another's passage.
 
@@ -142,6 +151,9 @@ sent again with the same `Idempotency-Key` header isn't done twice.
   one phrase, or lasts a minute at most.
 - A take is only refused if there's no such passage, or another has its reference. Accepting it
   changes no other passage.
+- A move is only refused for the reasons under "Moving a passage", gives the first that's true, and then
+  changes nothing. Otherwise the passage goes to the singer who was named, and its time goes from the
+  first singer's open passages to theirs. No offer or time sung changes.
 - A new offer only withdraws that singer's open passages, and only those that are out of range or that
   there's no time for beside the ones kept. A correction withdraws exactly the piece's open passages
   that have a phrase which is no longer in it.
@@ -159,19 +171,20 @@ or use their answers, and are only tested:
 - reading pitches and lengths from text, and working out a pitch's height
 - which characters are extender marks
 - refusing words that don't suit the number of verses, and too many written-out notes
+- looking up whether the singer that a move names is in the choir
 - that each route passes the request's values to those functions, and writes their answers as JSON
 
 **Checked at every change,** which isn't saved if it breaks one: the limits on pieces, parts and notes,
 and that no director's change leaves the choir without one. Those aren't proved. The proved rules about
 saved data are checked too, on the rows that change, except for where a passage is cut and its verse,
-which syllable a phrase names, and extender marks.
+which syllable a phrase names, extender marks, and that a move changes no other passage.
 
 **Only tested:** the rest, including the order in which work is given and kept, the longest rest in a
-passage, who's shown the lists of passages and singers, the join code, leaving, requests that arrive
-together, and crashes. Scenes that are played twice, with different secrets, look for any reply that
-gives away another singer's offer or who has a passage. Generated choirs have several pieces and tempos,
-breaths, verses, deletions and singers who leave. After every step they play their edit lists back against
-the score, written out without breaths. test/largest.py runs the built server on the most music that it
-allows, and on the largest hymn.
+passage, who's shown the lists of passages and singers, that a move leaves edit lists as they were, the
+join code, leaving, requests that arrive together, and crashes. Scenes that are played twice, with
+different secrets, look for any reply that gives away another singer's offer or who has a passage.
+Generated choirs have several pieces and tempos, breaths, verses, moves, deletions and singers who leave.
+After every step they play their edit lists back against the score, written out without breaths.
+test/largest.py runs the built server on the most music that it allows, and on the largest hymn.
 
 **Nothing checks** that a recording has what the singer was asked for, in tempo. That's the director's ear.
