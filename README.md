@@ -129,14 +129,14 @@ sent again with the same `Idempotency-Key` header isn't done twice.
 - A piece's tempo and title never change, and no part or passage outlasts its piece. Nothing about a
   passage changes but its take, or its singer while it's open.
 - Only a director moves a passage. A move changes nothing else about it, and no other passage.
-- Only a director changes music and takes. Only a singer changes their own range and minutes, and no
-  singer changes or withdraws another's passage.
+- Only a director changes music and takes. No singer changes or withdraws another's passage.
+- Nobody changes another's range or minutes, though removing a singer deletes their offer.
 
 **Proved of the functions that the routes call,** for every input:
 - A part has the pitches, lengths and words that were typed, for each verse in order, with no words in
   place of extender marks. Its breaths are those that were typed, and those between its verses.
-- The short form of a part that was entered that way stands for the same written-out notes. It has just
-  the breaths that were typed, and a list of words only where the verses differ.
+- Read back with `?short=true`, such a part stands for the same notes. It has just the breaths that were
+  typed, and a list of words only where the verses differ.
 - An edit list has each phrase of its part once, as a clip or as missing, and both are in order. It's
   finished exactly when nothing is missing, which is when every sung note is in a clip. Each clip
   and missing phrase lies within the verse that it names.
@@ -145,39 +145,47 @@ sent again with the same `Idempotency-Key` header isn't done twice.
   passage of the piece, and it comes with the narrowest range that has its notes.
 - The times of the clips, the missing phrases and the whole track are right to the millisecond, at the
   piece's tempo.
-- Work comes from the piece and voice that were asked for, in any capitals. Each refusal gives the first
-  reason that's true, so a singer only gets `no_work` if the piece or voice that they named exists, and
-  no unrequested phrase there fits their range and their time. The passage that's chosen from a part is
-  one phrase, or lasts a minute at most.
+- Work comes from the piece and voice that were asked for, ignoring the case of A to Z. Each refusal gives
+  the first reason that's true. So a singer only gets `no_work` if the piece or voice that they named
+  exists, and no unrequested phrase there fits their range and their time.
+- A passage lasts a minute at most, unless it's a single phrase, which may be any length. That's proved
+  of the step that cuts it from the part. That the singer gets that same cut is only tested.
 - A take is only refused if there's no such passage, or another has its reference. Accepting it
   changes no other passage.
 - A move is only refused for the reasons under "Moving a passage", gives the first that's true, and then
   changes nothing. Otherwise the passage goes to the singer who was named, and its time goes from the
   first singer's open passages to theirs. No offer or time sung changes.
-- A new offer only withdraws that singer's open passages, and only those that are out of range or that
-  there's no time for beside the ones kept. A correction withdraws exactly the piece's open passages
-  that have a phrase which is no longer in it.
-- Deleting a piece removes its parts, passages and takes, and no others. When a singer leaves, their
-  offer and open passages go, and every other passage stays.
-- Looking up a passage by its id succeeds only for its singer or a director. One singer's offer makes no
-  difference to another's own offer, the work that they'd be given, a passage that they look up or an
-  edit list (src/privacy.stet). Others can still see which phrases become requested or free, as when a
-  new offer withdraws a passage, and a take's reference may give away who sang it.
+- A new offer only withdraws that singer's open passages, and only those that are out of range or no
+  longer fit their minutes.
+- A correction withdraws exactly the open passages that have a phrase which is no longer in their piece.
+- Deleting a piece removes its parts, passages and takes, and no others.
+- Clearing up after a singer who has left removes their offer and open passages, and no other passage.
+  That it happens is only tested. It runs just after they leave, and can take a few seconds.
+- Only a passage's singer or a director can look it up by its id.
+- A singer learns nothing of another's offer from their own offer, the work that they're given, a passage
+  that they look up or an edit list (src/privacy.stet), except through which phrases are requested. Those
+  do depend on offers, as when a narrower range frees a passage. A take's reference may also give away
+  who sang it.
 
-**Where the proofs stop.** They take the store's and the sign-in library's word for what those do, and
-say nothing of a request that panics, which saves nothing. The ones about all of the saved data start
-from a new server, and nothing goes back over rows that an earlier release saved. These feed the proofs,
+**Where the proofs stop.** They don't promise that a request succeeds. Even where a rule says "only
+refused", the request can fail because it's malformed, isn't the caller's to make, fails a check below,
+panics or runs out of time. It then saves nothing. With the most music that's allowed, changing an offer
+can run out of time, and so can deleting a piece with very many takes (REVIEWS.md).
+
+The proofs take the store's and the sign-in library's word for what those do. The ones about the saved
+data start from a new server, so they don't cover what an earlier release saved. These feed the proofs,
 or use their answers, and are only tested:
 - reading pitches and lengths from text, and working out a pitch's height
 - which characters are extender marks
 - refusing words that don't suit the number of verses, and too many written-out notes
 - looking up whether the singer that a move names is in the choir
-- that each route passes the request's values to those functions, and writes their answers as JSON
+- that each route calls those functions, with the real caller and the request's values, and replies with
+  their answers
 
 **Checked at every change,** which isn't saved if it breaks one: the limits on pieces, parts and notes,
-and that no director's change leaves the choir without one. Those aren't proved. The proved rules about
-saved data are checked too, on the rows that change, except for where a passage is cut and its verse,
-which syllable a phrase names, extender marks, and that a move changes no other passage.
+and that the last director stays. Those aren't proved. Most of the proved rules about saved data are
+checked too, on whatever changes. The ones that aren't are where a passage is cut, its verse, which
+syllable a phrase names, extender marks, and that a move changes no other passage.
 
 **Only tested:** the rest, including the order in which work is given and kept, the longest rest in a
 passage, who's shown the lists of passages and singers, that a move leaves edit lists as they were, the
