@@ -169,6 +169,26 @@ test "a mistake in a part is refused, and the reply says where it is" {
   })
 }
 
+test "a length that ends in a dot is refused, and isn't read without it" {
+  with_server(() => {
+    director = log_in("director")
+    hymn = add_piece(director, "Hymn")
+    alto = "{hymn}/parts/alto"
+    for dotted in ["2.", "1.", "4.", "1/4."] {
+      for at, written in ["C4:{dotted}:a", "C4:1:a rest:{dotted}"] {
+        refusal = director.put(alto, hymn_body(written, none))
+        expect refusal.status() == 400 and refusal.text_at("field") == "notes[{at}].beats"
+      }
+    }
+
+    expect director.get(hymn).json_at("voices") == "[]"
+    expect director.put(alto, hymn_body("C4:2 C4:2.0 C4:2.5 C4:.5 C4:3/2", none)).status() == 200
+    shown = director.get(alto)
+    expect List.filled_by(5, at => shown.text_at("notes.{at}.beats"))
+      == ["2", "2", "5/2", "1/2", "3/2"]
+  })
+}
+
 // ## Offers
 
 test "a singer's offer is seen by them and the director" {
