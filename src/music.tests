@@ -29,6 +29,34 @@ test "a length that's out of range, inexact or malformed is refused" {
     is none
 }
 
+// Every text of up to this many of these characters.
+fn spellings(characters: Str, longest: Size) -> List<Text> {
+  if longest == 0 { return [""] }
+  shorter = spellings(characters, longest - 1)
+  [""] + shorter.flat_map(text => characters.chars.map(c => "{text}{c}"))
+}
+
+// What a whole number, a decimal or a fraction stands for. Any other text stands for nothing.
+fn number_in(text: Str) -> F64? {
+  var shape = text.bytes.map(c => if c.is_digit() { u8('n') } else { c })
+  shape.dedup()
+  match try shape.utf8() {
+    "n" | "n.n" => text.to_float()
+    ".n" => "0{text}".to_float()
+    "n/n" => (try text.cut('/').0.to_float()) / (try (try text.cut('/').1).to_float())
+    else => none
+  }
+}
+
+test "a length is read only if all of it is a number, and is then that number" {
+  for text in spellings("0125./ -+e", 5) {
+    ticks = (number_in(text) else 0.0) * 20_160.0
+    is_length = 315.0 <= ticks <= 20_160_000.0 and (ticks - ticks.round()).abs() < 0.000_001
+    expected = if is_length { ticks.round().to_int() } else { none }
+    expect (text, Beats.read(text).map(beats => Int(beats.ticks))) == (text, expected)
+  }
+}
+
 test "any text is read or refused without a panic" (text: Text) {
   _ = (Sound.read(text), Beats.read(text))
 }
