@@ -39,7 +39,8 @@ curl -s $url/pieces/$piece/parts/alto/edit-list -H "$ruth"
 
 **Notes.** A pitch is `"rest"`, or a letter, any of `bb`, `b`, `#` or `##`, and an octave. It's the
 pitch that sounds, with C4 as middle C, so a tenor line in treble clef is entered an octave down.
-`beats` is a number or a fraction such as `"1/3"`, and the tempo is beats a minute. Enter tied notes as
+`beats` is a number or a fraction such as `"1/3"`, and the tempo is beats a minute. A length that ends in
+a dot, such as `"2."`, is refused, so give a dotted note its whole length. Enter tied notes as
 one, and write out repeats other than verses. A *phrase* is the notes from one rest or breath to the
 next, and a *passage* is one or more phrases in a row from one verse, sung in tempo with any rests
 between them.

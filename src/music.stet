@@ -88,6 +88,9 @@ pub Beats is FromText {
 
 // Reads "2", "3/2" or "1.5" as a numerator and a denominator.
 fn read_fraction(text: Str) -> (Int, Int)? {
+  // To a musician, "2." may be a dotted note of three beats.
+  if text.ends_with(".") { return none }
+
   if text.cut('/') is (top, some(bottom)) {
     return (Int(try read_digits(top)), Int(try read_digits(bottom)))
   }
