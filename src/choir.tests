@@ -19,8 +19,16 @@ pub fn join(name: Str, code: Str) -> Reply {
 }
 
 pub fn log_in(name: Str) -> TestClient {
-  body = json.object().put("name", name).put("password", "{name} password").finish()
-  as_user(name).with_login(anonymous().post("/login", body))
+  as_user(name).with_login(try_password(name, "{name} password"))
+}
+
+pub fn try_password(name: Str, password: Str) -> Reply {
+  anonymous().post("/login", json.object().put("name", name).put("password", password).finish())
+}
+
+pub fn change_password(member: TestClient, from: Str, to: Str) -> Reply {
+  body = json.object().put("old_password", from).put("new_password", to)
+  member.put("/me/password", body.finish())
 }
 
 // Adds a piece, by default at a beat a second, and returns its path.

@@ -3,11 +3,11 @@ import json
 import tasks
 import server/access_test { Customer }
 import server/request_search
-import server/scenarios { Reply, TestClient, anonymous, becomes_true, kill, start, wait }
+import server/scenarios { Reply, TestClient, anonymous, as_user, becomes_true, kill, start, wait }
 import server/two_worlds
 import ./choir {
-  accept, add_piece, ask, ask_and_get, volunteer, hymn_body, put_hymn, id_of, join, log_in, move,
-  offer, part_body, put_part, sign_up, test_settings, typed_body,
+  accept, add_piece, ask, ask_and_get, change_password, volunteer, hymn_body, put_hymn, id_of, join,
+  log_in, move, offer, part_body, put_part, sign_up, test_settings, try_password, typed_body,
 }
 
 with scenarios
@@ -83,6 +83,60 @@ test "ten minutes after logging in, leaving takes the member's password" {
     }
 
     expect leave_as(ann, "ann password").status() == 204
+  })
+}
+
+// ## Passwords
+
+// Changes a member's first password to "a new password", and returns them with their new token.
+fn renew(member: TestClient, name: Str) -> TestClient {
+  changed = change_password(member, "{name} password", "a new password")
+  expect changed.status() == 200
+  as_user(name).with_login(changed)
+}
+
+test "a new password ends the old one and every earlier token, and changes nothing else" {
+  with_server(() => {
+    (director, ann) = (log_in("director"), volunteer("ann", "C3", "C6"))
+    (ann_elsewhere, bob) = (log_in("ann"), volunteer("bob", "C3", "C6"))
+    _ = put_part(director, add_piece(director, "Hymn"), "alto", "C4:1:a")
+    _ = ask_and_get(ann, "C4:1:a")
+    hers = ["/me/offer", "/passages"].map(path => ann.get(path).body)
+    everyone = director.get("/singers").body
+    (new_ann, new_director) = (renew(ann, "ann"), renew(director, "director"))
+
+    // The server starts again with the director's first password in its settings.
+    if each(false, true) {
+      kill()
+      start([])
+    }
+
+    for earlier in [ann, ann_elsewhere, director] { expect earlier.get("/pieces").status() == 401 }
+    for name in ["ann", "director"] {
+      expect try_password(name, "{name} password").status() == 401
+      expect try_password(name, "a new password").status() == 200
+    }
+
+    expect ["/me/offer", "/passages"].map(path => new_ann.get(path).body) == hers
+    expect new_director.get("/singers").body == everyone and new_ann.get("/singers").status() == 403
+    expect bob.get("/me/offer").status() == 200
+    _ = add_piece(new_director, "Psalm")
+  })
+}
+
+test "changing a password takes the old one, even just after logging in, and a good new one" {
+  with_server(() => {
+    ann = sign_up("ann")
+    wrong = change_password(ann, "a wrong guess", "a new password")
+    expect wrong.status() == 403 and wrong.text_at("error") == "bad_password"
+    expect ann.put("/me/password", `{"new_password":"a new password"}`).status() == 400
+    short = change_password(ann, "ann password", "short")
+    expect short.status() == 400 and short.text_at("error") == "bad_password"
+    expect change_password(anonymous(), "ann password", "a new password").status() == 401
+
+    expect ann.get("/pieces").status() == 200
+      and try_password("ann", "ann password").status() == 200
+    expect try_password("ann", "a new password").status() == 401
   })
 }
 
