@@ -28,6 +28,7 @@
     correction doesn't change it.
 15. Only the director moves a passage to another singer, and only while it's open.
 16. A move changes nothing about the passage but its singer, and changes no other passage.
+17. Once a member changes their password, the old one and every earlier token stop working.
 
 ## Other rules
 
@@ -78,6 +79,8 @@ And the rest:
   its first phrase, which is asked for again. If it's open, the next correction withdraws it.
 - A piece has one tempo, from 20 to 400. It and the title can't be changed once the piece is added.
 - When a singer leaves or is removed, their offer and open passages go, and their accepted takes stay.
+- A new password is checked before the old one, so a request with both wrong gets 400. It may be the same
+  as the old one, which then just ends the member's tokens.
 - Starting with a new `DIRECTOR_NAME` adds another director. One can leave while another remains, but
   can't be removed. Her password is checked before she's told that she's the last.
 - Limits: 1,000 members, 1,000 pieces, 16 parts in a piece, 20 verses in a part, 5,000 notes and rests

@@ -11,6 +11,7 @@ their recordings to the director however they like, and she gives the service a 
 
 It listens on 127.0.0.1:8080 and saves its data in data/. `HOST`, `PORT` and `DATA` change those, and
 `HOSTS` lists the names that it's reached by. The director's account is made at the first start.
+`DIRECTOR_PASSWORD` only counts when the account is made, so change it later with `PUT /me/password`.
 `JOIN_CODE` is what she gives her singers so that they can join.
 
 ## From a score to a track
@@ -97,6 +98,7 @@ positions in the part, counted from 0, up to but not including `to`. Until the l
 |-|-|-|
 | `POST /join`, `POST /login` | anyone | Returns a `token`, to send as a bearer token |
 | `POST /logout`, `DELETE /me` | member | Leaving needs `{"password": …}`, ten minutes after logging in. The last director gets 409 `last_director` |
+| `PUT /me/password` | member | Takes `old_password` and `new_password`, ends all of their tokens and returns a new `token`. A wrong old one gets 403 `bad_password`, and a new one is refused as it would be on joining |
 | `PUT /me/offer`, `GET /me/offer` | member | A range and minutes. The reply to a PUT lists any passages `withdrawn` |
 | `POST /passages` | member | Asks for work, with `?piece=` or `?voice=` if wanted. 409 `no_work` if nothing fits |
 | `GET /passages`, `GET /passages/:id` | member | Their own, or all for the director. The list takes `?open=true`, `?limit=`, and its `next` as `?from=` |
@@ -190,7 +192,7 @@ syllable a phrase names, extender marks, and that a move changes no other passag
 
 **Only tested:** the rest, including the order in which work is given and kept, the longest rest in a
 passage, who's shown the lists of passages and singers, that a move leaves edit lists as they were, the
-join code, leaving, requests that arrive together, and crashes. Scenes that are played twice, with
+join code, changing a password, leaving, requests that arrive together, and crashes. Scenes that are played twice, with
 different secrets, look for any reply that gives away another singer's offer or who has a passage.
 Generated choirs have several pieces and tempos, breaths, verses, moves, deletions and singers who leave.
 After every step they play their edit lists back against the score, written out without breaths.

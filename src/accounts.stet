@@ -1,8 +1,9 @@
-// Joining and leaving the choir, and logging in and out.
+// Joining and leaving the choir, logging in and out, and changing a password.
 import error
 import json { Json }
 import settings
 import sha256
+import unicode
 import server/account
 import server/config
 import server/http { Anyone, NoLimit, Request, Response, SignedIn, Staff }
@@ -19,6 +20,7 @@ pub fn add_routes(edit router: http.Router<Text>) {
   router.with(members.slow, group => {
     group.write("POST /join", join)
     group.write("POST /login", log_in)
+    group.write("PUT /me/password", change_password)
     group.write("DELETE /me", leave)
   })
 
@@ -61,6 +63,26 @@ fn log_in(_: Anyone<NoLimit>, request: Request) -> Response {
 
 fn log_out(caller: SignedIn<Text>, request: Request) -> Response {
   members.log_out(request, caller, database)
+}
+
+// The new one is text, since an `account.Password` can't be compared with a name.
+data Passwords is Json { old_password: account.Password, new_password: Text }
+
+// All of the member's tokens end, and the reply has a new one.
+fn change_password(caller: SignedIn<Text>, request: Request, sent: Passwords) -> Response {
+  // server/members has all the other rules for a password, but only applies this one on joining.
+  if database.members().get(caller.id) is some(member)
+      and unicode.name_key(member.name) == unicode.name_key(sent.new_password) {
+    fail error.bad_request(
+      "the password can't be the name that you sign in with",
+      code: "bad_password",
+    )
+  }
+
+  chosen = account.Password(sent.new_password)
+  members.new_password(request, caller, sent.old_password, chosen, database, (_, member) => {
+    member.to_response()
+  })
 }
 
 // Ten minutes after logging in, a member has to send their password to do this.
