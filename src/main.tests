@@ -1006,6 +1006,32 @@ test "the short form has the breaths that were entered, and lists only the words
   })
 }
 
+test "a hymn that's read in full and sent back keeps its verses, unless their number is sent" {
+  with_server(() => {
+    (director, ann) = (log_in("director"), volunteer("ann", "C3", "C6"))
+    alto = put_hymn(director, three_verses, 3)
+    passages = ask_for_three_verses(ann)
+    full = director.get(alto).body
+    for body in [copy full, hymn_body(three_verses, none), part_body("G4")] {
+      refusal = director.put(alto, body)
+      expect refusal.status() == 409 and refusal.text_at("error") == "has_verses"
+      expect refusal.text_at("message").contains("?short=true")
+    }
+
+    expect director.put(alto, full.replace(`{"notes"`, `{"verses":null,"notes"`)).text_at("field")
+      == "verses"
+    kept = director.get("{alto}?short=true")
+    expect kept.int_at("verses") == 3 and kept.int_at("notes.size") == 4
+    expect passages_of(ann) == passages
+
+    as_one = director.put(alto, full.replace(`{"notes"`, `{"verses":1,"notes"`))
+    expect as_one.status() == 200 and as_one.json_at("withdrawn") == "[]"
+    joined = director.get("{alto}?short=true")
+    expect joined.int_at("verses") == 1 and joined.int_at("notes.size") == 12
+    expect director.put(alto, full).status() == 200
+  })
+}
+
 // ## Tempos
 
 test "a singer's minutes are counted at each piece's own tempo" {
