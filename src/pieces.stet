@@ -65,25 +65,43 @@ fn delete(director: Staff<Text>, request: Request, id: Str) -> Response {
 
 // ## Parts
 
-data NewPart is Json { notes: TypedNotes, verses: Verses = 1 }
+data NewPart { notes: TypedNotes, verses: Verses? = none }
+NewPart is Json { null_is_none = false }
+
 data Reading is http.Query { short: Bool = false }
 data PartView is Json { verses: Int? = none, notes: List<NoteView> }
 data ChangedPart is Json { withdrawn: List<Text> }
 
 // Refuses notes that don't suit the number of verses, and says where.
-fn NewPart.check_verses(self) {
-  if @notes.find_where(note => not has_words_for(note, @verses)) is some(at) {
+fn check_verses(notes: TypedNotes, verses: Verses) {
+  if notes.find_where(note => not has_words_for(note, verses)) is some(at) {
     refusal = error.bad_request("a list of words must have one text for each verse")
     fail error.with_field(refusal, "notes[{at}].words")
   }
 
-  if @verses * @notes.size > max_notes {
+  if verses * notes.size > max_notes {
     refusal = error.bad_request("the verses can't have more than 5,000 notes and rests in all")
     fail error.with_field(refusal, "notes")
   }
 }
 
-// Enters a part, or corrects one by replacing it.
+// Enters a part, or corrects one by replacing it. Returns the passages that this withdraws.
+fn enter(edit state: State, piece: Str, voice: Voice, new: NewPart) -> List<Text> {
+  claim if fails { identical(state, old state) }
+
+  // It has the number of verses that was sent, or else as many as it had.
+  claim if succeeds {
+    had = (old state).parts.row((piece, voice))?.verses else 1
+    state.parts.row((piece, voice))?.verses == (new.verses else had)
+  }
+
+  verses = new.verses else 1
+  check_verses(new.notes, verses)
+  if not state.pieces.has(piece) { fail error.not_found() }
+  state.parts.put((piece, voice), Part.from_typed(new.notes, verses))
+  work.withdraw_outdated(edit state, piece)
+}
+
 fn put_part(
   director: Staff<Text>,
   request: Request,
@@ -92,11 +110,8 @@ fn put_part(
   new: NewPart,
 ) -> Response {
   name = error.check_field("voice", Voice.of(voice.text), "must have 1 to 40 bytes")
-  new.check_verses()
   database.write(request, director, (state, _) => {
-    if not state.pieces.has(id) { fail error.not_found() }
-    state.parts.put((id, name), Part.from_typed(new.notes, new.verses))
-    http.json_of(200, ChangedPart { withdrawn: work.withdraw_outdated(edit state, id) })
+    http.json_of(200, ChangedPart { withdrawn: enter(edit state, id, name, new) })
   })
 }
 
