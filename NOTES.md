@@ -29,6 +29,7 @@
 15. Only the director moves a passage to another singer, and only while it's open.
 16. A move changes nothing about the passage but its singer, and changes no other passage.
 17. Once a member changes their password, the old one and every earlier token stop working.
+18. Correcting a part never changes its number of verses unless the director sends that number.
 
 ## Other rules
 
@@ -72,6 +73,8 @@ And the rest:
   the part were written out.
 - The short form compares the verses' words after extender marks are dropped, so `["_", ""]` reads back
   as `""`. It always has `verses`, even if that's 1.
+- `has_verses` comes before any refusal of words that don't suit the number of verses, so a short form
+  that has lost its `verses` gets it too. `"verses": null` gets 400.
 - Parts from before verses have one verse and no breaths, and their passages are from verse 1.
 - The extender marks are just the five characters that README.md lists, so a tab, a no-break space or a
   minus sign is a word. A run of marks alone isn't held to the limit on a note's words.

@@ -61,8 +61,9 @@ note's `words` is one text for every verse, or a list with exactly one for each:
 
 The part reads back written out in full, with a breath where a verse ends on a sung note and another
 follows. Positions and limits count those notes. With `?short=true` it reads back in the form above, to
-correct and send again. A passage's `verse` is the one that it was cut from, counted from 1. A clip's or
-a missing phrase's is where it falls in the part as it now stands.
+correct and send again. Entering a part of several verses again without `verses` gets 409 `has_verses`,
+so to make it one verse, send `"verses": 1`. A passage's `verse` is the one that it was cut from, counted
+from 1. A clip's or a missing phrase's is where it falls in the part as it now stands.
 
 **Words.** Put each syllable on its first note, and leave `words` out of the notes that carry it on. If
 it goes on after a rest or a breath, the service shows it as `carries_on` on the next note, so that the
@@ -138,6 +139,7 @@ sent again with the same `Idempotency-Key` header isn't done twice.
 **Proved of the functions that the routes call,** for every input:
 - A part has the pitches, lengths and words that were typed, for each verse in order, with no words in
   place of extender marks. Its breaths are those that were typed, and those between its verses.
+- A correction leaves a part with the number of verses that was sent, or else with as many as it had.
 - Read back with `?short=true`, such a part stands for the same notes. It has just the breaths that were
   typed, and a list of words only where the verses differ.
 - An edit list has each phrase of its part once, as a clip or as missing, and both are in order. It's

@@ -95,6 +95,13 @@ fn enter(edit state: State, piece: Str, voice: Voice, new: NewPart) -> List<Text
     state.parts.row((piece, voice))?.verses == (new.verses else had)
   }
 
+  if new.verses is none and state.parts.read((piece, voice), part => part.verses > 1) == true {
+    fail error.conflict(
+      "this part has several verses, so read it with ?short=true and correct that, or send verses",
+      code: "has_verses",
+    )
+  }
+
   verses = new.verses else 1
   check_verses(new.notes, verses)
   if not state.pieces.has(piece) { fail error.not_found() }
