@@ -2,45 +2,12 @@
 """Runs the built server on the most music that it allows, and kills it to see that it's all saved.
 
 Every phrase is one note with the longest words, and no two are alike, which is the most work for
-the server. One piece is then replaced by a hymn, whose breaths make twice as many phrases. PROGRAM
-is the server, and PORT and URL say where it's to listen.
+the server. One piece is then replaced by a hymn, whose breaths make twice as many phrases.
 """
-import json
-import os
-import subprocess
-import time
-import urllib.error
-import urllib.request
+from choir import call, join, log_in_director, print_times, start
 
 PARTS, PARTS_PER_PIECE, PHRASES_PER_PART = 100, 16, 2500
-SETTINGS = {"DIRECTOR_NAME": "director", "DIRECTOR_PASSWORD": "a long password", "JOIN_CODE": "psalm 150"}
 ONE_NOTE = {"notes": [{"pitch": "C4", "beats": 1}]}
-slowest = {}
-
-
-def start():
-    began = time.monotonic()
-    server = subprocess.Popen([os.environ["PROGRAM"]], env=os.environ | SETTINGS, stdout=subprocess.PIPE)
-    assert server.stdout.readline(), "the server didn't start"
-    slowest["start"] = time.monotonic() - began
-    return server
-
-
-def call(name, token, method, path, body=None, status=200):
-    headers = {"content-type": "application/json"}
-    if token:
-        headers["authorization"] = f"Bearer {token}"
-    data = None if body is None else json.dumps(body).encode()
-    request = urllib.request.Request(os.environ["URL"].rstrip("/") + path, data, headers, method=method)
-    began = time.monotonic()
-    try:
-        reply = urllib.request.urlopen(request, timeout=60)
-    except urllib.error.HTTPError as refusal:
-        reply = refusal
-    text = reply.read()
-    slowest[name] = max(slowest.get(name, 0), time.monotonic() - began)
-    assert reply.status == status, f"{name}: {reply.status} {text[:200]}"
-    return json.loads(text) if text else None
 
 
 def part(number):
@@ -65,11 +32,6 @@ def enter_music(director):
         call("enter part", director, "PUT", f"{pieces[-1]}/parts/{number}", part(number))
     call("enter part", director, "PUT", f"{pieces[-1]}/parts/extra", ONE_NOTE, 409)
     return pieces
-
-
-def join(name):
-    joining = {"name": name, "password": "another password", "code": SETTINGS["JOIN_CODE"]}
-    return call("join", None, "POST", "/join", joining, 201)["token"]
 
 
 def move_everything(director, passages):
@@ -126,8 +88,7 @@ def record_hymn(director, singer):
 def main():
     server = start()
     try:
-        login = {"name": "director", "password": SETTINGS["DIRECTOR_PASSWORD"]}
-        director = call("log in", None, "POST", "/login", login)["token"]
+        director = log_in_director()
         singer = join("ann")
         pieces = enter_music(director)
         record_everything(director, singer)
@@ -153,8 +114,7 @@ def main():
         assert server.wait(30) == 0, "the server didn't stop cleanly"
     finally:
         server.kill()
-        for name, seconds in slowest.items():
-            print(f"{name}: {seconds:.3f} s at most")
+        print_times()
 
 
 main()
