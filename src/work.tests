@@ -1,5 +1,6 @@
 // A choir does generated things in a generated order, and the rules are checked after each.
 import json
+import tasks
 import server/saved_state
 import ./choir { hymn_body }
 import ./edit_list { EditList }
@@ -303,6 +304,34 @@ test "the rules hold at every step, and the tracks can always be finished" (step
 
   for id in choir.state.passages.all().keys() { choir.record(id) }
   expect choir.check_tracks()
+}
+
+// ## Old takes
+
+test "a piece's old takes don't all have to fit in memory, to read an edit list or correct a part" {
+  var state = State {}
+  state.pieces.put("hymn", Piece { title: "Hymn", tempo: 60 })
+  state.parts.put(("hymn", "alto"), Part.of(notes("C4:1:0")))
+
+  // Their references come to 4 MB.
+  for id in 0..2_000 {
+    state.passages.put("{id}", Passage {
+      piece: "hymn",
+      voice: "alto",
+      singer: "ann",
+      notes: notes("C4:1:{id}"),
+      duration_ms: 1_000,
+      requested_at: Moment.epoch(),
+      accepted: Take { reference: id.zero_pad(2_000), lead_in_ms },
+    })
+  }
+
+  limits = tasks.Limits { memory: 1 << 20 }
+  expect tasks.isolated(limits, () => edit_list.of_part(state, "hymn", "alto")?.finished) == true
+  expect tasks.isolated(limits, () => {
+    var draft = copy state
+    withdraw_outdated(edit draft, "hymn")
+  }) == []
 }
 
 // ## The order of work
