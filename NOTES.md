@@ -30,6 +30,8 @@
 16. A move changes nothing about the passage but its singer, and changes no other passage.
 17. Once a member changes their password, the old one and every earlier token stop working.
 18. Correcting a part never changes its number of verses unless the director sends that number.
+19. Within the limits, old takes never stop a singer from getting work, an edit list from being read, or
+    a piece from being deleted.
 
 ## Other rules
 

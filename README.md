@@ -88,6 +88,12 @@ first of these that applies: 404 `not_found` for an unknown passage, 404 `no_suc
 the new singer's offer doesn't cover it. They can change their offer, and she can then try again. Moving an
 open passage to the singer who has it gets 200, and changes nothing.
 
+**Old takes.** A correction keeps every accepted take, and they're never discarded for the director. So
+entering a part gets 409 `conflict` while its piece's passages hold over 100,000 notes and rests, or the
+whole choir's hold over 600,000. Open passages count too, even those that the correction would withdraw.
+That comes after `has_verses`. To make room, she finds old takes with `GET /passages?open=false` and
+deletes their passages. Asking for work, accepting a take and deleting are never refused for these limits.
+
 **Edit lists.** Start with `duration_ms` of silence. For each of the `clips`, cut its `duration_ms` from
 the recording at `reference`, starting at `take_from_ms`, and put that at `at_ms`. Its `notes` are
 positions in the part, counted from 0, up to but not including `to`. Until the list is `finished`,
@@ -187,8 +193,8 @@ or use their answers, and are only tested:
 - that each route calls those functions, with the real caller and the request's values, and replies with
   their answers
 
-**Checked at every change,** which isn't saved if it breaks one: the limits on pieces, parts and notes,
-and that the last director stays. Those aren't proved. Most of the proved rules about saved data are
+**Checked at every change,** which isn't saved if it breaks one: the limits on pieces, parts, notes and
+old takes, and that the last director stays. Those aren't proved. Most of the proved rules about saved data are
 checked too, on whatever changes. The ones that aren't are where a passage is cut, its verse, which
 syllable a phrase names, extender marks, and that a move changes no other passage.
 

@@ -168,7 +168,7 @@ PassageIndexes is store.Indexes<Text, Passage> {
           or (passage.accepted is some(accepted) and key == accepted.reference))
     }
 
-    @piece.add(passage.piece)
+    @piece.add_amount(passage.piece, passage.notes.size)
     match passage.accepted {
       none => @open_for.add(passage.singer)
       some(accepted) => @reference.add_unique(accepted.reference)
@@ -226,6 +226,17 @@ pub fn State.capacity(self, member: Str) -> Capacity? {
   proof open_time.all_counted(self, counted, member)
   Capacity { range: singer.range, ms_left }
 }
+
+pub type Overfull = piece | choir
+
+// No part may be entered while the passages of its piece, or of the whole choir, hold too many
+// notes and rests. Corrections keep their takes, so nothing else would stop those from piling up.
+pub fn State.overfull(self, piece: Str) -> Overfull? {
+  if @notes_in_passages(piece) > 100_000 { return :piece }
+  if @pieces.all().keys().sum(id => @notes_in_passages(id)) > 600_000 { :choir } else { none }
+}
+
+fn State.notes_in_passages(self, piece: Str) -> Int { @passages.sum_by(it => it.piece, piece) }
 
 // Some passage of the piece, with a take or not, has this phrase.
 pub spec fn State.is_requested(self, piece: Str, music: [Note]) -> Bool {
@@ -453,6 +464,15 @@ fn check_quotas(before: State, after: State, edit tx: Tx) {
       ((piece, _), _, _) => after.parts.count_under(piece) <= 16,
     ),
     message: "A piece can't have more than 16 parts.",
+  )
+
+  // The route refuses this itself, since a part that's entered again unchanged isn't seen here.
+  tx.guard_rule(
+    "no part is entered while the passages hold too many notes",
+    after.parts.all_changes(
+      before.parts,
+      ((piece, _), _, now) => now is none or before.overfull(piece) is none,
+    ),
   )
 
   var note_count = 0

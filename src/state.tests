@@ -249,6 +249,21 @@ test "all the parts together have a quota of notes" {
   expect rule.contains("500,000 notes")
 }
 
+test "no part is entered while the passages hold too many notes, but one may be deleted" {
+  var before = sample_state(), tx = director_tx()
+  before.passages.put("long", passage_for("bo", "C4 ".repeat(100_001)))
+  var after = copy before
+  after.parts.remove(("hymn", "alto"))
+  saved_state.run_rules(before, after, edit tx)
+  expect tx.broken_rule is none
+
+  after = copy before
+  after.parts.put(("hymn", "alto"), Part.of(notes("G4")))
+  saved_state.run_rules(before, after, edit tx)
+  expect tx.broken_rule.map(rule => "{rule.text()}")
+    == "no part is entered while the passages hold too many notes"
+}
+
 test "rows from before `carries_on` are marked as far as their own notes tell" {
   music = notes("C4 rest D4:1:Glo rest E4")
   expect Part.upgrade(music).notes == notes("C4 rest D4:1:Glo rest E4:1::Glo")
