@@ -3,7 +3,7 @@
 import json { Json }
 import ./music { is_range_of, lasts, Note, Range, range_of, Tempo }
 import ./passages { duration_ms }
-import ./phrases { has_phrase, is_phrase, music_of, phrases, Span }
+import ./phrases { add_phrases, has_phrase, is_phrase, music_of, phrases, PhraseSet, Span }
 import ./state { Passage, phrases_stay_in_their_verses, Piece, State }
 import ./verses { is_in_verse, verse_at, VerseSize }
 
@@ -155,12 +155,43 @@ pub fn of_part(state: State, piece: Str, voice: Str) -> EditList? {
 
   tempo = (try state.pieces.get(piece)).tempo
   part = try state.parts.get((piece, voice))
-  passages = state.passages.all_with_key(it => it.piece, piece).to_list()
+  passages = passages_in(state, piece, part.notes)
   proof phrases_stay_in_their_verses(part)
   assemble(part.notes, part.verse_size(), tempo, passages)
 }
 
-// `passages` is every passage of the piece, with its id.
+spec fn shares_phrase(passage: Passage, part: [Note]) -> Bool {
+  any music: List<Note> { has_phrase(part, music) and has_phrase(passage.notes, music) }
+}
+
+// The piece's passages that have any of the part's phrases, with their ids. With its old takes and
+// other voices, a piece may have too many to hold at once.
+fn passages_in(state: State, piece: Str, part: [Note]) -> List<(Text, Passage)> {
+  claim every (id, passage) in result {
+    state.passages.row(id) == passage and passage.piece == piece
+  }
+
+  claim every id: Text {
+    if state.passages.row(id) is some(passage)
+        and passage.piece == piece
+        and shares_phrase(passage, part) {
+      result.has((id, passage))
+    }
+  }
+
+  var wanted = PhraseSet(), found = List<(Text, Passage)>()
+  add_phrases(edit wanted, part)
+  for row in state.passages.all_with_key(it => it.piece, piece) {
+    passage = row.value()
+    if phrases(passage.notes).any(phrase => wanted.has(phrase.music_in(passage.notes))) {
+      found.push((row.key(), passage))
+    }
+  }
+
+  found
+}
+
+// `passages` has every passage of the piece that has one of the part's phrases.
 fn assemble(
   part: [Note],
   verse_size: VerseSize,

@@ -13,10 +13,15 @@ pub fn add_routes(edit router: http.Router<Text>) {
   router.write("POST /pieces", create)
   router.read("GET /pieces", list)
   router.read("GET /pieces/:id", show)
-  router.write("DELETE /pieces/:id", delete)
   router.read("GET /pieces/:id/parts/:voice*", show_part)
   router.read("GET /pieces/:id/parts/:voice*/edit-list", show_edit_list)
   router.write("DELETE /pieces/:id/parts/:voice*", delete_part)
+
+  // Within the limits, a piece can have 180,000 passages, which take about 6 s and 200 MB to
+  // delete.
+  router.with(http.Options { cpu: 20s, memory: 512 << 20 }, group => {
+    group.write("DELETE /pieces/:id", delete)
+  })
 
   // The longest part fits even if every letter of its words is escaped.
   router.with(http.Options { max_body: 4 << 20 }, group => {

@@ -103,6 +103,10 @@ pub type LeadInMs = Int where 0 <= it <= 86_400_000
 
 pub data Take { reference: Reference, lead_in_ms: LeadInMs }
 
+// What a take is indexed by. Whole references would be too much for the store to drop in the one
+// change that deletes a piece.
+pub fn Take.key(self) -> [u8; 32] { sha256.sha256(@reference) }
+
 // A passage that a singer has been asked for. It has its own copy of the music, so it always says
 // what they were asked to sing, and from which verse, even if the part is corrected later.
 pub data Passage {
@@ -147,7 +151,7 @@ pub spec fn Passage.is_open_for(self, member: Str) -> Bool {
 pub data PassageIndexes {
   piece: store.Index<Text>,
   open_for: store.Index<Text>,
-  reference: store.Index<Text>,
+  reference: store.Index<[u8; 32]>,
   phrase: store.Index<(Text, [u8; 32])>,
 }
 
@@ -162,16 +166,16 @@ PassageIndexes is store.Indexes<Text, Passage> {
         == ((old @open_for).has(key) or (key == passage.singer and passage.accepted is none))
     }
 
-    claim every key: Text {
+    claim every key: [u8; 32] {
       @reference.has(key)
         == ((old @reference).has(key)
-          or (passage.accepted is some(accepted) and key == accepted.reference))
+          or (passage.accepted is some(accepted) and key == accepted.key()))
     }
 
     @piece.add_amount(passage.piece, passage.notes.size)
     match passage.accepted {
       none => @open_for.add(passage.singer)
-      some(accepted) => @reference.add_unique(accepted.reference)
+      some(accepted) => @reference.add_unique(accepted.key())
     }
 
     // Nothing looks a phrase up here. It makes the store refuse a second request for one.

@@ -231,8 +231,9 @@ pub fn accept(edit state: State, id: Str, accepted: Take) -> Passage {
   passage = error.found(state.passages.get(id))
 
   // No two passages of a piece have the same music, so one recording can't be right for both.
-  if state.passages.find(it => it.reference, accepted.reference) is some((other, _))
-      and other != id {
+  if state.passages.find(it => it.reference, accepted.key()) is some((other, holder))
+      and other != id
+      and holder.accepted?.reference == accepted.reference {
     fail error.conflict("that reference is another passage's take", code: "reference_in_use")
   }
 
@@ -422,30 +423,27 @@ pub fn withdraw_outdated(edit state: State, piece: Str) -> List<Text> {
     )
   }
 
+  withdrawn = outdated(state, piece)
+  remove_passages(edit state, withdrawn)
+  withdrawn
+}
+
+fn outdated(state: State, piece: Str) -> List<Text> {
+  claim every id: Text { result.has(id) == is_outdated(state, piece, id) }
+
   current = current_phrases(state, piece)
-  passages = state.passages.all_with_key(it => it.piece, piece).to_list()
-  var withdrawn = List<Text>()
-  for done, (id, passage) in passages {
-    invariant every gone in withdrawn { is_outdated(old state, piece, gone) }
-    invariant every at in 0..done {
-      withdrawn.has(passages[at].0) or not is_outdated(old state, piece, passages[at].0)
+  var found = List<Text>()
+  for row in state.passages.all_with_key(it => it.piece, piece) {
+    invariant every id: Text {
+      found.has(id) == (is_outdated(state, piece, id) and not _rest.rows_left().has(id))
     }
 
-    invariant every other: Text {
-      identical(
-        state.passages.row(other),
-        if withdrawn.has(other) { none } else { (old state).passages.row(other) },
-      )
-    }
-
+    passage = row.value()
     is_current = phrases(passage.notes).all(phrase => current.has(phrase.music_in(passage.notes)))
-    if passage.is_open() and not is_current {
-      state.passages.remove(id)
-      withdrawn.push(id)
-    }
+    if passage.is_open() and not is_current { found.push(row.key()) }
   }
 
-  withdrawn
+  found
 }
 
 fn current_phrases(state: State, piece: Str) -> PhraseSet {

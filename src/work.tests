@@ -328,10 +328,7 @@ test "a piece's old takes don't all have to fit in memory, to read an edit list 
 
   limits = tasks.Limits { memory: 1 << 20 }
   expect tasks.isolated(limits, () => edit_list.of_part(state, "hymn", "alto")?.finished) == true
-  expect tasks.isolated(limits, () => {
-    var draft = copy state
-    withdraw_outdated(edit draft, "hymn")
-  }) == []
+  expect tasks.isolated(limits, () => outdated(state, "hymn")) == []
 }
 
 // ## The order of work
