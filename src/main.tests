@@ -329,6 +329,29 @@ test "a mistake in a part is refused, and the reply says where it is" {
   })
 }
 
+test "a voice or a title can't begin or end with a space, but may have one inside" {
+  with_server(() => {
+    director = log_in("director")
+    hymn = add_piece(director, "Old Hundredth")
+    _ = put_part(director, hymn, "alto", "C4:1:a")
+    for voice in ["alto%20", "%20alto", "%20"] {
+      refusal = director.put("{hymn}/parts/{voice}", part_body("C4:1:b"))
+      expect refusal.status() == 400 and refusal.text_at("field") == "voice"
+    }
+
+    for title in [" ", "Amen "] {
+      refusal =
+        director.post("/pieces", json.object().put("title", title).put("tempo", 60).finish())
+      expect refusal.status() == 400 and refusal.text_at("field") == "title"
+    }
+
+    expect director.get("/pieces").int_at("pieces.size") == 1
+    expect director.get(hymn).json_at("voices") == `["alto"]`
+    _ = put_part(director, hymn, "Alto%202", "C4:1:b")
+    expect director.get(hymn).json_at("voices") == `["Alto 2","alto"]`
+  })
+}
+
 test "a length that ends in a dot is refused, and isn't read without it" {
   with_server(() => {
     director = log_in("director")
