@@ -352,6 +352,27 @@ test "a voice or a title can't begin or end with a space, but may have one insid
   })
 }
 
+// The field that a reply says is at fault, if it's a 400.
+fn bad_field(reply: Reply) -> Text? {
+  if reply.status() == 400 { json.parse(reply.body).at("field").opt_text() } else { none }
+}
+
+test "the spaces that a voice or a title can't begin or end with are those of a reference" {
+  with_server(() => {
+    director = log_in("director")
+    hymn = add_piece(director, "Hymn")
+    for c in " \t\n\r\u{b}\u{c}\u{85}\u{a0}\u{2003}\u{3000}+_".chars {
+      for name in ["{c}", "{c}a", "a{c}", "a{c}a"] {
+        is_stray = bad_field(accept(director, "/passages/unknown", name)) == "reference"
+        piece = director.post("/pieces", json.object().put("title", name).put("tempo", 60).finish())
+        part = director.put("{hymn}/parts/{name.percent_encode()}", part_body("C4"))
+        expect (bad_field(piece) == "title") == is_stray and (piece.status() == 201) != is_stray
+        expect (bad_field(part) == "voice") == is_stray
+      }
+    }
+  })
+}
+
 test "a length that ends in a dot is refused, and isn't read without it" {
   with_server(() => {
     director = log_in("director")

@@ -424,6 +424,17 @@ pub State is saved_state.Stored {
         }
       }
 
+      // No piece is added or part entered under a name with a stray space, though old ones stay.
+      proved require every id: Text {
+        if pieces.row(id) is some(piece) and before.pieces.row(id) is none {
+          piece.title == piece.title.trim()
+        }
+      }
+
+      proved require every key: (Text, Text) {
+        if parts.row(key) is some(part) and before.parts.row(key) != part { key.1 == key.1.trim() }
+      }
+
       // A change that moves a passage changes no other.
       proved require every id: Text {
         if before.passages.row(id) is some(was)
