@@ -81,6 +81,11 @@ An empty one means any voice. A request for work is refused for the first of the
 `not_found` for an unknown `?piece=`, 404 `no_such_voice` if that piece, or else every piece, lacks the
 voice, 409 `no_offer`, and 409 `no_work`.
 
+**Spaces.** A voice, a title or a reference can't begin or end with a space, a tab, a line feed, a carriage
+return or a form feed, and gets 400 if it does. What an earlier release saved under such a name can still
+be read, sung and deleted. To correct such a part, enter it under a good name and then delete the old
+one, which keeps its takes.
+
 **Moving a passage.** The director sends `{"singer": id}`, with an id from `GET /singers`, to give an open
 passage to that singer. Only its `singer` changes, and its time goes with it. A move is refused for the
 first of these that applies: 404 `not_found` for an unknown passage, 404 `no_such_singer`, 409
@@ -136,6 +141,7 @@ sent again with the same `Idempotency-Key` header isn't done twice.
 - A phrase that begins part way through a syllable names that syllable, so equal phrases have the same
   syllable on every note.
 - No part is entered with words that are only extender marks.
+- No piece is added or part entered under a name that begins or ends with a space.
 - A piece's tempo and title never change, and no part or passage outlasts its piece. Nothing about a
   passage changes but its take, or its singer while it's open.
 - Only a director moves a passage. A move changes nothing else about it, and no other passage.

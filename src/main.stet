@@ -2,6 +2,7 @@
 // takes. NOTES.md has the rules that must always hold.
 
 import cores
+import error
 import settings
 import system
 import server/auth
@@ -36,6 +37,10 @@ fn sign_in(request: http.SignInRequest) -> auth.SignIn<Text> {
   members.identify_caller(request, database.members())
 }
 
+fn errors(request: http.Request, failure: error.Error) -> http.Response {
+  http.coded_errors(request, pieces.refusal_of_voice(request, failure) else failure)
+}
+
 fn main() {
   system.private_file_modes()  // so that this machine's other users can't read what it saves
   host = settings.host("HOST") else "127.0.0.1"
@@ -48,15 +53,7 @@ fn main() {
   with settings.Given = settings.give(join_code), saved_state.Store = database.open(store_options) {
     members.add_admin_from_env("DIRECTOR_NAME", "DIRECTOR_PASSWORD", database, role: director_role)
     cores.each(config.core_count(port), _ => {
-      http.serve(
-        host,
-        port,
-        http_config,
-        sign_in,
-        http.coded_errors,
-        add_routes,
-        store: database.upkeep(),
-      )
+      http.serve(host, port, http_config, sign_in, errors, add_routes, store: database.upkeep())
     })
   }
 }

@@ -7,11 +7,15 @@ import server/scenarios {
   Reply, TestClient, anonymous, as_user, becomes_true, checkpoint, count_writes_containing, kill,
   start, wait,
 }
+import server/rules
+import server/store
 import server/two_worlds
 import ./choir {
   accept, add_piece, ask, ask_and_get, change_password, volunteer, hymn_body, put_hymn, id_of, join,
   log_in, move, offer, part_body, put_part, sign_up, test_settings, try_password, typed_body,
 }
+import ./shorthand { notes }
+import ./state { Part, Piece }
 
 with scenarios
 
@@ -370,6 +374,45 @@ test "the spaces that a voice or a title can't begin or end with are those of a 
         expect (bad_field(part) == "voice") == is_stray
       }
     }
+  })
+}
+
+// The music as an earlier release saved it, before the rules that `State` has now.
+type EarlierState {
+  pieces: store.Table<Text, Piece> = store.Table(),
+  parts: store.Table<(Text, Text), Part> = store.Table(),
+}
+
+EarlierState is store.Tables
+
+EarlierState is saved_state.Stored {
+  fn rules(_before: EarlierState, _after: EarlierState, edit _tx: saved_state.Tx) {}
+}
+
+fn save_stray_spaces() {
+  earlier = saved_state.Database<EarlierState>.new()
+  with saved_state.Store = earlier.open() {
+    earlier.change(rules.no_caller(), (saved, _) => {
+      saved.pieces.insert("old", Piece { title: " ", tempo: 60 })
+      saved.parts.insert(("old", "alto "), Part.of(notes("C4:1:a")))
+    })
+  }
+}
+
+fn start_on_stray_spaces() -> u8 {
+  save_stray_spaces() catch _ { panic("the earlier release's data wasn't saved") }
+  main()
+}
+
+test "what's already saved under names with stray spaces can be read, sung and deleted" {
+  scenarios.run(start_on_stray_spaces, settings: test_settings.map(it => it[..]), () => {
+    (director, ann) = (log_in("director"), volunteer("ann", "C3", "C6"))
+    alto = "/pieces/old/parts/alto%20"
+    expect ann.get("/pieces/old").text_at("title") == " "
+    expect ann.get(alto).body == part_body("C4:1:a")
+    expect bad_field(director.put(alto, part_body("D4"))) == "voice"
+    expect finish_track(director, alto, ask_and_get(ann, "C4:1:a")) == [0]
+    expect director.delete(alto).status() == 200 and director.delete("/pieces/old").status() == 204
   })
 }
 

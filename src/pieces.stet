@@ -5,7 +5,9 @@ import server/http { Created, Reply, Request, Response, SignedIn, Staff, WithSla
 import server/verbs { Verbs }
 import ./edit_list { EditList }
 import ./music { NoteView, Tempo }
-import ./state { database, max_notes, Overfull, Part, Piece, State, Title, TypedNotes, Voice }
+import ./state {
+  database, has_stray_space, max_notes, Overfull, Part, Piece, State, Title, TypedNotes, Voice,
+}
 import ./verses { has_words_for, shortened, Verses }
 import ./work
 
@@ -32,7 +34,9 @@ pub fn add_routes(edit router: http.Router<Text>) {
 
 // ## Pieces
 
-data NewPiece is Json { title: Title, tempo: Tempo }
+type NewTitle = Title where not has_stray_space(it), "can't begin or end with a space"
+
+data NewPiece is Json { title: NewTitle, tempo: Tempo }
 data PieceView is Json { id: Text, title: Text, tempo: Int, voices: List<Text> }
 data Pieces is Json { pieces: List<PieceView> }
 
@@ -120,6 +124,19 @@ fn enter(edit state: State, piece: Str, voice: Voice, new: NewPart) -> List<Text
   work.withdraw_outdated(edit state, piece)
 }
 
+fn stray_space_in_voice() -> error.Error {
+  error.with_field(error.bad_request("can't begin or end with a space"), "voice")
+}
+
+// The server refuses a path with a tab or a line break before any route sees it, and names no
+// field. If that's for a stray space in the voice of a part that's being entered, this returns our
+// refusal.
+pub fn refusal_of_voice(request: Request, failure: error.Error) -> error.Error? {
+  if request.method != "PUT" or failure.client_code() != "odd_path" { return none }
+  ["", "pieces", _, "parts", voice] = request.target().cut('?').0.split('/').list() else return none
+  if has_stray_space(try voice.percent_decode()) { stray_space_in_voice() } else { none }
+}
+
 fn put_part(
   director: Staff<Text>,
   request: Request,
@@ -128,6 +145,7 @@ fn put_part(
   new: NewPart,
 ) -> Response {
   name = error.check_field("voice", Voice.of(voice.text), "must have 1 to 40 bytes")
+  if has_stray_space(name) { fail stray_space_in_voice() }
   database.write(request, director, (state, _) => {
     http.json_of(200, ChangedPart { withdrawn: enter(edit state, id, name, new) })
   })

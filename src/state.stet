@@ -17,6 +17,10 @@ import ./verses {
 // The director's role in server/members. Singers have role 0.
 pub const director_role = 1
 
+// What's typed with a space at either end looks just like what's typed without.
+pub fn has_stray_space(text: Str) -> Bool { text != text.trim() }
+
+// A new title or voice can't have a stray space, but one that an earlier release saved may.
 pub type Title = Text where 1 <= it.size <= 200
 
 pub data Piece { title: Title, tempo: Tempo }
@@ -96,7 +100,7 @@ pub fn Singer.unsung_ms(self) -> Int { @minutes * ms_per_minute - @sung_ms }
 // Where the director keeps a take, such as a file name or a link. The service never opens it.
 pub type Reference = Text
   where 1 <= it.size <= 2_000, "must have 1 to 2,000 bytes",
-    it == it.trim(), "can't begin or end with a space"
+    not has_stray_space(it), "can't begin or end with a space"
 
 // How far into a recording the passage's first note begins. It's at most a day.
 pub type LeadInMs = Int where 0 <= it <= 86_400_000
