@@ -182,6 +182,14 @@ fn passages_in(state: State, piece: Str, part: [Note]) -> List<(Text, Passage)> 
   var wanted = PhraseSet(), found = List<(Text, Passage)>()
   add_phrases(edit wanted, part)
   for row in state.passages.all_with_key(it => it.piece, piece) {
+    invariant every id: Text {
+      if state.passages.row(id) is some(passage)
+          and passage.piece == piece
+          and shares_phrase(passage, part) {
+        _rest.rows_left().has(id) or found.has((id, passage))
+      }
+    }
+
     passage = row.value()
     if phrases(passage.notes).any(phrase => wanted.has(phrase.music_in(passage.notes))) {
       found.push((row.key(), passage))
