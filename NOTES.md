@@ -2,9 +2,7 @@
 
 ## Open questions
 
-- Should the director be able to move a passage to someone whose offer doesn't cover it? The ticket lists
-  no such refusal, but that move would break rule 1 or 2. So it's refused, with 409 `no_offer`,
-  `out_of_range` or `not_enough_minutes`, until that singer changes their offer.
+None.
 
 ## Rules that must always hold
 
@@ -54,6 +52,10 @@ The owner has settled these:
   the work, until the director withdraws it or removes them.
 - A request that's repeated with its `Idempotency-Key` gets its first reply for a day, even if that
   passage has since been withdrawn, as by a narrower range.
+- A move that the new singer's offer doesn't cover is refused, since it would break rule 1 or 2.
+- A passage with a take can't be reopened, even if the take was accepted by mistake.
+- A request for work only reads `?piece=` and `?voice=`. It ignores a body, and any other query field.
+- A forgotten password can't be reset. A singer has to be removed, and join again.
 
 And the rest:
 - Work comes from the oldest piece first, then its voices in order as if A to Z were lower case, with
@@ -81,7 +83,8 @@ And the rest:
 - The extender marks are just the five characters that README.md lists, so a tab, a no-break space or a
   minus sign is a word. A run of marks alone isn't held to the limit on a note's words.
 - In data from before `carries_on`, a passage that begins part way through a syllable doesn't count for
-  its first phrase, which is asked for again. If it's open, the next correction withdraws it.
+  the phrases that carry that syllable on, which are asked for again. If it's open, the next correction
+  withdraws it.
 - A piece has one tempo, from 20 to 400. It and the title can't be changed once the piece is added.
 - When a singer leaves or is removed, their offer and open passages go, and their accepted takes stay.
 - A new password is checked before the old one, so a request with both wrong gets 400. It may be the same
@@ -92,3 +95,5 @@ And the rest:
   in a part and 500,000 in all, with the verses written out, and 10,000 minutes in an offer. A note is
   from octave 0 to 8, and lasts from 1/64 of a beat to 1,000 beats, in whole 20,160ths. A title has up to
   200 bytes, a voice's name 40, a note's words 100 in each verse and a reference 2,000.
+- README.md's limits on old takes only stop parts from being entered. Every part can still be sung, so a
+  piece's passages can reach 180,000 notes and rests, and the choir's 1,100,000. Rule 19 covers those.

@@ -187,7 +187,8 @@ sent again with the same `Idempotency-Key` header isn't done twice.
 **Where the proofs stop.** They don't promise that a request succeeds. Even where a rule says "only
 refused", the request can fail because it's malformed, isn't the caller's to make, fails a check below,
 panics or runs out of time. It then saves nothing. With the most music that's allowed, changing an offer
-can run out of time, and so can deleting a piece with very many takes (REVIEWS.md).
+can run out of time (REVIEWS.md). If an earlier release let a piece go far over the limits on old takes,
+asking for work or deleting it can run out of time or memory, until the director discards some.
 
 The proofs take the store's and the sign-in library's word for what those do. The ones about the saved
 data start from a new server, so they don't cover what an earlier release saved. These feed the proofs,
@@ -195,21 +196,25 @@ or use their answers, and are only tested:
 - reading pitches and lengths from text, and working out a pitch's height
 - which characters are extender marks
 - refusing words that don't suit the number of verses, and too many written-out notes
+- counting the notes in passages, and refusing a part for that
 - looking up whether the singer that a move names is in the choir
 - that each route calls those functions, with the real caller and the request's values, and replies with
   their answers
 
 **Checked at every change,** which isn't saved if it breaks one: the limits on pieces, parts, notes and
-old takes, and that the last director stays. Those aren't proved. Most of the proved rules about saved data are
-checked too, on whatever changes. The ones that aren't are where a passage is cut, its verse, which
-syllable a phrase names, extender marks, and that a move changes no other passage.
+old takes, and that the last director stays. Those aren't proved. Most of the proved rules about saved
+data are checked too, on whatever changes. The ones that aren't are where a passage is cut, its verse,
+which syllable a phrase names, extender marks, spaces in names, and that a move changes no other passage.
 
 **Only tested:** the rest, including the order in which work is given and kept, the longest rest in a
 passage, who's shown the lists of passages and singers, that a move leaves edit lists as they were, the
-join code, changing a password, leaving, requests that arrive together, and crashes. Scenes that are played twice, with
-different secrets, look for any reply that gives away another singer's offer or who has a passage.
+join code, changing a password, leaving, requests that arrive together, and crashes. Scenes that are
+played twice, with different secrets, look for any reply that gives away another singer's offer or who has
+a passage.
 Generated choirs have several pieces and tempos, breaths, verses, moves, deletions and singers who leave.
 After every step they play their edit lists back against the score, written out without breaths.
 test/largest.py runs the built server on the most music that it allows, and on the largest hymn.
+test/old_takes.py sings it up to the limits on old takes. slow/fullest.py, which is run by hand, starts
+it on the most takes that those allow, and checks that work, edit lists and deleting aren't jammed.
 
 **Nothing checks** that a recording has what the singer was asked for, in tempo. That's the director's ear.
