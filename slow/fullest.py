@@ -7,6 +7,7 @@ about 3 GB of memory. Run `stet build` and then `slow/fullest.py`, from the proj
 """
 import contextlib
 import os
+import shutil
 import subprocess
 import sys
 import tempfile
@@ -20,9 +21,11 @@ ONE_NOTE = {"notes": [{"pitch": "C4", "beats": 1}]}
 
 @contextlib.contextmanager
 def choir_with(shapes):
-    """Yields the director, a singer and the first piece. seed.stet says what a shape is."""
-    with tempfile.TemporaryDirectory() as os.environ["DATA"]:
-        subprocess.run(["stet", "run", "slow/seed.stet", "--", *shapes], check=True)
+    """Yields the director, a singer and the first piece. seed.stet.in says what a shape is."""
+    with tempfile.TemporaryDirectory(dir="tmp") as folder:
+        os.environ["DATA"] = f"{folder}/data"
+        seed = shutil.copy("slow/seed.stet.in", f"{folder}/seed.stet")
+        subprocess.run(["stet", "run", seed, "--", *shapes], check=True)
         server = start()
         try:
             director, singer = log_in_director(), join("ann")

@@ -1,6 +1,9 @@
 // Saves sung pieces straight into DATA, for fullest.py, since hundreds of thousands of passages
 // would take hours to ask for. Every phrase is one note with the longest words, and no two are
 // alike.
+//
+// fullest.py runs a copy of this. Under its own name it would be one of the project's programs, whose
+// saved types have to be accepted, and the server wouldn't open data with that other history.
 import server/rules
 import server/saved_state { Tx }
 import server/store
