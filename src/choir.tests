@@ -1,7 +1,7 @@
 // What the scenes share: the server's settings, and the steps that people take.
 import json
 import server/scenarios { Reply, TestClient, anonymous, as_user }
-import ./shorthand { notes }
+import ./shorthand { notes_json, part_body }
 
 pub const test_settings: List<Text> = [
   "DIRECTOR_NAME=director",
@@ -9,14 +9,12 @@ pub const test_settings: List<Text> = [
   "JOIN_CODE=sing unto the Lord",
 ]
 
-pub fn sign_up(name: Str) -> TestClient {
-  as_user(name).with_login(join(name, "sing unto the Lord"))
-}
-
-pub fn join(name: Str, code: Str) -> Reply {
-  body = json.object().put("name", name).put("password", "{name} password").put("code", code)
+pub fn join(name: Str, password: Str, code: Str = "sing unto the Lord") -> Reply {
+  body = json.object().put("name", name).put("password", password).put("code", code)
   anonymous().post("/join", body.finish())
 }
+
+pub fn sign_up(name: Str) -> TestClient { as_user(name).with_login(join(name, "{name} password")) }
 
 pub fn log_in(name: Str) -> TestClient {
   as_user(name).with_login(try_password(name, "{name} password"))
@@ -37,40 +35,11 @@ pub fn add_piece(director: TestClient, title: Str, tempo: Int = 60) -> Text {
   "/pieces/{added.text_at("id")}"
 }
 
-fn notes_json(written: Str) -> Text { json.encode(notes(written).map(note => note.view())) }
-
-pub fn part_body(written: Str) -> Text { `{"notes":` + notes_json(written) + "}" }
-
-// A part with verses. Words such as "one|two" are a list, with a text for each verse.
-pub fn hymn_body(written: Str, verses: Int?) -> Text {
-  entries = written.words().map(word => {
-    fields = word.trim_suffix("'").split(':').list()
-    texts = (fields.get(2) else "").split('|').map(text => copy text)
-    var entry = json.object().put("pitch", fields[0]).put("beats", fields.get(1) else "1")
-    entry = if texts.size == 1 { entry.put("words", texts[0]) } else { entry.put("words", texts) }
-    if word.ends_with("'") { entry = entry.put("breath", true) }
-    entry.finish_raw()
-  })
-
-  body = if verses is some(count) { json.object().put("verses", count) } else { json.object() }
-  body.put("notes", entries).finish()
-}
-
 // Enters an alto part with verses in a new piece, and returns its path.
 pub fn put_hymn(director: TestClient, written: Str, verses: Int) -> Text {
   path = "{add_piece(director, "Hymn")}/parts/alto"
-  expect director.put(path, hymn_body(written, verses)).status() == 200
+  expect director.put(path, part_body(written, verses)).status() == 200
   path
-}
-
-// A part of one-beat notes and rests, each with any words at all, or with `words` left out.
-pub fn typed_body(typed: [(Text, Text?)]) -> Text {
-  entries = typed.map(((pitch, words)) => {
-    field = if words is some(text) { `,"words":` + json.quote(text) } else { "" }
-    `{"pitch":` + json.quote(pitch) + `,"beats":1` + field + "}"
-  })
-
-  `{"notes":[` + entries.join(",") + "]}"
 }
 
 // Enters a part from shorthand, and returns its path.

@@ -11,10 +11,10 @@ import server/rules
 import server/store
 import server/two_worlds
 import ./choir {
-  accept, add_piece, ask, ask_and_get, change_password, volunteer, hymn_body, put_hymn, id_of, join,
-  log_in, move, offer, part_body, put_part, sign_up, test_settings, try_password, typed_body,
+  accept, add_piece, ask, ask_and_get, change_password, volunteer, put_hymn, id_of, join, log_in,
+  move, offer, put_part, sign_up, test_settings, try_password,
 }
-import ./shorthand { notes }
+import ./shorthand { notes, part_body, part_with_words }
 import ./state { Part, Piece }
 
 with scenarios
@@ -27,9 +27,11 @@ fn with_server(scene: fn()) {
 
 test "joining takes the choir's code" {
   with_server(() => {
-    expect join("ann", "a guess").text_at("error") == "wrong_code"
-    expect join("ann", "").status() == 403
-    expect join("director", "a guess").status() == 403  // It doesn't show that the name is taken.
+    expect join("ann", "ann password", code: "a guess").text_at("error") == "wrong_code"
+    expect join("ann", "ann password", code: "").status() == 403
+
+    // It doesn't show that the name is taken.
+    expect join("director", "director password", code: "a guess").status() == 403
     expect sign_up("ann").post("/logout", "").status() == 204
     expect log_in("ann").post("/logout", "").status() == 204
   })
@@ -51,7 +53,7 @@ test "the last director can't leave, but one may while another remains" {
     refusal = leave_as(director, "director password")
     expect refusal.status() == 409 and refusal.text_at("error") == "last_director"
     _ = add_piece(director, "Hymn")
-    expect join("director", "sing unto the Lord").status() == 409
+    expect join("director", "director password").status() == 409
 
     naomi = add_director("naomi")
     expect leave_as(director, "director password").status() == 204
@@ -163,20 +165,15 @@ const doubtful_passwords: List<(Text, Text)> = [
   ("Éloïse Roy", "Eloise Roy"),
 ]
 
-fn join_with(name: Str, password: Str) -> Reply {
-  body = json.object().put("name", name).put("password", password).put("code", "sing unto the Lord")
-  anonymous().post("/join", body.finish())
-}
-
 test "a new password is refused just when and as it would be on joining" {
   (name, password) = doubtful_passwords[each(0..doubtful_passwords.size)]
   with_server(() => {
-    on_joining = join_with(name, password)
+    on_joining = join(name, password)
     if on_joining.status() == 201 {
       expect change_password(as_user("ann").with_login(on_joining), password, password).status()
         == 200
     } else {
-      ann = as_user("ann").with_login(join_with(name, "ann password"))
+      ann = as_user("ann").with_login(join(name, "ann password"))
       refusal = change_password(ann, "ann password", password)
       expect refusal.status() == 400 and refusal.body == on_joining.body
       expect ann.get("/pieces").status() == 200
@@ -423,13 +420,13 @@ test "a length that ends in a dot is refused, and isn't read without it" {
     alto = "{hymn}/parts/alto"
     for dotted in ["2.", "1.", "4.", "1/4."] {
       for at, written in ["C4:{dotted}:a", "C4:1:a rest:{dotted}"] {
-        refusal = director.put(alto, hymn_body(written, none))
+        refusal = director.put(alto, part_body(written))
         expect refusal.status() == 400 and refusal.text_at("field") == "notes[{at}].beats"
       }
     }
 
     expect director.get(hymn).json_at("voices") == "[]"
-    expect director.put(alto, hymn_body("C4:2 C4:2.0 C4:2.5 C4:.5 C4:3/2", none)).status() == 200
+    expect director.put(alto, part_body("C4:2 C4:2.0 C4:2.5 C4:.5 C4:3/2")).status() == 200
     shown = director.get(alto)
     expect List.filled_by(5, at => shown.text_at("notes.{at}.beats"))
       == ["2", "2", "5/2", "1/2", "3/2"]
@@ -777,7 +774,8 @@ test "a run with extender marks is a repeat of the same run without them" {
     alto = "{add_piece(director, "Hymn")}/parts/alto"
     with_marks: List<(Text, Text?)> = [("C4", "A"), ("rest", none), ("E4", "-"), ("F4", " _")]
     without: List<(Text, Text?)> = [("C4", "A"), ("rest", none), ("E4", none), ("F4", none)]
-    expect director.put(alto, typed_body(with_marks + [("rest", none)] + without)).status() == 200
+    expect director.put(alto, part_with_words(with_marks + [("rest", none)] + without)).status()
+      == 200
 
     passage = ask_and_get(ann, "C4:1:A rest E4:1::A F4")
     expect ann.get(passage).int_at("duration_ms") == 4_000
@@ -791,7 +789,7 @@ test "extender marks read back as no words, even on a rest, but a syllable keeps
   with_server(() => {
     director = log_in("director")
     alto = "{add_piece(director, "Hymn")}/parts/alto"
-    body = typed_body([("C4", "Glo-"), ("D4", "-ri"), ("E4", "—"), ("rest", "_")])
+    body = part_with_words([("C4", "Glo-"), ("D4", "-ri"), ("E4", "—"), ("rest", "_")])
     expect director.put(alto, body).status() == 200
     shown = director.get(alto)
     expect List.filled_by(4, at => shown.text_at("notes.{at}.words")) == ["Glo-", "-ri", "", ""]
@@ -803,13 +801,13 @@ test "the limit on words is for syllables, and a rest still can't have one" {
     director = log_in("director")
     alto = "{add_piece(director, "Hymn")}/parts/alto"
     line = "—".repeat(40)
-    expect director.put(alto, typed_body([("C4", line), ("rest", line)])).status() == 200
+    expect director.put(alto, part_with_words([("C4", line), ("rest", line)])).status() == 200
     expect director.get(alto).body == part_body("C4 rest")
 
-    expect director.put(alto, typed_body([("C4", "a".repeat(100))])).status() == 200
-    too_long = director.put(alto, typed_body([("C4", "a" + "_".repeat(100))]))
+    expect director.put(alto, part_with_words([("C4", "a".repeat(100))])).status() == 200
+    too_long = director.put(alto, part_with_words([("C4", "a" + "_".repeat(100))]))
     expect too_long.text_at("field") == "notes[0].words"
-    expect director.put(alto, typed_body([("C4", none), ("rest", "a_")])).text_at("field")
+    expect director.put(alto, part_with_words([("C4", none), ("rest", "a_")])).text_at("field")
       == "notes[1]"
   })
 }
@@ -849,8 +847,8 @@ test "a part with any extender marks is the same as the part without them" (type
   with_server(() => {
     director = log_in("director")
     hymn = add_piece(director, "Hymn")
-    expect director.put("{hymn}/parts/marked", typed_body(with_marks)).status() == 200
-    expect director.put("{hymn}/parts/plain", typed_body(without)).status() == 200
+    expect director.put("{hymn}/parts/marked", part_with_words(with_marks)).status() == 200
+    expect director.put("{hymn}/parts/plain", part_with_words(without)).status() == 200
     shown = director.get("{hymn}/parts/marked")
     expect shown.body == director.get("{hymn}/parts/plain").body
     for at, (_, words) in without { expect shown.text_at("notes.{at}.words") == (words else "") }
@@ -867,7 +865,7 @@ test "a breath is only shown where it's true, and a rest can't have one" {
       + `{"pitch":"D4","beats":1,"breath":false},{"pitch":"rest","beats":1,"breath":false}]}`
     expect director.put(alto, typed).status() == 200
 
-    refusal = director.put(alto, hymn_body("C4 rest'", none))
+    refusal = director.put(alto, part_body("C4 rest'"))
     expect refusal.status() == 400 and refusal.text_at("field") == "notes[1]"
     expect director.get(alto).body
       == `{"notes":[{"pitch":"C4","beats":"1","words":"","breath":true},`
@@ -970,14 +968,14 @@ test "verses that don't suit the notes are refused, and change nothing" {
     passage = ask_and_get(ann, "G4")
     one_note = `{"notes":[{"pitch":"C4","beats":1,"words":WORDS}]}`
     mistakes: List<(Text, Text)> = [
-      (hymn_body("C4 rest'", 2), "notes[1]"),
-      (hymn_body("C4", 0), "verses"),
-      (hymn_body("C4", 21), "verses"),
-      (hymn_body("C4 D4:1:a|b", 3), "notes[1].words"),
-      (hymn_body("C4:1:a|b", none), "notes[0].words"),
-      (hymn_body("C4 rest:1:|", 3), "notes[1].words"),
-      (hymn_body("C4 rest:1:|la", 2), "notes[1]"),
-      (hymn_body("C4 ".repeat(251), 20), "notes"),
+      (part_body("C4 rest'", 2), "notes[1]"),
+      (part_body("C4", 0), "verses"),
+      (part_body("C4", 21), "verses"),
+      (part_body("C4 D4:1:a|b", 3), "notes[1].words"),
+      (part_body("C4:1:a|b"), "notes[0].words"),
+      (part_body("C4 rest:1:|", 3), "notes[1].words"),
+      (part_body("C4 rest:1:|la", 2), "notes[1]"),
+      (part_body("C4 ".repeat(251), 20), "notes"),
       (one_note.replace("WORDS", "[]"), "notes[0].words"),
       (one_note.replace("WORDS", "[null]"), "notes[0].words[0]"),
       (one_note.replace("WORDS", json.encode(["a".repeat(101)])), "notes[0].words[0]"),
@@ -990,7 +988,7 @@ test "verses that don't suit the notes are refused, and change nothing" {
 
     expect director.get(alto).body == part_body("G4") and ann.get(passage).status() == 200
     expect director.put(alto, one_note.replace("WORDS", `["a"]`)).status() == 200
-    expect director.put(alto, hymn_body("C4 ".repeat(250), 20)).status() == 200
+    expect director.put(alto, part_body("C4 ".repeat(250), 20)).status() == 200
     expect director.get(alto).int_at("notes.size") == 5_000
   })
 }
@@ -1047,7 +1045,7 @@ test "when a verse is dropped, a later one's passage keeps its number, and its p
     (director, ann) = (log_in("director"), volunteer("ann", "C3", "C6"))
     alto = put_hymn(director, three_verses, 3)
     passages = ask_for_three_verses(ann)
-    corrected = director.put(alto, hymn_body(three_verses.replace("two|", ""), 2))
+    corrected = director.put(alto, part_body(three_verses.replace("two|", ""), 2))
     expect corrected.int_at("withdrawn.size") == 1
     expect passages[1].ends_with(corrected.text_at("withdrawn.0"))
 
@@ -1086,10 +1084,10 @@ test "the short form has the breaths that were entered, and lists only the words
   with_server(() => {
     director = log_in("director")
     alto = put_hymn(director, "C4:1:a|a|a' D4:1:_||- rest:1:|_| E4:1:b|_|b'", 3)
-    expect director.get("{alto}?short=true").body == hymn_body("C4:1:a' D4 rest E4:1:b||b'", 3)
+    expect director.get("{alto}?short=true").body == part_body("C4:1:a' D4 rest E4:1:b||b'", 3)
 
     plain = put_part(director, add_piece(director, "Psalm"), "alto", "C4:1:Glo rest E4")
-    expect director.get("{plain}?short=true").body == hymn_body("C4:1:Glo rest E4", 1)
+    expect director.get("{plain}?short=true").body == part_body("C4:1:Glo rest E4", 1)
   })
 }
 
@@ -1099,7 +1097,7 @@ test "a hymn that's read in full and sent back keeps its verses, unless their nu
     alto = put_hymn(director, three_verses, 3)
     passages = ask_for_three_verses(ann)
     full = director.get(alto).body
-    for body in [copy full, hymn_body(three_verses, none), part_body("G4")] {
+    for body in [copy full, part_body(three_verses), part_body("G4")] {
       refusal = director.put(alto, body)
       expect refusal.status() == 409 and refusal.text_at("error") == "has_verses"
       expect refusal.text_at("message").contains("?short=true")
@@ -1639,7 +1637,7 @@ fn set_up_singer(name: Str) -> Customer {
   _ = put_part(director, add_piece(director, "Hymn"), "alto", verses)
   _ = accept(director, "/passages/{ask(singer).text_at("id")}", "{name}.wav")
   _ = move(director, "/passages/{ask(singer).text_at("id")}", id_of(director, name))
-  visitor = join("{name}-visitor", "sing unto the Lord")
+  visitor = join("{name}-visitor", "{name}-visitor password")
   _ = renew(as_user("{name}-visitor").with_login(visitor), "{name}-visitor")
   _ = director.delete("/singers/{visitor.text_at("id")}")
   spare = log_in(name)

@@ -1,7 +1,6 @@
 // The limits on passages, to the note. test/old_takes.py reaches them through the built server.
 import json
-import ./choir { hymn_body }
-import ./shorthand { notes }
+import ./shorthand { notes, part_body }
 import ./state { Passage, Take }
 
 // Gives the piece a passage of this many notes and rests. Nearly all of them are rests.
@@ -21,7 +20,7 @@ fn hold(edit state: State, piece: Str, id: Str, size: Size, has_take: Bool) {
 
 // Enters an alto part, and returns "entered", or else the refusal.
 fn outcome(edit state: State, piece: Str, verses: Int? = none) -> Text {
-  new = json.decode<NewPart>(hymn_body("G4", verses))
+  new = json.decode<NewPart>(part_body("G4", verses))
   _ = enter(edit state, piece, "alto", new) catch e {
     return "{e.status} {e.client_code()} {e.public_message()}"
   }

@@ -1,21 +1,73 @@
 // A short way for tests to write music, and to make a change as the director.
+import json { Json }
 import server/members
 import server/saved_state { Tx }
 import ./music { Beats, Note, Pitch, Range, Sound }
 import ./state { database, director_role }
 
+// A note or a rest as it's sent or shown. It's all text, so a test can send what the server
+// refuses.
+data Entry {
+  pitch: Text,
+  beats: Text,
+  words: EntryWords? = none,
+  carries_on: Text? = none,
+  breath: Bool = false,
+}
+
+Entry is Json { omits_defaults = true }
+
+type EntryWords = same(Text) | by_verse(List<Text>)
+EntryWords is Json { tag = :untagged }
+
 // Reads notes such as "C4:2:Glo D4 rest:1/2". Each is a pitch, its beats (1 if they're left out),
-// its words, and any syllable that it carries on, as in "E4:1::Glo". A final ' is a breath.
-pub fn notes(written: Str) -> List<Note> {
+// its words, and any syllable that it carries on, as in "E4:1::Glo". A final ' is a breath. Words
+// such as "one|two" are a list, with a text for each verse.
+fn entries(written: Str) -> List<Entry> {
   written.words().map(word => {
     fields = word.trim_suffix("'").split(':').list()
-    Note {
-      pitch: Sound.read(fields[0]) else panic("bad pitch"),
-      beats: Beats.read(fields.get(1) else "1") else panic("bad length"),
-      words: fields.get(2) else "",
+    texts = (fields.get(2) else "").split('|').map(text => copy text)
+    words: EntryWords = if texts.size == 1 { :same(texts[0]) } else { :by_verse(texts) }
+    Entry {
+      pitch: fields[0],
+      beats: fields.get(1) else "1",
+      words,
       carries_on: fields.get(3).map(it => copy it),
       breath: word.ends_with("'"),
     }
+  })
+}
+
+// The notes of one verse, as they're saved.
+pub fn notes(written: Str) -> List<Note> {
+  entries(written).map(entry => {
+    some(:same(words)) = entry.words else panic("one verse has no lists of words")
+    Note {
+      pitch: Sound.read(entry.pitch) else panic("bad pitch"),
+      beats: Beats.read(entry.beats) else panic("bad length"),
+      words,
+      carries_on: entry.carries_on.map(it => copy it),
+      breath: entry.breath,
+    }
+  })
+}
+
+pub fn notes_json(written: Str) -> Text { json.encode(entries(written)) }
+
+data PartBody is Json { verses: Int? = none, notes: List<Entry> }
+
+// A part's JSON, as it's entered or read back.
+pub fn part_body(written: Str, verses: Int? = none) -> Text {
+  json.encode(PartBody { verses, notes: entries(written) })
+}
+
+// The same for words that the shorthand can't spell, or with `words` left out. Each pitch or rest
+// lasts a beat.
+pub fn part_with_words(typed: [(Text, Text?)]) -> Text {
+  json.encode(PartBody {
+    notes: typed.map(((pitch, words)) => {
+      Entry { pitch, beats: "1", words: words.map(text => EntryWords.same(text)) }
+    }),
   })
 }
 

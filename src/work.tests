@@ -2,9 +2,8 @@
 import json
 import tasks
 import server/saved_state
-import ./choir { hymn_body }
 import ./edit_list { EditList }
-import ./shorthand { director_tx, notes, range }
+import ./shorthand { director_tx, notes, part_body, range }
 import ./state { Part, Piece, TypedNotes }
 import ./verses { shortened }
 
@@ -102,7 +101,7 @@ fn Note.as_printed(self) -> Note { Note { pitch: @pitch, beats: @beats, words: @
 
 fn Choir.enter(edit self, piece: Str, voice: Str, written: Str, verses: Verses) {
   words = verse_words[..verses]
-  body = json.parse(hymn_body(written.replace("#", words.join("|")), verses))
+  body = json.parse(part_body(written.replace("#", words.join("|")), verses))
   part = Part.from_typed(body.at("notes").decode<TypedNotes>(), verses)
   expect Part.from_typed(shortened(part.notes, verses), verses) == part
 
