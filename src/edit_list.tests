@@ -1,21 +1,9 @@
-import ./shorthand { notes, range }
-import ./state { Take }
+import ./shorthand { notes, passage_for, range, with_take }
 
-fn open(id: Str, written: Str) -> (Text, Passage) {
-  passage = Passage {
-    piece: "hymn",
-    voice: "alto",
-    singer: "ann",
-    notes: notes(written),
-    duration_ms: duration_ms(notes(written), 60),
-    requested_at: Moment.epoch(),
-  }
-
-  (copy id, passage)
-}
+fn open(id: Str, written: Str) -> (Text, Passage) { (copy id, passage_for("ann", written)) }
 
 fn sung(id: Str, written: Str, lead_in_ms: Int = 0) -> (Text, Passage) {
-  (copy id, Passage { ..open(id, written).1, accepted: Take { reference: "{id}.wav", lead_in_ms } })
+  (copy id, with_take(passage_for("ann", written), "{id}.wav", lead_in_ms))
 }
 
 fn one_verse(part: [Note], tempo: Tempo, passages: [(Text, Passage)]) -> EditList {

@@ -1,21 +1,13 @@
 // The limits on passages, to the note. test/old_takes.py reaches them through the built server.
 import json
-import ./shorthand { notes, part_body }
-import ./state { Passage, Take }
+import ./shorthand { part_body, passage_for, with_take }
+import ./state { Passage }
 
 // Gives the piece a passage of this many notes and rests. Nearly all of them are rests.
 fn hold(edit state: State, piece: Str, id: Str, size: Size, has_take: Bool) {
   state.pieces.put(piece, Piece { title: "Hymn", tempo: 60 })
-  rest = notes("rest")[0]
-  state.passages.put(id, Passage {
-    piece,
-    voice: "alto",
-    singer: "ann",
-    notes: notes("C4:1:{id}") + List.filled(size - 1, rest),
-    duration_ms: size * 1_000,
-    requested_at: Moment.epoch(),
-    accepted: if has_take { Take { reference: id, lead_in_ms: 0 } } else { none },
-  })
+  open = Passage { ..passage_for("ann", "C4:1:{id}" + " rest".repeat(size - 1)), piece }
+  state.passages.put(id, if has_take { with_take(open, id) } else { open })
 }
 
 // Enters an alto part, and returns "entered", or else the refusal.

@@ -1,9 +1,10 @@
-// A short way for tests to write music, and to make a change as the director.
+// A short way for tests to write music and passages, and to make a change as the director.
 import json { Json }
 import server/members
 import server/saved_state { Tx }
 import ./music { Beats, Note, Pitch, Range, Sound }
-import ./state { database, director_role }
+import ./passages { duration_ms }
+import ./state { database, director_role, Passage, Take }
 
 // A note or a rest as it's sent or shown. It's all text, so a test can send what the server
 // refuses.
@@ -75,6 +76,23 @@ pub fn pitch(written: Str) -> Pitch { Pitch.read(written) else panic("bad pitch"
 
 pub fn range(lowest: Str, highest: Str) -> Range {
   Range { lowest: pitch(lowest), highest: pitch(highest) }
+}
+
+// An open passage from the alto part of the piece "hymn", at a beat a second.
+pub fn passage_for(singer: Str, written: Str) -> Passage {
+  music = notes(written)
+  Passage {
+    piece: "hymn",
+    voice: "alto",
+    singer,
+    notes: music,
+    duration_ms: duration_ms(music, 60),
+    requested_at: Moment.epoch(),
+  }
+}
+
+pub fn with_take(passage: Passage, reference: Str, lead_in_ms: Int = 0) -> Passage {
+  Passage { ..passage, accepted: Take { reference, lead_in_ms } }
 }
 
 // A change by the director, in a choir that has her account.

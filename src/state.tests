@@ -1,6 +1,6 @@
 // These tests break each rule in `State.rules` on purpose. The routes never do, so nothing else
 // would notice if a rule were weakened or removed.
-import ./shorthand { director_tx, notes, range }
+import ./shorthand { director_tx, notes, passage_for, range, with_take }
 import ./work
 
 fn sample_state() -> State {
@@ -13,11 +13,7 @@ fn sample_state() -> State {
   state.singers.put("low", Singer { range: range("C4", "F#4"), minutes: 1 })
   state.singers.put("busy", Singer { range: range("C4", "C5"), minutes: 1, sung_ms: 50_001 })
   state.passages.put("open", passage_for("bo", "G4:10"))
-  state.passages.put("sung", Passage {
-    ..passage_for("bo", "A4:5"),
-    accepted: Take { reference: "old.wav", lead_in_ms: 0 },
-  })
-
+  state.passages.put("sung", with_take(passage_for("bo", "A4:5"), "old.wav"))
   state
 }
 
@@ -63,18 +59,6 @@ test "only a singer changes their offer" {
   expect broken_rule("ann", state => state.singers.put("ann", singer)) == ""
   expect broken_rule(each("bo", "director"), state => state.singers.put("ann", singer))
     == "only a singer changes their offer"
-}
-
-fn passage_for(singer: Str, written: Str) -> Passage {
-  music = notes(written)
-  Passage {
-    piece: "hymn",
-    voice: "alto",
-    singer,
-    notes: music,
-    duration_ms: duration_ms(music, 60),
-    requested_at: Moment.epoch(),
-  }
 }
 
 test "a new passage has to fit its singer's range and minutes" {
@@ -123,10 +107,7 @@ test "a moved passage has to fit its new singer's range and minutes" {
 // Accepts Bo's ten seconds, and adds `counted_ms` to the time that he has sung.
 fn accept_open(edit state: State, counted_ms: Int = 10_000) {
   _ = state.singers.update("bo", singer => singer.sung_ms += counted_ms)
-  _ = state.passages.update("open", passage => passage.accepted = Take {
-    reference: "a.wav",
-    lead_in_ms: 0,
-  })
+  _ = state.passages.update("open", passage => passage = with_take(passage, "a.wav"))
 }
 
 test "only the director accepts a take, and even she can't change what it's a take of" {
@@ -190,8 +171,7 @@ test "a passage's duration is that of its notes at its piece's tempo" {
 
 test "a passage starts out open, and changes only by moving while open or by getting a take" {
   rule = "a passage starts out open, and changes only by moving while open or by getting a take"
-  accepted = Take { reference: "a.wav", lead_in_ms: 0 }
-  sung = Passage { ..passage_for("bo", "G4:10"), accepted }
+  sung = with_take(passage_for("bo", "G4:10"), "a.wav")
   changed = each(
     Passage { ..sung, duration_ms: 1 },
     Passage { ..sung, piece: "slow" },
@@ -205,7 +185,7 @@ test "a passage starts out open, and changes only by moving while open or by get
     == rule
   expect broken_rule("director", state => give(edit state, "sung", "ann")) == rule
 
-  new = Passage { ..passage_for("ann", "C4"), accepted }
+  new = with_take(passage_for("ann", "C4"), "a.wav")
   expect broken_rule("director", state => state.passages.put("new", new)) == rule
 }
 

@@ -3,7 +3,7 @@ import json
 import tasks
 import server/saved_state
 import ./edit_list { EditList }
-import ./shorthand { director_tx, notes, part_body, range }
+import ./shorthand { director_tx, notes, part_body, passage_for, range, with_take }
 import ./state { Part, Piece, TypedNotes }
 import ./verses { shortened }
 
@@ -314,15 +314,7 @@ test "a piece's old takes don't all have to fit in memory, to read an edit list 
 
   // Their references come to 4 MB.
   for id in 0..2_000 {
-    state.passages.put("{id}", Passage {
-      piece: "hymn",
-      voice: "alto",
-      singer: "ann",
-      notes: notes("C4:1:{id}"),
-      duration_ms: 1_000,
-      requested_at: Moment.epoch(),
-      accepted: Take { reference: id.zero_pad(2_000), lead_in_ms },
-    })
+    state.passages.put("{id}", with_take(passage_for("ann", "C4:1:{id}"), id.zero_pad(2_000)))
   }
 
   limits = tasks.Limits { memory: 1 << 20 }
