@@ -3,25 +3,22 @@ import json
 import tasks
 import server/access_test { Customer }
 import server/request_search
-import server/scenarios {
-  Reply, TestClient, anonymous, as_user, becomes_true, checkpoint, count_writes_containing, kill,
-  start, wait,
-}
 import server/rules
+import server/scenarios {
+  anonymous, as_user, becomes_true, checkpoint, count_writes_containing, kill, Reply, start,
+  TestClient, wait,
+}
 import server/store
 import server/two_worlds
-import ./choir {
-  accept, add_piece, ask, ask_and_get, change_password, volunteer, put_hymn, id_of, join, log_in,
-  move, offer, put_part, sign_up, test_settings, try_password,
-}
 import ./shorthand { notes, part_body, part_with_words }
 import ./state { Part, Piece }
+import ./scenes/choir {
+  accept, add_piece, ask, ask_and_get, ask_for, ask_with_key, bad_field, change_password,
+  finish_track, id_of, join, log_in, move, ms_left, of_clips, offer, passages_of, put_hymn,
+  put_part, renew, sign_up, test_settings, try_password, volunteer, with_server,
+}
 
 with scenarios
-
-fn with_server(scene: fn()) {
-  scenarios.run(main, settings: test_settings.map(it => it[..]), scene)
-}
 
 // ## Accounts
 
@@ -96,13 +93,6 @@ test "ten minutes after logging in, leaving takes the member's password" {
 }
 
 // ## Passwords
-
-// Changes a member's first password to "a fresh secret", and returns them with their new token.
-fn renew(member: TestClient, name: Str) -> TestClient {
-  changed = change_password(member, "{name} password", "a fresh secret")
-  expect changed.status() == 200
-  as_user(name).with_login(changed)
-}
 
 test "a new password ends the old one and every earlier token, and changes nothing else" {
   with_server(() => {
@@ -353,11 +343,6 @@ test "a voice or a title can't begin or end with a space, but may have one insid
   })
 }
 
-// The field that a reply says is at fault, if it's a 400.
-fn bad_field(reply: Reply) -> Text? {
-  if reply.status() == 400 { json.parse(reply.body).at("field").opt_text() } else { none }
-}
-
 test "the spaces that a voice or a title can't begin or end with are those of a reference" {
   with_server(() => {
     director = log_in("director")
@@ -503,13 +488,6 @@ test "a singer may ask for one piece or one voice" {
       == "Psalm"
     expect ann.post("/passages?piece=unknown", "").status() == 404
   })
-}
-
-// Asks for work, and returns the passage's voice, or else the refusal's status and code.
-fn ask_for(singer: TestClient, query: Str) -> Text {
-  reply = singer.post("/passages?{query}", "")
-  if reply.status() == 201 { return reply.text_at("voice") }
-  "{reply.status()} {reply.text_at("error")}"
 }
 
 test "a voice is asked for in any capitals, and one that no piece has isn't found" {
@@ -749,14 +727,6 @@ test "correcting a syllable asks again for the run that carries it on" {
   })
 }
 
-// Accepts a take with no lead-in, and returns where each clip of the finished track begins in it.
-fn finish_track(director: TestClient, part: Str, passage: Str) -> List<Int> {
-  expect accept(director, passage, "a.wav").status() == 200
-  list = director.get("{part}/edit-list")
-  expect list.json_at("finished") == "true"
-  List.filled_by(list.int_at("clips.size"), clip => list.int_at("clips.{clip}.take_from_ms"))
-}
-
 test "runs that are written with extender marks each keep their own syllable" {
   with_server(() => {
     (director, ann) = (log_in("director"), volunteer("ann", "C3", "C6"))
@@ -888,11 +858,6 @@ test "a high line between two breaths is left for someone else" {
     expect list.json_at("missing.1.range") == `{"lowest":"G5","highest":"A5"}`
     expect not list.json_at("missing.1").contains("passage")
   })
-}
-
-// A number from each of an edit list's clips.
-fn of_clips(list: Reply, field: Str) -> List<Int> {
-  List.filled_by(list.int_at("clips.size"), clip => list.int_at("clips.{clip}.{field}"))
 }
 
 test "a syllable is held over a breath, and the clips on either side meet exactly" {
@@ -1285,13 +1250,6 @@ fn Rehearsal.expect_refusal(self, refusal: Str, send: fn() -> Reply) -> Text {
   reply.text_at("message")
 }
 
-fn ms_left(singer: TestClient) -> Int { singer.get("/me/offer").int_at("ms_left") }
-
-fn passages_of(member: TestClient) -> List<Text> {
-  list = member.get("/passages")
-  List.filled_by(list.int_at("passages.size"), at => "/passages/{list.text_at("passages.{at}.id")}")
-}
-
 test "a move changes only the passage's singer, and its time goes with it" {
   with_server(() => {
     it = rehearse()
@@ -1593,10 +1551,6 @@ test "a singer whose passage is moved can't tell to whom" {
 }
 
 // ## Failures, and every route
-
-fn ask_with_key(singer: TestClient, key: Int) -> Reply {
-  ask(singer.with_header("idempotency-key", "key-{key}"))
-}
 
 test "whatever fails, a passage that was given is kept, and a retry doesn't give another" {
   with_server(() => {

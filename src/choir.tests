@@ -1,90 +1,0 @@
-// What the scenes share: the server's settings, and the steps that people take.
-import json
-import server/scenarios { Reply, TestClient, anonymous, as_user }
-import ./shorthand { notes_json, part_body }
-
-pub const test_settings: List<Text> = [
-  "DIRECTOR_NAME=director",
-  "DIRECTOR_PASSWORD=director password",
-  "JOIN_CODE=sing unto the Lord",
-]
-
-pub fn join(name: Str, password: Str, code: Str = "sing unto the Lord") -> Reply {
-  body = json.object().put("name", name).put("password", password).put("code", code)
-  anonymous().post("/join", body.finish())
-}
-
-pub fn sign_up(name: Str) -> TestClient { as_user(name).with_login(join(name, "{name} password")) }
-
-pub fn log_in(name: Str) -> TestClient {
-  as_user(name).with_login(try_password(name, "{name} password"))
-}
-
-pub fn try_password(name: Str, password: Str) -> Reply {
-  anonymous().post("/login", json.object().put("name", name).put("password", password).finish())
-}
-
-pub fn change_password(member: TestClient, from: Str, to: Str) -> Reply {
-  body = json.object().put("old_password", from).put("new_password", to)
-  member.put("/me/password", body.finish())
-}
-
-// Adds a piece, by default at a beat a second, and returns its path.
-pub fn add_piece(director: TestClient, title: Str, tempo: Int = 60) -> Text {
-  added = director.post("/pieces", json.object().put("title", title).put("tempo", tempo).finish())
-  "/pieces/{added.text_at("id")}"
-}
-
-// Enters an alto part with verses in a new piece, and returns its path.
-pub fn put_hymn(director: TestClient, written: Str, verses: Int) -> Text {
-  path = "{add_piece(director, "Hymn")}/parts/alto"
-  expect director.put(path, part_body(written, verses)).status() == 200
-  path
-}
-
-// Enters a part from shorthand, and returns its path.
-pub fn put_part(director: TestClient, piece: Str, voice: Str, written: Str) -> Text {
-  path = "{piece}/parts/{voice}"
-  expect director.put(path, part_body(written)).status() == 200
-  path
-}
-
-pub fn offer(singer: TestClient, lowest: Str, highest: Str, minutes: Int) -> Reply {
-  ends = json.object().put("lowest", lowest).put("highest", highest)
-  singer.put("/me/offer", json.object().object("range", ends).put("minutes", minutes).finish())
-}
-
-// Signs up a singer who offers ten minutes.
-pub fn volunteer(name: Str, lowest: Str, highest: Str) -> TestClient {
-  singer = sign_up(name)
-  expect offer(singer, lowest, highest, 10).status() == 200
-  singer
-}
-
-pub fn ask(singer: TestClient) -> Reply { singer.post("/passages", "") }
-
-// Asks for work, expects this music, and returns the passage's path.
-pub fn ask_and_get(singer: TestClient, written: Str) -> Text {
-  passage = ask(singer)
-  expect passage.json_at("notes") == notes_json(written)
-  "/passages/{passage.text_at("id")}"
-}
-
-pub fn accept(director: TestClient, passage: Str, reference: Str, lead_in_ms: Int = 0) -> Reply {
-  body = json.object().put("reference", reference).put("lead_in_ms", lead_in_ms)
-  director.put("{passage}/take", body.finish())
-}
-
-// The id that the director's list of singers has for this name.
-pub fn id_of(director: TestClient, name: Str) -> Text {
-  everyone = director.get("/singers")
-  for at in 0..everyone.int_at("singers.size") {
-    if everyone.text_at("singers.{at}.name") == name { return everyone.text_at("singers.{at}.id") }
-  }
-
-  panic("no such singer")
-}
-
-pub fn move(director: TestClient, passage: Str, singer: Str) -> Reply {
-  director.put("{passage}/singer", json.object().put("singer", singer).finish())
-}
