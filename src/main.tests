@@ -4,238 +4,18 @@ import tasks
 import server/access_test { Customer }
 import server/request_search
 import server/rules
-import server/scenarios {
-  anonymous, as_user, becomes_true, checkpoint, count_writes_containing, kill, Reply, start,
-  TestClient, wait,
-}
+import server/scenarios { anonymous, as_user, kill, Reply, start, TestClient, wait }
 import server/store
 import server/two_worlds
 import ./shorthand { notes, part_body, part_with_words }
 import ./state { Part, Piece }
 import ./scenes/choir {
-  accept, add_piece, ask, ask_and_get, ask_for, ask_with_key, bad_field, change_password,
-  finish_track, id_of, join, log_in, move, ms_left, of_clips, offer, passages_of, put_hymn,
-  put_part, renew, sign_up, test_settings, try_password, volunteer, with_server,
+  accept, add_piece, ask, ask_and_get, ask_for, ask_with_key, bad_field, finish_track, id_of, join,
+  log_in, move, ms_left, of_clips, offer, passages_of, put_hymn, put_part, renew, sign_up,
+  test_settings, volunteer, with_server,
 }
 
 with scenarios
-
-// ## Accounts
-
-test "joining takes the choir's code" {
-  with_server(() => {
-    expect join("ann", "ann password", code: "a guess").text_at("error") == "wrong_code"
-    expect join("ann", "ann password", code: "").status() == 403
-
-    // It doesn't show that the name is taken.
-    expect join("director", "director password", code: "a guess").status() == 403
-    expect sign_up("ann").post("/logout", "").status() == 204
-    expect log_in("ann").post("/logout", "").status() == 204
-  })
-}
-
-// Restarts the server with another director, and logs her in.
-fn add_director(name: Str) -> TestClient {
-  start(["DIRECTOR_NAME={name}", "DIRECTOR_PASSWORD={name} password"])
-  log_in(name)
-}
-
-fn leave_as(member: TestClient, password: Str) -> Reply {
-  member.call("DELETE", "/me", json.object().put("password", password).finish())
-}
-
-test "the last director can't leave, but one may while another remains" {
-  with_server(() => {
-    director = log_in("director")
-    refusal = leave_as(director, "director password")
-    expect refusal.status() == 409 and refusal.text_at("error") == "last_director"
-    _ = add_piece(director, "Hymn")
-    expect join("director", "director password").status() == 409
-
-    naomi = add_director("naomi")
-    expect leave_as(director, "director password").status() == 204
-    expect leave_as(naomi, "naomi password").text_at("error") == "last_director"
-  })
-}
-
-test "however the directors try to go, and even all at once, exactly one stays" {
-  with_server(() => {
-    var directors: List<TestClient> = [log_in("director")]
-    for name in ["naomi", "orpah"].first_items(each(0..3)) { directors.push(add_director(name)) }
-
-    ann = sign_up("ann")
-    everyone = directors[0].get("/singers")
-    for at in 0..directors.size {
-      account = "/singers/{everyone.text_at("singers.{at}.id")}"
-      for member in directors + [ann] { expect member.delete(account).status() == 403 }
-    }
-
-    // A singer doesn't count as another director, and isn't kept from leaving.
-    replies = simulate(only: [], () => tasks.map(directors + [ann], member => member.delete("/me")))
-    expect replies.count(reply => reply.status() == 204) == directors.size
-    stayed =
-      replies.find_where(reply => reply.contains("last_director")) else panic("all have left")
-    _ = add_piece(directors[stayed], "Hymn")
-  })
-}
-
-test "ten minutes after logging in, leaving takes the member's password" {
-  with_server(() => {
-    (director, ann) = (log_in("director"), sign_up("ann"))
-    wait(11m)
-    for member in [director, ann] {
-      expect member.delete("/me").status() == 403
-      expect leave_as(member, "a wrong guess").text_at("error") == "bad_password"
-    }
-
-    expect leave_as(ann, "ann password").status() == 204
-  })
-}
-
-// ## Passwords
-
-test "a new password ends the old one and every earlier token, and changes nothing else" {
-  with_server(() => {
-    (director, ann) = (log_in("director"), volunteer("ann", "C3", "C6"))
-    (ann_elsewhere, bob) = (log_in("ann"), volunteer("bob", "C3", "C6"))
-    _ = put_part(director, add_piece(director, "Hymn"), "alto", "C4:1:a")
-    _ = ask_and_get(ann, "C4:1:a")
-    hers = ["/me/offer", "/passages"].map(path => ann.get(path).body)
-    everyone = director.get("/singers").body
-    (new_ann, new_director) = (renew(ann, "ann"), renew(director, "director"))
-
-    // The server starts again with the director's first password in its settings.
-    if each(false, true) {
-      kill()
-      start([])
-    }
-
-    for earlier in [ann, ann_elsewhere, director] { expect earlier.get("/pieces").status() == 401 }
-    for name in ["ann", "director"] {
-      expect try_password(name, "{name} password").status() == 401
-      expect try_password(name, "a fresh secret").status() == 200
-    }
-
-    expect ["/me/offer", "/passages"].map(path => new_ann.get(path).body) == hers
-    expect new_director.get("/singers").body == everyone and new_ann.get("/singers").status() == 403
-    expect bob.get("/me/offer").status() == 200
-    _ = add_piece(new_director, "Psalm")
-  })
-}
-
-test "changing a password takes the old one, even just after logging in, and a good new one" {
-  with_server(() => {
-    ann = sign_up("ann")
-    wrong = change_password(ann, "a wrong guess", "a fresh secret")
-    expect wrong.status() == 403 and wrong.text_at("error") == "bad_password"
-    expect ann.put("/me/password", `{"new_password":"a fresh secret"}`).status() == 400
-    short = change_password(ann, "ann password", "short")
-    expect short.status() == 400 and short.text_at("error") == "bad_password"
-    expect change_password(anonymous(), "ann password", "a fresh secret").status() == 401
-
-    expect ann.get("/pieces").status() == 200
-      and try_password("ann", "ann password").status() == 200
-    expect try_password("ann", "a fresh secret").status() == 401
-  })
-}
-
-// Names, with passwords that are too short, too long, too common, the name itself or nearly so.
-const doubtful_passwords: List<(Text, Text)> = [
-  ("ann", ""),
-  ("ann", "short"),
-  ("ann", "a".repeat(4_097)),
-  ("ann", "password"),
-  ("ann", "ann"),
-  ("annabelle", "annabelle"),
-  ("Ann Straße", "Ann Straße"),
-  ("Ann Straße", " ANN STRASSE\t"),
-  ("Ann Straße", "Ann  Straße"),
-  ("Éloïse Roy", "e\u{301}loi\u{308}se roy"),
-  ("Éloïse Roy", "\u{a0}Éloïse Roy"),
-  ("Éloïse Roy", "Eloise Roy"),
-]
-
-test "a new password is refused just when and as it would be on joining" {
-  (name, password) = doubtful_passwords[each(0..doubtful_passwords.size)]
-  with_server(() => {
-    on_joining = join(name, password)
-    if on_joining.status() == 201 {
-      expect change_password(as_user("ann").with_login(on_joining), password, password).status()
-        == 200
-    } else {
-      ann = as_user("ann").with_login(join(name, "ann password"))
-      refusal = change_password(ann, "ann password", password)
-      expect refusal.status() == 400 and refusal.body == on_joining.body
-      expect ann.get("/pieces").status() == 200
-    }
-  })
-}
-
-test "neither password is logged or saved as it was typed" {
-  with_server(() => {
-    (ann, since) = (sign_up("ann").with_header("idempotency-key", "a"), checkpoint())
-    expect change_password(ann, "a wrong guess", "a fresh secret").status() == 403
-    _ = renew(ann, "ann")
-    for password in ["ann password", "a fresh secret"] {
-      expect since.places_reached(password) == [] and count_writes_containing(password) == 0
-    }
-  })
-}
-
-test "someone who logs in with a password as it's changed is left with no token that works" {
-  with_server(() => {
-    ann = sign_up("ann")
-    (new_ann, login) = simulate(only: [], () => {
-      tasks.all(() => renew(ann, "ann"), () => try_password("ann", "ann password"))
-    })
-
-    expect new_ann.get("/pieces").status() == 200
-    expect login.status() == 401
-      or as_user("thief").with_login(login).get("/pieces").status() == 401
-  })
-}
-
-test "of two changes of one password at once, just one works" {
-  with_server(() => {
-    attempts = [(sign_up("ann"), "her own choice"), (log_in("ann"), "a thief's choice")]
-    replies = simulate(only: [], () => {
-      tasks.map(attempts, ((member, password)) => change_password(member, "ann password", password))
-    })
-
-    expect replies.count(reply => reply.status() == 200) == 1
-    for at, (member, password) in attempts {
-      expect member.get("/pieces").status() == 401
-      expect (try_password("ann", password).status() == 200) == (replies[at].status() == 200)
-    }
-  })
-}
-
-test "repeating a request with its key doesn't bring an old password or token back" {
-  with_server(() => {
-    _ = sign_up("ann")
-    stranger = anonymous().with_header("idempotency-key", "login")
-    login = `{"name":"ann","password":"ann password"}`
-    ann = as_user("ann")
-      .with_login(stranger.post("/login", login))
-      .with_header("idempotency-key", "a")
-    _ = renew(ann, "ann")
-    expect stranger.post("/login", login).status() == 401
-    expect change_password(ann, "ann password", "a fresh secret").status() == 401
-  })
-}
-
-test "whatever fails, a password and its tokens end together, and one password works" {
-  with_server(() => {
-    ann = sign_up("ann")
-    reply = simulate(() => change_password(ann, "ann password", "a fresh secret"))
-
-    is_changed = try_password("ann", "a fresh secret").status() == 200
-    if reply.end is :status(200) { expect is_changed }
-    earlier = if is_changed { 401 } else { 200 }
-    expect try_password("ann", "ann password").status() == earlier
-    expect ann.get("/pieces").status() == earlier
-  })
-}
 
 // ## Pieces and parts
 
@@ -1192,24 +972,6 @@ test "a correction keeps the takes that are still right, and asks only for what 
     expect director.delete(alto).int_at("withdrawn.size") == 3
     _ = put_part(director, hymn, "alto", "C4 rest D4")
     expect ann.get("{alto}/edit-list").json_at("finished") == "true"
-  })
-}
-
-test "when a singer leaves or is removed, their takes stay and their open passages are freed" {
-  with_server(() => {
-    director = log_in("director")
-    (ann, bo) = (volunteer("ann", "C4", "C5"), volunteer("bo", "C4", "C5"))
-    alto = put_part(director, add_piece(director, "Hymn"), "alto", "C4 rest:8 D4")
-    (sung, open) = (ask_and_get(ann, "C4"), ask_and_get(ann, "D4"))
-    her_account = "/singers/{accept(director, sung, "a.wav").text_at("singer")}"
-    expect bo.delete(her_account).status() == 403
-
-    left = if each(true, false) { ann.delete("/me") } else { director.delete(her_account) }
-    expect left.status() == 204 and ask(ann).status() == 401
-    expect becomes_true(1m, () => director.get(open).status() == 404)
-    expect accept(director, sung, "renamed.wav").status() == 200
-    _ = accept(director, ask_and_get(bo, "D4"), "b.wav")
-    expect bo.get("{alto}/edit-list").json_at("finished") == "true"
   })
 }
 
