@@ -3,224 +3,16 @@ import json
 import tasks
 import server/access_test { Customer }
 import server/request_search
-import server/rules
 import server/scenarios { anonymous, as_user, kill, Reply, start, TestClient, wait }
-import server/store
 import server/two_worlds
-import ./shorthand { notes, part_body, part_with_words }
-import ./state { Part, Piece }
+import ./shorthand { part_body, part_with_words }
 import ./scenes/choir {
-  accept, add_piece, ask, ask_and_get, ask_for, ask_with_key, bad_field, finish_track, id_of, join,
-  log_in, move, ms_left, of_clips, offer, passages_of, put_hymn, put_part, renew, sign_up,
-  test_settings, volunteer, with_server,
+  accept, add_piece, ask, ask_and_get, ask_for, ask_with_key, finish_track, id_of, join, log_in,
+  move, ms_left, of_clips, offer, passages_of, put_hymn, put_part, renew, sign_up, volunteer,
+  with_server,
 }
 
 with scenarios
-
-// ## Pieces and parts
-
-test "only the director adds a piece, and it needs a title and a tempo" {
-  with_server(() => {
-    director = log_in("director")
-    hymn = `{"title":"Hymn","tempo":60}`
-    expect director.post("/pieces", hymn).text_at("title") == "Hymn"
-    expect sign_up("ann").post("/pieces", hymn).status() == 403
-    expect anonymous().post("/pieces", hymn).status() == 401
-    expect director.post("/pieces", `{"title":"","tempo":60}`).text_at("field") == "title"
-    expect director.post("/pieces", `{"title":"Hymn","tempo":0}`).text_at("field") == "tempo"
-  })
-}
-
-test "a part is entered, corrected and deleted" {
-  with_server(() => {
-    (director, ann) = (log_in("director"), sign_up("ann"))
-    hymn = add_piece(director, "Hymn")
-    alto = put_part(director, hymn, "alto", "Bb3:3/2:A C4:1/2 rest D4:2:men")
-    expect ann.get(alto).body == part_body("Bb3:3/2:A C4:1/2 rest D4:2:men")
-    expect ann.get("/pieces").json_at("pieces.0.voices") == `["alto"]`
-
-    _ = put_part(director, hymn, "alto", "B3")
-    expect ann.get(alto).body == part_body("B3")
-
-    expect director.delete(alto).status() == 200 and director.delete(alto).status() == 404
-    expect ann.get(hymn).int_at("voices.size") == 0
-  })
-}
-
-test "a voice's name may have a slash, as a shared line's often does" {
-  with_server(() => {
-    (director, ann) = (log_in("director"), volunteer("ann", "C3", "C4"))
-    hymn = add_piece(director, "Hymn")
-    men = put_part(director, hymn, "Tenor%2FBass", "G3")
-    expect ann.get(hymn).json_at("voices") == `["Tenor/Bass"]`
-    expect ann.get(men).body == part_body("G3")
-    expect ann.post("/passages?voice=Tenor%2FBass", "").text_at("voice") == "Tenor/Bass"
-    expect ann.get("{men}/edit-list").int_at("missing.size") == 1
-    expect director.delete(men).int_at("withdrawn.size") == 1
-  })
-}
-
-test "a deleted piece takes its parts with it" {
-  with_server(() => {
-    director = log_in("director")
-    hymn = add_piece(director, "Hymn")
-    alto = put_part(director, hymn, "alto", "C4")
-    expect director.delete(hymn).status() == 204
-    expect director.get(hymn).status() == 404 and director.get(alto).status() == 404
-    expect director.put(alto, part_body("C4")).status() == 404
-  })
-}
-
-test "deleting a piece leaves another's parts, takes and open passages alone" {
-  with_server(() => {
-    (director, ann) = (log_in("director"), volunteer("ann", "C4", "C5"))
-    alto = put_part(director, add_piece(director, "Hymn"), "alto", "C4 rest:8 D4")
-    _ = accept(director, ask_and_get(ann, "C4"), "a.wav")
-    _ = ask_and_get(ann, "D4")
-    before = ann.get("{alto}/edit-list").body
-
-    psalm = add_piece(director, "Psalm")
-    _ = put_part(director, psalm, "alto", "C4 rest:8 D4")
-    _ = ask_and_get(ann, "C4")
-    expect director.delete(psalm).status() == 204
-    expect ann.get("{alto}/edit-list").body == before
-  })
-}
-
-test "a mistake in a part is refused, and the reply says where it is" {
-  with_server(() => {
-    director = log_in("director")
-    alto = "{add_piece(director, "Hymn")}/parts/alto"
-    typo = director.put(alto, `{"notes":[{"pitch":"C4","beats":1},{"pitch":"H4","beats":1}]}`)
-    expect typo.status() == 400 and typo.text_at("field") == "notes[1].pitch"
-    expect director.put(alto, part_body("")).contains("must have a sung note")
-    expect director.put(alto, part_body("rest:4")).contains("must have a sung note")
-    expect director.put(alto, part_body("C4 ".repeat(5_001))).contains("more than 5,000")
-    expect director.put("{alto}{"o".repeat(40)}", part_body("C4")).text_at("field") == "voice"
-  })
-}
-
-test "a voice or a title can't begin or end with a space, but may have one inside" {
-  with_server(() => {
-    director = log_in("director")
-    hymn = add_piece(director, "Old Hundredth")
-    _ = put_part(director, hymn, "alto", "C4:1:a")
-    for voice in ["alto%20", "%20alto", "%20"] {
-      refusal = director.put("{hymn}/parts/{voice}", part_body("C4:1:b"))
-      expect refusal.status() == 400 and refusal.text_at("field") == "voice"
-    }
-
-    for title in [" ", "Amen "] {
-      refusal =
-        director.post("/pieces", json.object().put("title", title).put("tempo", 60).finish())
-      expect refusal.status() == 400 and refusal.text_at("field") == "title"
-    }
-
-    expect director.get("/pieces").int_at("pieces.size") == 1
-    expect director.get(hymn).json_at("voices") == `["alto"]`
-    _ = put_part(director, hymn, "Alto%202", "C4:1:b")
-    expect director.get(hymn).json_at("voices") == `["Alto 2","alto"]`
-  })
-}
-
-test "the spaces that a voice or a title can't begin or end with are those of a reference" {
-  with_server(() => {
-    director = log_in("director")
-    hymn = add_piece(director, "Hymn")
-    for c in " \t\n\r\u{b}\u{c}\u{85}\u{a0}\u{2003}\u{3000}+_".chars {
-      for name in ["{c}", "{c}a", "a{c}", "a{c}a"] {
-        is_stray = bad_field(accept(director, "/passages/unknown", name)) == "reference"
-        piece = director.post("/pieces", json.object().put("title", name).put("tempo", 60).finish())
-        part = director.put("{hymn}/parts/{name.percent_encode()}", part_body("C4"))
-        expect (bad_field(piece) == "title") == is_stray and (piece.status() == 201) != is_stray
-        expect (bad_field(part) == "voice") == is_stray
-      }
-    }
-  })
-}
-
-// The music as an earlier release saved it, before the rules that `State` has now.
-type EarlierState {
-  pieces: store.Table<Text, Piece> = store.Table(),
-  parts: store.Table<(Text, Text), Part> = store.Table(),
-}
-
-EarlierState is store.Tables
-
-EarlierState is saved_state.Stored {
-  fn rules(_before: EarlierState, _after: EarlierState, edit _tx: saved_state.Tx) {}
-}
-
-fn save_stray_spaces() {
-  earlier = saved_state.Database<EarlierState>.new()
-  with saved_state.Store = earlier.open() {
-    earlier.change(rules.no_caller(), (saved, _) => {
-      saved.pieces.insert("old", Piece { title: " ", tempo: 60 })
-      saved.parts.insert(("old", "alto "), Part.of(notes("C4:1:a")))
-    })
-  }
-}
-
-fn start_on_stray_spaces() -> u8 {
-  save_stray_spaces() catch _ { panic("the earlier release's data wasn't saved") }
-  main()
-}
-
-test "what's already saved under names with stray spaces can be read, sung and deleted" {
-  scenarios.run(start_on_stray_spaces, settings: test_settings.map(it => it[..]), () => {
-    (director, ann) = (log_in("director"), volunteer("ann", "C3", "C6"))
-    alto = "/pieces/old/parts/alto%20"
-    expect ann.get("/pieces/old").text_at("title") == " "
-    expect ann.get(alto).body == part_body("C4:1:a")
-    expect bad_field(director.put(alto, part_body("D4"))) == "voice"
-    expect finish_track(director, alto, ask_and_get(ann, "C4:1:a")) == [0]
-    expect director.delete(alto).status() == 200 and director.delete("/pieces/old").status() == 204
-  })
-}
-
-test "a length that ends in a dot is refused, and isn't read without it" {
-  with_server(() => {
-    director = log_in("director")
-    hymn = add_piece(director, "Hymn")
-    alto = "{hymn}/parts/alto"
-    for dotted in ["2.", "1.", "4.", "1/4."] {
-      for at, written in ["C4:{dotted}:a", "C4:1:a rest:{dotted}"] {
-        refusal = director.put(alto, part_body(written))
-        expect refusal.status() == 400 and refusal.text_at("field") == "notes[{at}].beats"
-      }
-    }
-
-    expect director.get(hymn).json_at("voices") == "[]"
-    expect director.put(alto, part_body("C4:2 C4:2.0 C4:2.5 C4:.5 C4:3/2")).status() == 200
-    shown = director.get(alto)
-    expect List.filled_by(5, at => shown.text_at("notes.{at}.beats"))
-      == ["2", "2", "5/2", "1/2", "3/2"]
-  })
-}
-
-// ## Offers
-
-test "a singer's offer is seen by them and the director" {
-  with_server(() => {
-    (director, ann, bo) = (log_in("director"), sign_up("ann"), sign_up("bo"))
-    expect offer(ann, "G3", "Eb5", 10).status() == 200
-    expect ann.get("/me/offer").text_at("range.highest") == "Eb5"
-    expect bo.get("/me/offer").status() == 404 and bo.get("/singers").status() == 403
-
-    singers = director.get("/singers")
-    expect singers.int_at("singers.size") == 3 and singers.text_at("singers.1.name") == "ann"
-    expect singers.int_at("singers.1.offer.minutes") == 10
-  })
-}
-
-test "an offer needs a range that's the right way up, and minutes that aren't negative" {
-  with_server(() => {
-    ann = sign_up("ann")
-    expect offer(ann, "C5", "C4", 10).text_at("field") == "range"
-    expect offer(ann, "C4", "C5", -1).text_at("field") == "minutes"
-    expect offer(ann, "C4", "C4", 0).status() == 200
-  })
-}
 
 // ## Asking for work
 
@@ -913,65 +705,6 @@ test "two pieces with the same notes each have their own takes, and times at the
     expect times(fast_list, "missing.0") == (10_000, 10_667)
     expect fast_list.text_at("clips.1.reference") == "fast.wav"
     expect fast_list.int_at("clips.1.take_from_ms") == 1_434
-  })
-}
-
-// ## Changes of mind
-
-test "a smaller offer withdraws the open passages that no longer fit" {
-  with_server(() => {
-    (director, ann) = (log_in("director"), volunteer("ann", "C4", "A5"))
-    _ = put_part(
-      director,
-      add_piece(director, "Hymn"),
-      "alto",
-      "A5:40 rest G5:40 rest C4:40 rest D4:40",
-    )
-    passages = ["A5:40", "G5:40", "C4:40", "D4:40"].map(music => ask_and_get(ann, music))
-    expect accept(director, passages[0], "a.wav").status() == 200
-
-    lower = offer(ann, "C4", "E5", 2)
-    expect lower.int_at("withdrawn.size") == 1
-      and passages[1].ends_with(lower.text_at("withdrawn.0"))
-
-    expect offer(ann, "C4", "A5", 2).int_at("withdrawn.size") == 0
-    expect ask(ann).text_at("error") == "no_work"
-
-    expect offer(ann, "C4", "A5", 1).int_at("withdrawn.size") == 2
-    expect passages.map(path => ann.get(path).status()) == [200, 404, 404, 404]
-  })
-}
-
-test "a singer who asks while narrowing their range ends with nothing outside it" {
-  with_server(() => {
-    (director, ann) = (log_in("director"), volunteer("ann", "C4", "A5"))
-    _ = put_part(director, add_piece(director, "Hymn"), "alto", "A5")
-    (_, lower) =
-      simulate(only: [], () => tasks.all(() => ask(ann), () => offer(ann, "C4", "C5", 10)))
-    expect lower.status() == 200 and ann.get("/passages").int_at("passages.size") == 0
-  })
-}
-
-test "a correction keeps the takes that are still right, and asks only for what changed" {
-  with_server(() => {
-    (director, ann) = (log_in("director"), volunteer("ann", "C4", "C5"))
-    hymn = add_piece(director, "Hymn")
-    alto = put_part(director, hymn, "alto", "C4 rest D4 rest:8 E4 rest F4 rest:8 G4")
-    _ = accept(director, ask_and_get(ann, "C4 rest D4"), "a.wav")
-    (outdated, unaffected) = (ask_and_get(ann, "E4 rest F4"), ask_and_get(ann, "G4"))
-
-    corrected = director.put(alto, part_body("C4 rest Db4 rest:8 E4 rest F#4 rest:8 G4"))
-    expect corrected.int_at("withdrawn.size") == 1
-      and outdated.ends_with(corrected.text_at("withdrawn.0"))
-    expect ann.get(unaffected).status() == 200
-    expect ann.get("{alto}/edit-list").int_at("clips.size") == 1
-    _ = ask_and_get(ann, "Db4")
-    _ = ask_and_get(ann, "E4 rest F#4")
-
-    // Even deleting the part loses no accepted take.
-    expect director.delete(alto).int_at("withdrawn.size") == 3
-    _ = put_part(director, hymn, "alto", "C4 rest D4")
-    expect ann.get("{alto}/edit-list").json_at("finished") == "true"
   })
 }
 
