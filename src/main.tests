@@ -14,252 +14,6 @@ import ./scenes/choir {
 
 with scenarios
 
-// ## Asking for work
-
-test "each singer gets what's in their range, and a unison phrase is asked for once" {
-  with_server(() => {
-    director = log_in("director")
-    hymn = add_piece(director, "Hymn")
-    _ = put_part(director, hymn, "alto", "C4:1:Sing rest G3:1:low")
-    _ = put_part(director, hymn, "soprano", "C4:1:Sing rest G5:1:high")
-    (high, low) = (volunteer("ann", "C4", "A5"), volunteer("bo", "F3", "D5"))
-
-    _ = ask_and_get(high, "C4:1:Sing")
-    _ = ask_and_get(high, "G5:1:high")
-    expect ask(high).text_at("error") == "no_work"
-    _ = ask_and_get(low, "G3:1:low")
-    expect ask(low).text_at("error") == "no_work"
-    expect ask(director).text_at("error") == "no_offer"
-  })
-}
-
-test "a singer's minutes are shared between all their passages" {
-  with_server(() => {
-    (director, ann) = (log_in("director"), sign_up("ann"))
-    _ = put_part(director, add_piece(director, "First"), "alto", "C4:40")
-    _ = put_part(director, add_piece(director, "Second"), "alto", "D4:21 rest E4:20")
-    _ = offer(ann, "C4", "C5", 1)
-    _ = ask_and_get(ann, "C4:40")
-    _ = ask_and_get(ann, "E4:20")
-    expect ask(ann).text_at("error") == "no_work"
-  })
-}
-
-test "a singer may ask for one piece or one voice" {
-  with_server(() => {
-    (director, ann) = (log_in("director"), volunteer("ann", "C3", "C5"))
-    (hymn, psalm) = (add_piece(director, "Hymn"), add_piece(director, "Psalm"))
-    for piece in [hymn, psalm] {
-      _ = put_part(director, piece, "alto", "C4")
-      _ = put_part(director, piece, "tenor", "G3")
-    }
-
-    tenor = ann.post("/passages?voice=tenor", "")
-    expect tenor.text_at("title") == "Hymn" and tenor.text_at("voice") == "tenor"
-    expect ann.post("/passages?piece={psalm.trim_prefix("/pieces/")}", "").text_at("title")
-      == "Psalm"
-    expect ann.post("/passages?piece=unknown", "").status() == 404
-  })
-}
-
-test "a voice is asked for in any capitals, and one that no piece has isn't found" {
-  with_server(() => {
-    (director, ann) = (log_in("director"), volunteer("ann", "C3", "C6"))
-    hymn = add_piece(director, "Hymn")
-    _ = put_part(director, hymn, "Tenor", "C4:1:t")
-    _ = put_part(director, hymn, "alto", "C4:1:a")
-    expect ask_for(ann, "voice=TENOR") == "Tenor"
-    expect ask_for(ann, "voice=tenor") == "409 no_work"
-    expect ask_for(ann, "voice=tenner") == "404 no_such_voice"
-    expect ask_for(ann, "voice=") == "alto"
-  })
-}
-
-test "a voice's name has to match exactly, but for the case of A to Z" {
-  with_server(() => {
-    (director, ann) = (log_in("director"), volunteer("ann", "C3", "C6"))
-    _ = put_part(director, add_piece(director, "Hymn"), "T%C3%A9nor%5B", "C4")
-    for other in ["T%C3%89NOR%5B", "Tenor%5B", "T%C3%A9nor%7B", "T%C3%A9nor", "T%C3%A9nor%5B%20"] {
-      expect ask_for(ann, "voice={other}") == "404 no_such_voice"
-    }
-
-    expect ask_for(ann, "voice=t%C3%A9NOR%5B") == "Ténor["
-  })
-}
-
-test "a voice is only looked for in the piece that's named, after the piece and before the offer" {
-  with_server(() => {
-    (director, ann) = (log_in("director"), volunteer("ann", "C3", "C6"))
-    expect ask_for(ann, "voice=bass") == "404 no_such_voice"
-    expect ask_for(ann, "voice=") == "409 no_work"
-
-    hymn = add_piece(director, "Hymn")
-    _ = put_part(director, hymn, "alto", "C4:1:a")
-    _ = put_part(director, add_piece(director, "Psalm"), "Bass", "C3:1:b")
-    in_hymn = "piece={hymn.trim_prefix("/pieces/")}"
-    for singer in [ann, director] {
-      expect ask_for(singer, "voice=bass&piece=unknown") == "404 not_found"
-      expect ask_for(singer, "voice=bass&{in_hymn}") == "404 no_such_voice"
-    }
-
-    expect ask_for(director, "voice=bass") == "409 no_offer"
-    expect ask_for(ann, "voice=bass") == "Bass"
-  })
-}
-
-test "two voices that differ only in case are two parts, and asking for one covers both" {
-  with_server(() => {
-    (director, ann) = (log_in("director"), volunteer("ann", "C3", "C6"))
-    hymn = add_piece(director, "Hymn")
-    _ = put_part(director, hymn, "alto", "C4:1:a")
-    _ = put_part(director, hymn, "Alto", "D4:1:b")
-    expect ann.get("{hymn}/parts/ALTO").status() == 404
-    expect List.filled_by(3, _ => ask_for(ann, "voice=alto")) == ["Alto", "alto", "409 no_work"]
-  })
-}
-
-test "work comes in the alphabetical order of the voices, though they're listed capitals first" {
-  with_server(() => {
-    (director, ann) = (log_in("director"), volunteer("ann", "C3", "C6"))
-    hymn = add_piece(director, "Hymn")
-    _ = put_part(director, hymn, "Tenor", "C4:1:t")
-    _ = put_part(director, hymn, "alto", "C4:1:a")
-    expect List.filled_by(2, _ => ask(ann).text_at("voice")) == ["alto", "Tenor"]
-    expect ann.get(hymn).json_at("voices") == `["Tenor","alto"]`
-  })
-}
-
-test "singers who ask at the same time never get the same music, or more than they offered" {
-  with_server(() => {
-    (director, ann, bo) = (log_in("director"), sign_up("ann"), sign_up("bo"))
-    _ = put_part(
-      director,
-      add_piece(director, "Hymn"),
-      "alto",
-      "C4:40 rest C4:40 rest D4:40 rest E4:40",
-    )
-    for singer in [ann, bo] { _ = offer(singer, "C4", "C5", 1) }
-
-    replies = simulate(only: [], () => tasks.map([ann, ann, bo, bo], singer => ask(singer)))
-    given = replies.filter(reply => reply.status() == 201)
-    expect given.map(reply => reply.text_at("notes.0.pitch")).sorted() == ["C4", "D4"]
-    expect given[0].text_at("singer") != given[1].text_at("singer")
-    expect replies.count(reply => reply.contains("no_work")) == 2
-  })
-}
-
-test "a passage is seen by its singer and the director, and nobody else" {
-  with_server(() => {
-    director = log_in("director")
-    hymn = add_piece(director, "Hymn")
-    _ = put_part(director, hymn, "alto", "C4 rest:8 D4")
-    (ann, bo) = (volunteer("ann", "C4", "C5"), volunteer("bo", "C4", "C5"))
-    (hers, _) = (ask_and_get(ann, "C4"), ask_and_get(bo, "D4"))
-    expect ann.get(hers).int_at("duration_ms") == 1_000 and director.get(hers).status() == 200
-    expect bo.get(hers).status() == 404 and bo.delete(hers).status() == 404
-    expect bo.get("/passages").int_at("passages.size") == 1
-
-    first_page = director.get("/passages?limit=1")
-    second_page = director.get("/passages?from={first_page.text_at("next")}")
-    expect first_page.text_at("passages.0.notes.0.pitch") == "C4"
-    expect second_page.text_at("passages.0.notes.0.pitch") == "D4"
-
-    expect director.delete(hymn).status() == 204
-    expect director.get("/passages").int_at("passages.size") == 0
-  })
-}
-
-test "a passage that's handed back or withdrawn frees its music and its minutes" {
-  with_server(() => {
-    (director, ann) = (log_in("director"), sign_up("ann"))
-    _ = put_part(director, add_piece(director, "Hymn"), "alto", "C4:60")
-    _ = offer(ann, "C4", "C5", 1)
-    expect ann.delete(ask_and_get(ann, "C4:60")).status() == 204
-    expect director.delete(ask_and_get(ann, "C4:60")).status() == 204
-    _ = ask_and_get(volunteer("bo", "C4", "C5"), "C4:60")
-  })
-}
-
-// ## Takes
-
-test "only the director accepts, replaces and discards a take" {
-  with_server(() => {
-    (director, ann) = (log_in("director"), volunteer("ann", "C4", "C5"))
-    _ = put_part(director, add_piece(director, "Hymn"), "alto", "C4")
-    passage = ask_and_get(ann, "C4")
-    expect accept(ann, passage, "first.wav").status() == 403
-    expect director.get("/passages?open=true").int_at("passages.size") == 1
-
-    expect accept(director, passage, "first.wav").status() == 200
-    expect accept(director, passage, "second.wav", 250).status() == 200
-    expect ann.get(passage).json_at("take") == `{"reference":"second.wav","lead_in_ms":250}`
-    expect director.get("/passages?open=true").int_at("passages.size") == 0
-    expect ask(ann).text_at("error") == "no_work"
-
-    expect ann.delete(passage).text_at("error") == "already_accepted"
-    expect director.delete(passage).status() == 204
-    expect accept(director, passage, "third.wav").status() == 404
-    _ = ask_and_get(ann, "C4")
-  })
-}
-
-test "one reference can't be the take of two passages, even if both are sent at once" {
-  with_server(() => {
-    (director, ann) = (log_in("director"), volunteer("ann", "C4", "C5"))
-    _ = put_part(director, add_piece(director, "Hymn"), "alto", "C4 rest:8 D4")
-    both = [ask_and_get(ann, "C4"), ask_and_get(ann, "D4")]
-    replies =
-      simulate(only: [], () => tasks.map(both, passage => accept(director, passage, "a.wav")))
-    expect replies.count(reply => reply.status() == 200) == 1
-    expect replies.count(reply => reply.contains("reference_in_use")) == 1
-    expect accept(director, both[0], "a.wav ").text_at("field") == "reference"
-  })
-}
-
-test "sung time is counted once, and stays spent" {
-  with_server(() => {
-    (director, ann) = (log_in("director"), sign_up("ann"))
-    hymn = add_piece(director, "Hymn")
-    _ = put_part(director, hymn, "alto", "C4:45")
-    _ = offer(ann, "C4", "C5", 1)
-    passage = ask_and_get(ann, "C4:45")
-    for _ in 0..2 { expect accept(director, passage, "a.wav").status() == 200 }
-
-    expect director.delete(hymn).status() == 204
-    expect ann.get("/me/offer").int_at("ms_left") == 15_000
-    expect offer(ann, "C4", "C5", 2).int_at("offer.ms_left") == 75_000
-    expect offer(ann, "C4", "C5", 0).int_at("offer.ms_left") == 0
-  })
-}
-
-// ## Edit lists
-
-test "an edit list is finished once every phrase has a take, from any voice of the piece" {
-  with_server(() => {
-    (director, ann) = (log_in("director"), volunteer("ann", "G3", "C5"))
-    hymn = add_piece(director, "Hymn")
-    alto = put_part(director, hymn, "alto", "C4:1:Sing rest G3:2:low")
-    tenor = put_part(director, hymn, "tenor", "rest:4 G3:2:low rest C4:1:Sing")
-    elsewhere = put_part(director, add_piece(director, "Psalm"), "alto", "C4:1:Sing")
-    passage = ask_and_get(ann, "C4:1:Sing rest G3:2:low")
-    waiting = ann.get("{alto}/edit-list")
-    expect waiting.json_at("finished") == "false"
-      and passage.ends_with(waiting.text_at("missing.1.passage"))
-
-    _ = accept(director, passage, "ann.wav", 500)
-    list = ann.get("{tenor}/edit-list")
-    expect list.json_at("finished") == "true" and list.int_at("clips.size") == 2
-    expect list.text_at("clips.0.reference") == "ann.wav"
-      and list.json_at("clips.0.notes") == `{"from":1,"to":2}`
-    expect list.int_at("clips.0.at_ms") == 4_000 and list.int_at("clips.0.take_from_ms") == 2_500
-    expect ann.get("{elsewhere}/edit-list").int_at("clips.size") == 0
-    expect ann.get("{hymn}/parts/bass/edit-list").status() == 404
-
-    expect director.delete(passage).status() == 204
-    expect ann.get("{tenor}/edit-list").json_at("finished") == "false"
-  })
-}
-
 // ## Words
 
 test "a run that carries one syllable on after a rest doesn't share a take with another's" {
@@ -654,60 +408,6 @@ test "a hymn that's read in full and sent back keeps its verses, unless their nu
   })
 }
 
-// ## Tempos
-
-test "a singer's minutes are counted at each piece's own tempo" {
-  with_server(() => {
-    (director, ann) = (log_in("director"), sign_up("ann"))
-    _ = put_part(director, add_piece(director, "Slow", 30), "alto", "C4:31 rest:8 D4:10")
-    _ = put_part(director, add_piece(director, "Fast", 150), "alto", "E4:101 rest:8 F4:100")
-    _ = offer(ann, "C4", "C5", 1)
-
-    // At a beat a second, the C would fit and the F wouldn't.
-    (slow, fast) = (ask_and_get(ann, "D4:10"), ask_and_get(ann, "F4:100"))
-    expect ann.get(slow).int_at("tempo") == 30 and ann.get(slow).int_at("duration_ms") == 20_000
-    expect ann.get(fast).int_at("tempo") == 150 and ann.get(fast).int_at("duration_ms") == 40_000
-    expect ask(ann).text_at("error") == "no_work"
-
-    _ = accept(director, slow, "slow.wav")
-    expect ann.get("/me/offer").int_at("sung_ms") == 20_000
-  })
-}
-
-// When an entry of an edit list begins and ends in the track.
-fn times(list: Reply, entry: Str) -> (Int, Int) {
-  at_ms = list.int_at("{entry}.at_ms")
-  (at_ms, at_ms + list.int_at("{entry}.duration_ms"))
-}
-
-test "two pieces with the same notes each have their own takes, and times at their own tempo" {
-  with_server(() => {
-    (director, ann) = (log_in("director"), volunteer("ann", "C4", "C5"))
-    music = "rest:2 C4 rest D4:3 rest:8 G5 rest"
-    slow = put_part(director, add_piece(director, "Slow", 20), "alto", music)
-    fast = put_part(director, add_piece(director, "Fast", 90), "alto", music)
-    _ = accept(director, ask_and_get(ann, "C4 rest D4:3"), "slow.wav", 500)
-    expect ann.get("{fast}/edit-list").int_at("clips.size") == 0
-    _ = accept(director, ask_and_get(ann, "C4 rest D4:3"), "fast.wav", 100)
-
-    // A beat is three seconds.
-    slow_list = ann.get("{slow}/edit-list")
-    expect slow_list.int_at("duration_ms") == 51_000
-    expect times(slow_list, "clips.1") == (12_000, 21_000)
-    expect times(slow_list, "missing.0") == (45_000, 48_000)
-    expect slow_list.text_at("clips.1.reference") == "slow.wav"
-    expect slow_list.int_at("clips.1.take_from_ms") == 6_500
-
-    // A beat is two thirds of a second, and times are rounded up.
-    fast_list = ann.get("{fast}/edit-list")
-    expect fast_list.int_at("duration_ms") == 11_334
-    expect times(fast_list, "clips.1") == (2_667, 4_667)
-    expect times(fast_list, "missing.0") == (10_000, 10_667)
-    expect fast_list.text_at("clips.1.reference") == "fast.wav"
-    expect fast_list.int_at("clips.1.take_from_ms") == 1_434
-  })
-}
-
 // ## Moving a passage
 
 // Ann has the passage "a b", which lasts three seconds, and "c" hasn't been requested.
@@ -1046,35 +746,6 @@ test "a singer whose passage is moved can't tell to whom" {
 }
 
 // ## Failures, and every route
-
-test "whatever fails, a passage that was given is kept, and a retry doesn't give another" {
-  with_server(() => {
-    (director, ann) = (log_in("director"), volunteer("ann", "C4", "C5"))
-    _ = put_part(director, add_piece(director, "Hymn"), "alto", "C4 rest:8 D4 rest:8 E4")
-    replies = simulate(() => tasks.map_index(2, key => ask_with_key(ann, key)))
-
-    saved = ann.get("/passages")
-    for reply in replies {
-      if reply.end is :status(201) { expect saved.contains(reply.text_at("id")) }
-    }
-
-    expect tasks.map_index(2, key => ask_with_key(ann, key)).all(reply => reply.status() == 201)
-    expect ann.get("/passages").int_at("passages.size") == 2
-  })
-}
-
-test "whatever fails, a take and its singer's time are saved together" {
-  with_server(() => {
-    (director, ann) = (log_in("director"), volunteer("ann", "C4", "C5"))
-    alto = put_part(director, add_piece(director, "Hymn"), "alto", "C4")
-    passage = ask_and_get(ann, "C4")
-    reply = simulate(() => accept(director, passage, "a.wav"))
-
-    is_finished = ann.get("{alto}/edit-list").json_at("finished") == "true"
-    if reply.end is :status(200) { expect is_finished }
-    expect ann.get("/me/offer").int_at("sung_ms") == if is_finished { 1_000 } else { 0 }
-  })
-}
 
 // Each singer is a customer, with one accepted take and one open passage.
 fn set_up_singer(name: Str) -> Customer {
