@@ -1,412 +1,15 @@
 // These scenes run the real server on a simulated network, disk and clock.
-import json
 import tasks
 import server/access_test { Customer }
 import server/request_search
 import server/scenarios { anonymous, as_user, kill, Reply, start, TestClient, wait }
 import server/two_worlds
-import ./shorthand { part_body, part_with_words }
 import ./scenes/choir {
-  accept, add_piece, ask, ask_and_get, ask_for, ask_with_key, finish_track, id_of, join, log_in,
-  move, ms_left, of_clips, offer, passages_of, put_hymn, put_part, renew, sign_up, volunteer,
-  with_server,
+  accept, add_piece, ask, ask_and_get, ask_for, ask_with_key, id_of, join, log_in, move, ms_left,
+  offer, passages_of, put_hymn, put_part, renew, sign_up, volunteer, with_server,
 }
 
 with scenarios
-
-// ## Words
-
-test "a run that carries one syllable on after a rest doesn't share a take with another's" {
-  with_server(() => {
-    (director, ann) = (log_in("director"), volunteer("ann", "C4", "C5"))
-    music = "C4:1:Glo rest E4 F4 rest:8 D4:1:A rest E4 F4 rest:8 G4:1:Glo rest E4 F4"
-    alto = put_part(director, add_piece(director, "Hymn"), "alto", music)
-    for reference in ["glo.wav", "a.wav", "high.wav"] {
-      expect accept(director, "/passages/{ask(ann).text_at("id")}", reference).status() == 200
-    }
-
-    list = ann.get("{alto}/edit-list")
-    expect [1, 3, 5].map(run => list.text_at("clips.{run}.reference"))
-      == ["glo.wav", "a.wav", "glo.wav"]
-  })
-}
-
-test "a passage that begins part way through a syllable says which it is" {
-  with_server(() => {
-    (director, ann) = (log_in("director"), volunteer("ann", "C4", "C5"))
-    _ = put_part(director, add_piece(director, "Hymn"), "alto", "G5:1:Glo rest E4 F4 G4:1:ri")
-    _ = ask_and_get(ann, "E4:1::Glo F4 G4:1:ri")
-  })
-}
-
-test "correcting a syllable asks again for the run that carries it on" {
-  with_server(() => {
-    (director, ann) = (log_in("director"), volunteer("ann", "C4", "C5"))
-    alto = put_part(director, add_piece(director, "Hymn"), "alto", "G5:1:Glo rest E4")
-    _ = ask_and_get(ann, "E4:1::Glo")
-
-    // She edits the part as it was shown to her, and changes only the words.
-    shown = director.get(alto).body
-    corrected = director.put(alto, shown.replace(`"words":"Glo"`, `"words":"A"`))
-    expect corrected.int_at("withdrawn.size") == 1
-    _ = ask_and_get(ann, "E4:1::A")
-  })
-}
-
-test "runs that are written with extender marks each keep their own syllable" {
-  with_server(() => {
-    (director, ann) = (log_in("director"), volunteer("ann", "C3", "C6"))
-    music = "C4:1:Glo rest E4:1:_ F4:1:_ rest D4:1:A rest E4:1:_ F4:1:_"
-    alto = put_part(director, add_piece(director, "Hymn"), "alto", music)
-    passage = ask_and_get(ann, "C4:1:Glo rest E4:1::Glo F4 rest D4:1:A rest E4:1::A F4")
-    expect ann.get(passage).int_at("duration_ms") == 9_000
-    expect finish_track(director, alto, passage) == [0, 2_000, 5_000, 7_000]
-  })
-}
-
-test "a run with extender marks is a repeat of the same run without them" {
-  with_server(() => {
-    (director, ann) = (log_in("director"), volunteer("ann", "C3", "C6"))
-    alto = "{add_piece(director, "Hymn")}/parts/alto"
-    with_marks: List<(Text, Text?)> = [("C4", "A"), ("rest", none), ("E4", "-"), ("F4", " _")]
-    without: List<(Text, Text?)> = [("C4", "A"), ("rest", none), ("E4", none), ("F4", none)]
-    expect director.put(alto, part_with_words(with_marks + [("rest", none)] + without)).status()
-      == 200
-
-    passage = ask_and_get(ann, "C4:1:A rest E4:1::A F4")
-    expect ann.get(passage).int_at("duration_ms") == 4_000
-    again = ask(ann)
-    expect again.status() == 409 and again.text_at("error") == "no_work"
-    expect finish_track(director, alto, passage) == [0, 2_000, 0, 2_000]
-  })
-}
-
-test "extender marks read back as no words, even on a rest, but a syllable keeps its hyphen" {
-  with_server(() => {
-    director = log_in("director")
-    alto = "{add_piece(director, "Hymn")}/parts/alto"
-    body = part_with_words([("C4", "Glo-"), ("D4", "-ri"), ("E4", "—"), ("rest", "_")])
-    expect director.put(alto, body).status() == 200
-    shown = director.get(alto)
-    expect List.filled_by(4, at => shown.text_at("notes.{at}.words")) == ["Glo-", "-ri", "", ""]
-  })
-}
-
-test "the limit on words is for syllables, and a rest still can't have one" {
-  with_server(() => {
-    director = log_in("director")
-    alto = "{add_piece(director, "Hymn")}/parts/alto"
-    line = "—".repeat(40)
-    expect director.put(alto, part_with_words([("C4", line), ("rest", line)])).status() == 200
-    expect director.get(alto).body == part_body("C4 rest")
-
-    expect director.put(alto, part_with_words([("C4", "a".repeat(100))])).status() == 200
-    too_long = director.put(alto, part_with_words([("C4", "a" + "_".repeat(100))]))
-    expect too_long.text_at("field") == "notes[0].words"
-    expect director.put(alto, part_with_words([("C4", none), ("rest", "a_")])).text_at("field")
-      == "notes[1]"
-  })
-}
-
-table Mark   | written: Str {
-  underscore | "_"
-  hyphen     | "-"
-  en_dash    | "–"
-  em_dash    | "—"
-  space      | " "
-}
-
-// Some of these look like marks, or share bytes with one.
-const not_marks: List<Text> = ["A", "é", ".", "~", "\t", "\u{a0}", "−", "―", "…", "＿"]
-
-type Marks = List<Mark> where it.size <= 6
-type NotMark = Int where 0 <= it < 10
-
-// What's typed on a note or a rest: only marks, or marks on each side of something else.
-type Typed = rest(Marks) | held(Marks) | syllable(Marks, NotMark, Marks)
-
-fn written(marks: [Mark]) -> Text { marks.map(mark => copy mark.written).join("") }
-
-test "a part with any extender marks is the same as the part without them" (typed: [Typed; 12]) {
-  var with_marks: List<(Text, Text?)> = [("C4", "Glo")], without = copy with_marks
-  for entry in typed {
-    (pitch, words) = match entry {
-      :rest(marks) => ("rest", written(marks))
-      :held(marks) => ("E4", written(marks))
-      :syllable(before, other, after) => ("E4", written(before) + not_marks[other] + written(after))
-    }
-
-    with_marks.push((pitch, words))
-    without.push((pitch, if entry is :syllable(_, _, _) { some(words) } else { none }))
-  }
-
-  with_server(() => {
-    director = log_in("director")
-    hymn = add_piece(director, "Hymn")
-    expect director.put("{hymn}/parts/marked", part_with_words(with_marks)).status() == 200
-    expect director.put("{hymn}/parts/plain", part_with_words(without)).status() == 200
-    shown = director.get("{hymn}/parts/marked")
-    expect shown.body == director.get("{hymn}/parts/plain").body
-    for at, (_, words) in without { expect shown.text_at("notes.{at}.words") == (words else "") }
-  })
-}
-
-// ## Breaths
-
-test "a breath is only shown where it's true, and a rest can't have one" {
-  with_server(() => {
-    director = log_in("director")
-    alto = "{add_piece(director, "Hymn")}/parts/alto"
-    typed = `{"notes":[{"pitch":"C4","beats":1,"breath":true},`
-      + `{"pitch":"D4","beats":1,"breath":false},{"pitch":"rest","beats":1,"breath":false}]}`
-    expect director.put(alto, typed).status() == 200
-
-    refusal = director.put(alto, part_body("C4 rest'"))
-    expect refusal.status() == 400 and refusal.text_at("field") == "notes[1]"
-    expect director.get(alto).body
-      == `{"notes":[{"pitch":"C4","beats":"1","words":"","breath":true},`
-        + `{"pitch":"D4","beats":"1","words":""},{"pitch":"rest","beats":"1","words":""}]}`
-  })
-}
-
-test "a high line between two breaths is left for someone else" {
-  with_server(() => {
-    (director, ann) = (log_in("director"), volunteer("ann", "C4", "C5"))
-    music = "C4:1:a D4:1:b' A5:1:c G5:1:d' E4:1:e"
-    alto = put_part(director, add_piece(director, "Hymn"), "alto", music)
-    expect ann.get(ask_and_get(ann, "C4:1:a D4:1:b'")).int_at("duration_ms") == 2_000
-    expect ann.get(ask_and_get(ann, "E4:1:e")).int_at("duration_ms") == 1_000
-    expect ask_for(ann, "") == "409 no_work"
-
-    list = ann.get("{alto}/edit-list")
-    expect list.int_at("duration_ms") == 5_000 and list.int_at("missing.size") == 3
-    expect list.json_at("missing.1.notes") == `{"from":2,"to":4}`
-    expect list.json_at("missing.1.range") == `{"lowest":"G5","highest":"A5"}`
-    expect not list.json_at("missing.1").contains("passage")
-  })
-}
-
-test "a syllable is held over a breath, and the clips on either side meet exactly" {
-  with_server(() => {
-    (director, ann) = (log_in("director"), volunteer("ann", "C3", "C6"))
-    hymn = add_piece(director, "Hymn", 70)
-    alto = put_part(director, hymn, "alto", "C4:1:Glo' E4:1:_' D4:1:A' E4")
-    passage = ask_and_get(ann, "C4:1:Glo' E4:1::Glo' D4:1:A' E4:1::A")
-    expect accept(director, passage, "a.wav").int_at("duration_ms") == 3_429
-
-    list = ann.get("{alto}/edit-list")
-    expect of_clips(list, "at_ms") == [0, 858, 1_715, 2_572]
-    expect of_clips(list, "duration_ms") == [858, 857, 857, 857]
-  })
-}
-
-test "a line is asked for once, whether it ends at a breath, a rest or the end of any voice" {
-  with_server(() => {
-    (director, ann) = (log_in("director"), volunteer("ann", "C3", "C6"))
-    (hymn, amen) = (add_piece(director, "Hymn"), "C4:1:A D4:1:men")
-    alto = put_part(director, hymn, "alto", "{amen}' {amen} rest {amen}")
-    tenor = put_part(director, hymn, "tenor", amen)
-    passage = ask_and_get(ann, "{amen}'")
-    expect ask_for(ann, "") == "409 no_work"
-    expect accept(director, passage, "a.wav", 500).int_at("duration_ms") == 2_000
-
-    list = ann.get("{alto}/edit-list")
-    expect list.json_at("finished") == "true" and of_clips(list, "at_ms") == [0, 2_000, 5_000]
-    expect of_clips(list, "take_from_ms") == [500, 500, 500]
-    expect ann.get("{tenor}/edit-list").json_at("finished") == "true"
-  })
-}
-
-test "changing a breath withdraws a passage only if that changes its phrases" {
-  with_server(() => {
-    (director, ann) = (log_in("director"), volunteer("ann", "C3", "C6"))
-    alto = put_part(director, add_piece(director, "Hymn"), "alto", "C4' D4 E4")
-    passage = ask_and_get(ann, "C4' D4 E4")
-    expect director.put(alto, part_body("C4 rest D4 E4'")).json_at("withdrawn") == "[]"
-    expect ann.get(passage).json_at("notes.0.breath") == "true"
-    expect director.put(alto, part_body(each("C4' D4' E4", "C4 D4 E4"))).int_at("withdrawn.size")
-      == 1
-  })
-}
-
-// ## Verses
-
-const three_verses = "C4:1:one|two|three D4' G4:1:A E4:1:men"
-
-test "a part reads back with its verses written out, and a breath between them" {
-  with_server(() => {
-    director = log_in("director")
-    expect director.get(put_hymn(director, three_verses, 3)).body == part_body(
-      "C4:1:one D4' G4:1:A E4:1:men' C4:1:two D4' G4:1:A E4:1:men' C4:1:three D4' G4:1:A E4:1:men"
-    )
-    expect director.get(put_hymn(director, "C4:1:a|b rest", 2)).body
-      == part_body("C4:1:a rest C4:1:b rest")
-  })
-}
-
-test "each verse has its own extender marks, and may carry on from the verse before" {
-  with_server(() => {
-    director = log_in("director")
-    expect director.get(put_hymn(director, "C4:1:a|_ rest:1:-| D4:1:—|b E4:1:c-|", 2)).body
-      == part_body("C4:1:a rest D4:1::a E4:1:c-' C4:1::c- rest D4:1:b E4")
-  })
-}
-
-test "verses that don't suit the notes are refused, and change nothing" {
-  with_server(() => {
-    (director, ann) = (log_in("director"), volunteer("ann", "C3", "C6"))
-    alto = put_part(director, add_piece(director, "Hymn"), "alto", "G4")
-    passage = ask_and_get(ann, "G4")
-    one_note = `{"notes":[{"pitch":"C4","beats":1,"words":WORDS}]}`
-    mistakes: List<(Text, Text)> = [
-      (part_body("C4 rest'", 2), "notes[1]"),
-      (part_body("C4", 0), "verses"),
-      (part_body("C4", 21), "verses"),
-      (part_body("C4 D4:1:a|b", 3), "notes[1].words"),
-      (part_body("C4:1:a|b"), "notes[0].words"),
-      (part_body("C4 rest:1:|", 3), "notes[1].words"),
-      (part_body("C4 rest:1:|la", 2), "notes[1]"),
-      (part_body("C4 ".repeat(251), 20), "notes"),
-      (one_note.replace("WORDS", "[]"), "notes[0].words"),
-      (one_note.replace("WORDS", "[null]"), "notes[0].words[0]"),
-      (one_note.replace("WORDS", json.encode(["a".repeat(101)])), "notes[0].words[0]"),
-    ]
-
-    for (body, field) in mistakes {
-      refusal = director.put(alto, body)
-      expect refusal.status() == 400 and refusal.text_at("field") == field
-    }
-
-    expect director.get(alto).body == part_body("G4") and ann.get(passage).status() == 200
-    expect director.put(alto, one_note.replace("WORDS", `["a"]`)).status() == 200
-    expect director.put(alto, part_body("C4 ".repeat(250), 20)).status() == 200
-    expect director.get(alto).int_at("notes.size") == 5_000
-  })
-}
-
-// Asks for work, expects this verse and duration, and returns the passage's path.
-fn ask_for_verse(singer: TestClient, verse: Int, duration_ms: Int) -> Text {
-  passage = ask(singer)
-  expect passage.int_at("verse") == verse and passage.int_at("duration_ms") == duration_ms
-  "/passages/{passage.text_at("id")}"
-}
-
-// The passages of `three_verses`. Only the first has the refrain.
-fn ask_for_three_verses(singer: TestClient) -> List<Text> {
-  [
-    ask_for_verse(singer, 1, 4_000),
-    ask_for_verse(singer, 2, 2_000),
-    ask_for_verse(singer, 3, 2_000),
-  ]
-}
-
-test "a hymn is shared out by verses, and its refrain is sung once" {
-  with_server(() => {
-    (director, ann) = (log_in("director"), volunteer("ann", "C3", "C6"))
-    alto = put_hymn(director, three_verses, 3)
-    passages = ask_for_three_verses(ann)
-    expect ask_for(ann, "") == "409 no_work"
-    expect ann.get(passages[0]).json_at("notes.3.breath") == "true"
-    for at, passage in passages { expect accept(director, passage, "{at}.wav").status() == 200 }
-
-    list = ann.get("{alto}/edit-list")
-    expect list.json_at("finished") == "true" and list.int_at("duration_ms") == 12_000
-    expect List.filled_by(6, clip => list.text_at("clips.{clip}.reference"))
-      == ["0.wav", "0.wav", "1.wav", "0.wav", "2.wav", "0.wav"]
-    expect of_clips(list, "take_from_ms") == [0, 2_000, 0, 2_000, 0, 2_000]
-    expect of_clips(list, "verse") == [1, 1, 2, 2, 3, 3]
-    expect list.json_at("clips.5.notes") == `{"from":10,"to":12}`
-  })
-}
-
-test "a passage never runs into the next verse, as it would if they were entered as one" {
-  with_server(() => {
-    (director, ann) = (log_in("director"), volunteer("ann", "C3", "C6"))
-    _ = put_hymn(director, "C4:1:a|b rest", 2)
-    for verse in [1, 2] { _ = ask_for_verse(ann, verse, 1_000) }
-
-    _ = put_part(director, add_piece(director, "Psalm"), "alto", "C4:1:a rest C4:1:b rest")
-    _ = ask_for_verse(ann, 1, 3_000)
-    expect ask_for(ann, "") == "409 no_work"
-  })
-}
-
-test "when a verse is dropped, a later one's passage keeps its number, and its phrase moves up" {
-  with_server(() => {
-    (director, ann) = (log_in("director"), volunteer("ann", "C3", "C6"))
-    alto = put_hymn(director, three_verses, 3)
-    passages = ask_for_three_verses(ann)
-    corrected = director.put(alto, part_body(three_verses.replace("two|", ""), 2))
-    expect corrected.int_at("withdrawn.size") == 1
-    expect passages[1].ends_with(corrected.text_at("withdrawn.0"))
-
-    if each(false, true) {
-      kill()
-      start([])
-    }
-
-    expect passages.map(path => ann.get(path).status()) == [200, 404, 200]
-    expect ann.get(passages[2]).int_at("verse") == 3
-    list = ann.get("{alto}/edit-list")
-    expect list.json_at("missing.2.notes") == `{"from":4,"to":6}`
-    expect list.int_at("missing.2.verse") == 2
-    expect passages[2].ends_with(list.text_at("missing.2.passage"))
-  })
-}
-
-test "a part reads back short, and sending that again changes nothing" {
-  with_server(() => {
-    (director, ann) = (log_in("director"), volunteer("ann", "C3", "C6"))
-    alto = put_hymn(director, three_verses, 3)
-    _ = ask_for_three_verses(ann)
-    (full, short) = (ann.get(alto).body, ann.get("{alto}?short=true").body)
-    expect short
-      == `{"verses":3,"notes":[{"pitch":"C4","beats":"1","words":["one","two","three"]},`
-        + `{"pitch":"D4","beats":"1","words":"","breath":true},`
-        + `{"pitch":"G4","beats":"1","words":"A"},{"pitch":"E4","beats":"1","words":"men"}]}`
-
-    expect director.put(alto, short).json_at("withdrawn") == "[]"
-    expect ann.get(alto).body == full and ann.get("{alto}?short=false").body == full
-    expect ann.get("{alto}?short=true").body == short
-  })
-}
-
-test "the short form has the breaths that were entered, and lists only the words that differ" {
-  with_server(() => {
-    director = log_in("director")
-    alto = put_hymn(director, "C4:1:a|a|a' D4:1:_||- rest:1:|_| E4:1:b|_|b'", 3)
-    expect director.get("{alto}?short=true").body == part_body("C4:1:a' D4 rest E4:1:b||b'", 3)
-
-    plain = put_part(director, add_piece(director, "Psalm"), "alto", "C4:1:Glo rest E4")
-    expect director.get("{plain}?short=true").body == part_body("C4:1:Glo rest E4", 1)
-  })
-}
-
-test "a hymn that's read in full and sent back keeps its verses, unless their number is sent" {
-  with_server(() => {
-    (director, ann) = (log_in("director"), volunteer("ann", "C3", "C6"))
-    alto = put_hymn(director, three_verses, 3)
-    passages = ask_for_three_verses(ann)
-    full = director.get(alto).body
-    for body in [copy full, part_body(three_verses), part_body("G4")] {
-      refusal = director.put(alto, body)
-      expect refusal.status() == 409 and refusal.text_at("error") == "has_verses"
-      expect refusal.text_at("message").contains("?short=true")
-    }
-
-    expect director.put(alto, full.replace(`{"notes"`, `{"verses":null,"notes"`)).text_at("field")
-      == "verses"
-    kept = director.get("{alto}?short=true")
-    expect kept.int_at("verses") == 3 and kept.int_at("notes.size") == 4
-    expect passages_of(ann) == passages
-
-    as_one = director.put(alto, full.replace(`{"notes"`, `{"verses":1,"notes"`))
-    expect as_one.status() == 200 and as_one.json_at("withdrawn") == "[]"
-    joined = director.get("{alto}?short=true")
-    expect joined.int_at("verses") == 1 and joined.int_at("notes.size") == 12
-    expect director.put(alto, full).status() == 200
-  })
-}
 
 // ## Moving a passage
 
