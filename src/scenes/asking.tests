@@ -205,3 +205,14 @@ test "whatever fails, a passage that was given is kept, and a retry doesn't give
     expect ann.get("/passages").int_at("passages.size") == 2
   })
 }
+
+test "a request for work ignores a body, and any other query field" {
+  with_server(() => {
+    (director, ann) = (log_in("director"), volunteer("ann", "C3", "C6"))
+    hymn = add_piece(director, "Hymn")
+    _ = put_part(director, hymn, "alto", "C4 rest:8 D4")
+    _ = put_part(director, hymn, "bass", "C3")
+    expect ann.post("/passages", `{"voice": "bass"}`).text_at("voice") == "alto"
+    expect ask_for(ann, "Voice=bass") == "alto"
+  })
+}

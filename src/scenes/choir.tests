@@ -61,10 +61,13 @@ pub fn id_of(director: TestClient, name: Str) -> Text {
 
 // ## Music
 
+pub fn post_piece(director: TestClient, title: Str, tempo: Int = 60) -> Reply {
+  director.post("/pieces", json.object().put("title", title).put("tempo", tempo).finish())
+}
+
 // Adds a piece, by default at a beat a second, and returns its path.
 pub fn add_piece(director: TestClient, title: Str, tempo: Int = 60) -> Text {
-  added = director.post("/pieces", json.object().put("title", title).put("tempo", tempo).finish())
-  "/pieces/{added.text_at("id")}"
+  "/pieces/{post_piece(director, title, tempo).text_at("id")}"
 }
 
 // Enters a part from shorthand, and returns its path.

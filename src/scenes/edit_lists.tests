@@ -1,6 +1,8 @@
 // Reading how to join the takes of a part.
 import server/scenarios { Reply }
-import ./choir { accept, add_piece, ask_and_get, log_in, put_part, volunteer, with_server }
+import ./choir {
+  accept, add_piece, ask_and_get, ask_for, finish_track, log_in, put_part, volunteer, with_server,
+}
 
 with scenarios
 
@@ -61,5 +63,16 @@ test "two pieces with the same notes each have their own takes, and times at the
     expect times(fast_list, "missing.0") == (10_000, 10_667)
     expect fast_list.text_at("clips.1.reference") == "fast.wav"
     expect fast_list.int_at("clips.1.take_from_ms") == 1_434
+  })
+}
+
+test "phrases only share a take if they're spelled and punctuated alike" {
+  with_server(() => {
+    (director, ann) = (log_in("director"), volunteer("ann", "C3", "C6"))
+    unlike = "F#4:1:Lord rest Gb4:1:Lord rest F#4:1:Lord,"
+    alto = put_part(director, add_piece(director, "Hymn"), "alto", "{unlike} rest F#4:1:Lord")
+    passage = ask_and_get(ann, unlike)
+    expect ann.get(passage).int_at("duration_ms") == 5_000 and ask_for(ann, "") == "409 no_work"
+    expect finish_track(director, alto, passage) == [0, 2_000, 4_000, 0]
   })
 }

@@ -2,7 +2,8 @@
 import tasks
 import server/scenarios
 import ./choir {
-  accept, add_piece, ask, ask_and_get, log_in, offer, put_part, sign_up, volunteer, with_server,
+  accept, add_piece, ask, ask_and_get, ask_with_key, bad_field, log_in, offer, passages_of,
+  put_part, sign_up, volunteer, with_server,
 }
 
 with scenarios
@@ -60,5 +61,26 @@ test "a singer who asks while narrowing their range ends with nothing outside it
     (_, lower) =
       simulate(only: [], () => tasks.all(() => ask(ann), () => offer(ann, "C4", "C5", 10)))
     expect lower.status() == 200 and ann.get("/passages").int_at("passages.size") == 0
+  })
+}
+
+test "an offer may have 10,000 minutes" {
+  with_server(() => {
+    ann = sign_up("ann")
+    expect offer(ann, "C3", "C6", 10_000).status() == 200
+    expect bad_field(offer(ann, "C3", "C6", 10_001)) == "minutes"
+  })
+}
+
+test "a request that's repeated gets its first reply, though a new range withdrew that passage" {
+  with_server(() => {
+    (director, ann) = (log_in("director"), volunteer("ann", "C3", "C6"))
+    _ = put_part(director, add_piece(director, "Hymn"), "alto", "C4")
+    first = ask_with_key(ann, 1)
+    expect offer(ann, "D4", "C6", 10).text_at("withdrawn.0") == first.text_at("id")
+
+    again = ask_with_key(ann, 1)
+    expect again.status() == 201 and again.body == first.body
+    expect ann.get("/passages/{first.text_at("id")}").status() == 404 and passages_of(ann) == []
   })
 }

@@ -150,3 +150,16 @@ test "whatever fails, a password and its tokens end together, and one password w
     expect ann.get("/pieces").status() == earlier
   })
 }
+
+test "a new password is checked before the old one, and may be the same as it" {
+  with_server(() => {
+    ann = sign_up("ann")
+    both_wrong = change_password(ann, "a wrong guess", "short")
+    expect both_wrong.status() == 400 and both_wrong.text_at("error") == "bad_password"
+
+    same = change_password(ann, "ann password", "ann password")
+    expect same.status() == 200 and ann.get("/pieces").status() == 401
+    expect as_user("ann").with_login(same).get("/pieces").status() == 200
+    expect try_password("ann", "ann password").status() == 200
+  })
+}

@@ -1,7 +1,10 @@
 // Adding pieces, and entering, correcting and deleting their parts.
 import server/scenarios { anonymous }
 import ../shorthand { part_body }
-import ./choir { accept, add_piece, ask_and_get, log_in, put_part, sign_up, volunteer, with_server }
+import ./choir {
+  accept, add_piece, ask_and_get, bad_field, log_in, post_piece, put_part, sign_up, volunteer,
+  with_server,
+}
 
 with scenarios
 
@@ -126,5 +129,28 @@ test "a correction keeps the takes that are still right, and asks only for what 
     expect director.delete(alto).int_at("withdrawn.size") == 3
     _ = put_part(director, hymn, "alto", "C4 rest D4")
     expect ann.get("{alto}/edit-list").json_at("finished") == "true"
+  })
+}
+
+test "a title may have 200 bytes, and a tempo is from 20 to 400" {
+  with_server(() => {
+    director = log_in("director")
+    expect post_piece(director, "é".repeat(100)).status() == 201
+    expect bad_field(post_piece(director, "é".repeat(100) + "a")) == "title"
+    for tempo in [20, 400] { expect post_piece(director, "Hymn", tempo).status() == 201 }
+    for tempo in [19, 401] {
+      expect bad_field(post_piece(director, "Hymn", tempo)) == "tempo"
+    }
+  })
+}
+
+test "a part is refused for its voice, then for its words, and only then for its piece" {
+  with_server(() => {
+    director = log_in("director")
+    (alto, music) = ("/pieces/unknown/parts/alto", "C4:1:a|b")
+    expect bad_field(director.put("{alto}%20", part_body(music))) == "voice"
+    expect bad_field(director.put(alto, part_body(music))) == "notes[0].words"
+    refusal = director.put(alto, part_body(music, 2))
+    expect refusal.status() == 404 and refusal.text_at("error") == "not_found"
   })
 }

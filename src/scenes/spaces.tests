@@ -1,5 +1,4 @@
 // Names that begin or end with a space.
-import json
 import server/rules
 import server/saved_state
 import server/scenarios
@@ -8,8 +7,8 @@ import ../main
 import ../shorthand { notes, part_body }
 import ../state { Part, Piece }
 import ./choir {
-  accept, add_piece, ask_and_get, bad_field, finish_track, log_in, put_part, test_settings,
-  volunteer, with_server,
+  accept, add_piece, ask_and_get, bad_field, finish_track, log_in, post_piece, put_part,
+  test_settings, volunteer, with_server,
 }
 
 with scenarios
@@ -25,8 +24,7 @@ test "a voice or a title can't begin or end with a space, but may have one insid
     }
 
     for title in [" ", "Amen "] {
-      refusal =
-        director.post("/pieces", json.object().put("title", title).put("tempo", 60).finish())
+      refusal = post_piece(director, title)
       expect refusal.status() == 400 and refusal.text_at("field") == "title"
     }
 
@@ -44,12 +42,22 @@ test "the spaces that a voice or a title can't begin or end with are those of a 
     for c in " \t\n\r\u{b}\u{c}\u{85}\u{a0}\u{2003}\u{3000}+_".chars {
       for name in ["{c}", "{c}a", "a{c}", "a{c}a"] {
         is_stray = bad_field(accept(director, "/passages/unknown", name)) == "reference"
-        piece = director.post("/pieces", json.object().put("title", name).put("tempo", 60).finish())
+        piece = post_piece(director, name)
         part = director.put("{hymn}/parts/{name.percent_encode()}", part_body("C4"))
         expect (bad_field(piece) == "title") == is_stray and (piece.status() == 201) != is_stray
         expect (bad_field(part) == "voice") == is_stray
       }
     }
+  })
+}
+
+test "a tab at a voice's end is a stray space, but one inside it is an odd path" {
+  with_server(() => {
+    director = log_in("director")
+    hymn = add_piece(director, "Hymn")
+    expect bad_field(director.put("{hymn}/parts/alto%09", part_body("C4"))) == "voice"
+    inside = director.put("{hymn}/parts/al%09to", part_body("C4"))
+    expect inside.status() == 400 and inside.text_at("error") == "odd_path"
   })
 }
 

@@ -1,8 +1,10 @@
 // Accepting, replacing and discarding takes.
+import json
 import tasks
 import server/scenarios
 import ./choir {
-  accept, add_piece, ask, ask_and_get, log_in, offer, put_part, sign_up, volunteer, with_server,
+  accept, add_piece, ask, ask_and_get, bad_field, log_in, offer, put_part, sign_up, volunteer,
+  with_server,
 }
 
 with scenarios
@@ -67,5 +69,60 @@ test "whatever fails, a take and its singer's time are saved together" {
     is_finished = ann.get("{alto}/edit-list").json_at("finished") == "true"
     if reply.end is :status(200) { expect is_finished }
     expect ann.get("/me/offer").int_at("sung_ms") == if is_finished { 1_000 } else { 0 }
+  })
+}
+
+test "a reference is in use in every piece, just as it's spelled, until its take has gone" {
+  with_server(() => {
+    (director, ann) = (log_in("director"), volunteer("ann", "C3", "C6"))
+    (hymn, psalm) = (add_piece(director, "Hymn"), add_piece(director, "Psalm"))
+    for piece in [hymn, psalm] { _ = put_part(director, piece, "alto", "C4:1:a") }
+    (first, second) = (ask_and_get(ann, "C4:1:a"), ask_and_get(ann, "C4:1:a"))
+
+    expect accept(director, first, "a.wav").status() == 200
+    refusal = accept(director, second, "a.wav")
+    expect refusal.status() == 409 and refusal.text_at("error") == "reference_in_use"
+    expect accept(director, second, "A.wav").status() == 200
+
+    expect accept(director, first, "b.wav").status() == 200
+    expect accept(director, second, "a.wav").status() == 200
+    expect accept(director, second, "b.wav").status() == 409
+
+    expect director.delete(hymn).status() == 204
+    expect accept(director, second, "b.wav").status() == 200
+  })
+}
+
+test "the passages that have takes are listed a page at a time" {
+  with_server(() => {
+    (director, ann) = (log_in("director"), volunteer("ann", "C3", "C6"))
+    _ = put_part(director, add_piece(director, "Hymn"), "alto", "C4 rest:8 D4 rest:8 E4")
+    passages = ["C4", "D4", "E4"].map(music => ask_and_get(ann, music))
+    for at in [0, 2] {
+      expect accept(director, passages[at], "{at}.wav").status() == 200
+    }
+
+    first = director.get("/passages?open=false&limit=1")
+    last = director.get("/passages?open=false&limit=1&from={first.text_at("next")}")
+    for (page, at) in [(first, 0), (last, 2)] {
+      expect page.json_at("passages") == "[{director.get(passages[at]).body}]"
+    }
+
+    expect json.parse(last.body).at("next").opt_text() is none
+    for limit in [0, 201] {
+      expect bad_field(director.get("/passages?limit={limit}")) == "limit"
+    }
+  })
+}
+
+test "a reference may have 2,000 bytes, and a lead-in may last a day" {
+  with_server(() => {
+    (director, ann) = (log_in("director"), volunteer("ann", "C3", "C6"))
+    _ = put_part(director, add_piece(director, "Hymn"), "alto", "C4")
+    passage = ask_and_get(ann, "C4")
+    expect accept(director, passage, "a".repeat(2_000)).status() == 200
+    expect bad_field(accept(director, passage, "a".repeat(2_001))) == "reference"
+    expect accept(director, passage, "a.wav", 86_400_000).status() == 200
+    expect bad_field(accept(director, passage, "a.wav", 86_400_001)) == "lead_in_ms"
   })
 }
