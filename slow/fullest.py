@@ -13,10 +13,9 @@ import sys
 import tempfile
 
 sys.path.append("test")
-from choir import call, join, log_in_director, print_times, start
+from choir import ONE_NOTE, call, join, log_in_director, offer, print_times, start
 
 os.environ.update(PROGRAM="tmp/main", PORT="8091", URL="http://127.0.0.1:8091")
-ONE_NOTE = {"notes": [{"pitch": "C4", "beats": 1}]}
 
 
 @contextlib.contextmanager
@@ -29,7 +28,7 @@ def choir_with(shapes):
         server = start()
         try:
             director, singer = log_in_director(), join("ann")
-            call("offer", singer, "PUT", "/me/offer", {"range": {"lowest": "C3", "highest": "C6"}, "minutes": 10})
+            offer(singer)
             yield director, singer, "/pieces/" + call("list pieces", singer, "GET", "/pieces")["pieces"][0]["id"]
         finally:
             server.kill()

@@ -7,6 +7,7 @@ import urllib.error
 import urllib.request
 
 SETTINGS = {"DIRECTOR_NAME": "director", "DIRECTOR_PASSWORD": "a long password", "JOIN_CODE": "psalm 150"}
+ONE_NOTE = {"notes": [{"pitch": "C4", "beats": 1, "words": "a"}]}
 slowest = {}
 
 
@@ -43,6 +44,15 @@ def join(name):
 def log_in_director():
     login = {"name": "director", "password": SETTINGS["DIRECTOR_PASSWORD"]}
     return call("log in", None, "POST", "/login", login)["token"]
+
+
+def offer(singer, lowest="C3"):
+    body = {"range": {"lowest": lowest, "highest": "C6"}, "minutes": 10_000}
+    return call("offer", singer, "PUT", "/me/offer", body)
+
+
+def add_piece(director):
+    return call("add piece", director, "POST", "/pieces", {"title": "Hymn", "tempo": 400}, 201)["id"]
 
 
 def print_times():

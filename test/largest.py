@@ -4,10 +4,9 @@
 Every phrase is one note with the longest words, and no two are alike, which is the most work for
 the server. One piece is then replaced by a hymn, whose breaths make twice as many phrases.
 """
-from choir import call, join, log_in_director, print_times, start
+from choir import ONE_NOTE, add_piece, call, join, log_in_director, offer, print_times, start
 
 PARTS, PARTS_PER_PIECE, PHRASES_PER_PART = 100, 16, 2500
-ONE_NOTE = {"notes": [{"pitch": "C4", "beats": 1}]}
 
 
 def part(number):
@@ -18,17 +17,11 @@ def part(number):
     return {"notes": notes}
 
 
-def offer(singer, lowest):
-    body = {"range": {"lowest": lowest, "highest": "C5"}, "minutes": 10_000}
-    return call("offer", singer, "PUT", "/me/offer", body)
-
-
 def enter_music(director):
     pieces = []
     for number in range(PARTS):
         if number % PARTS_PER_PIECE == 0:
-            piece = call("add piece", director, "POST", "/pieces", {"title": "Hymn", "tempo": 400}, 201)
-            pieces.append(f"/pieces/{piece['id']}")
+            pieces.append(f"/pieces/{add_piece(director)}")
         call("enter part", director, "PUT", f"{pieces[-1]}/parts/{number}", part(number))
     call("enter part", director, "PUT", f"{pieces[-1]}/parts/extra", ONE_NOTE, 409)
     return pieces
@@ -63,7 +56,7 @@ def hymn_part(number, verses):
 
 
 def record_hymn(director, singer):
-    piece = call("add piece", director, "POST", "/pieces", {"title": "Hymn", "tempo": 400}, 201)["id"]
+    piece = add_piece(director)
     parts = f"/pieces/{piece}/parts"
     for number in range(PARTS_PER_PIECE - 1):
         call("enter hymn", director, "PUT", f"{parts}/{number}", hymn_part(number, 1))

@@ -4,9 +4,8 @@ until first one piece and then the whole choir reaches its limit on passages."""
 import itertools
 import os
 
-from choir import call, join, log_in_director, print_times, start
+from choir import ONE_NOTE, add_piece, call, join, log_in_director, offer, print_times, start
 
-ONE_NOTE = {"notes": [{"pitch": "C4", "beats": 1, "words": "a"}]}
 rounds = itertools.count()
 
 
@@ -19,12 +18,8 @@ def new_part():
 class Choir:
     def __init__(self):
         self.director, self.ann, self.bob = log_in_director(), join("ann"), join("bob")
-        offer = {"range": {"lowest": "C3", "highest": "C6"}, "minutes": 10_000}
-        for singer in self.ann, self.bob:
-            call("offer", singer, "PUT", "/me/offer", offer)
-
-    def add_piece(self):
-        return call("add piece", self.director, "POST", "/pieces", {"title": "Hymn", "tempo": 400}, 201)["id"]
+        offer(self.ann)
+        offer(self.bob)
 
     def enter(self, piece, voice, part, status=200):
         return call("enter part", self.director, "PUT", f"/pieces/{piece}/parts/{voice}", part, status)
@@ -41,7 +36,7 @@ class Choir:
         return passage
 
     def give_bob_a_new_piece(self):
-        piece = self.add_piece()
+        piece = add_piece(self.director)
         self.enter(piece, "alto", ONE_NOTE)
         passage = call("ask anywhere", self.bob, "POST", "/passages", status=201)
         assert passage["piece"] == piece
@@ -49,7 +44,7 @@ class Choir:
 
 
 def fill_a_piece(choir):
-    piece = choir.add_piece()
+    piece = add_piece(choir.director)
     takes = [choir.sing_round(piece) for _ in range(21)]
     choir.expect_limit(piece, new_part(), "100,000")
 
@@ -63,7 +58,7 @@ def fill_a_piece(choir):
 
 
 def fill_the_choir(choir):
-    pieces = [choir.add_piece() for _ in range(6)]
+    pieces = [add_piece(choir.director) for _ in range(6)]
     for piece in pieces:
         for _ in range(20):
             choir.sing_round(piece)
