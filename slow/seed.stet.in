@@ -45,7 +45,7 @@ fn add_piece(shape: Shape) {
   for voice in 0..shape.parts + shape.old_parts {
     part = List.filled_by(5_000, at => note("{voice} {at}"))
     database.change(rules.no_caller(), (state, tx) => {
-      if voice < shape.parts { state.parts.put((piece, "{voice}"), Part.of(part)) }
+      if voice < shape.parts { state.parts.put((piece, "{voice}"), Part { notes: part }) }
       for notes in part.chunks(shape.passage_size) {
         id = tx.new_id()
 

@@ -4,7 +4,8 @@ import server/members
 import server/saved_state { Tx }
 import ./music { Beats, Note, Pitch, Range, Sound }
 import ./passages { duration_ms }
-import ./state { database, director_role, Passage, Take }
+import ./state { database, director_role, Part, Passage, Take }
+import ./syllables { marked }
 
 // A note or a rest as it's sent or shown. It's all text, so a test can send what the server
 // refuses.
@@ -77,6 +78,9 @@ pub fn pitch(written: Str) -> Pitch { Pitch.read(written) else panic("bad pitch"
 pub fn range(lowest: Str, highest: Str) -> Range {
   Range { lowest: pitch(lowest), highest: pitch(highest) }
 }
+
+// A part of one verse, as it's saved.
+pub fn part_of(written: Str) -> Part { Part { notes: marked(notes(written)) } }
 
 // An open passage from the alto part of the piece "hymn", at a beat a second.
 pub fn passage_for(singer: Str, written: Str) -> Passage {

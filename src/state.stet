@@ -1,4 +1,6 @@
 // The stored data, and the rules that every change to it has to pass.
+part state/indexes, state/upgrades
+
 import json
 import sha256
 import server/members { Members }
@@ -61,19 +63,11 @@ pub spec fn Part.has_passage(self, verse: Int, notes: [Note]) -> Bool {
   }
 }
 
-pub fn Part.of(entered: PartNotes) -> Part {
-  claim is_marked(result.notes)
-  claim never panics  // So every saved part can be upgraded.
-
-  Part { notes: marked(entered) }
-}
-
 pub type TypedNotes = List<TypedNote>
   where it.size <= max_notes, "can't have more than 5,000 notes and rests",
     it.any(note => note.pitch is :sung(_)), "must have a sung note"
 
-// Extender marks are dropped here and not in `Part.of`, so that an old part keeps matching its
-// takes.
+// Writes out the verses, drops extender marks and names the syllables that carry on.
 pub fn Part.from_typed(typed: TypedNotes, verses: Verses) -> Part {
   require verses * typed.size <= max_notes, typed.all(entry => has_words_for(entry, verses))
   claim never panics  // So its limits are those of `PartNotes`.
@@ -81,12 +75,6 @@ pub fn Part.from_typed(typed: TypedNotes, verses: Verses) -> Part {
   claim result.verses == verses and is_written_out(result.notes, typed, verses)
 
   Part { notes: marked(written_out(typed, verses)), verses }
-}
-
-// Version 1 was just the notes, without `carries_on`.
-pub Part is store.Row {
-  version = 2
-  fn upgrade(take old: PartNotes) -> Part { Part.of(old) }
 }
 
 pub type Minutes = Int where 0 <= it <= 10_000
@@ -107,10 +95,6 @@ pub type LeadInMs = Int where 0 <= it <= 86_400_000
 
 pub data Take { reference: Reference, lead_in_ms: LeadInMs }
 
-// What a take is indexed by. Whole references would be too much for the store to drop in the one
-// change that deletes a piece.
-pub fn Take.key(self) -> [u8; 32] { sha256.sha256(@reference) }
-
 // A passage that a singer has been asked for. It has its own copy of the music, so it always says
 // what they were asked to sing, and from which verse, even if the part is corrected later.
 pub data Passage {
@@ -124,70 +108,10 @@ pub data Passage {
   accepted: Take? = none,
 }
 
-// Version 1's notes had no `carries_on`. One that began part way through a syllable never told its
-// singer which, so its first phrase stays unmarked, and is asked for again.
-pub Passage is store.Row {
-  version = 2
-  fn upgrade(take old: PassageV1) -> Passage {
-    PassageV1 { piece, voice, singer, notes, duration_ms: ms, requested_at, accepted } = take old
-    Passage { piece, voice, singer, notes: marked(notes), duration_ms: ms, requested_at, accepted }
-  }
-}
-
-data PassageV1 {
-  piece: Text,
-  voice: Text,
-  singer: Text,
-  notes: List<Note>,
-  duration_ms: Int,
-  requested_at: Moment,
-  accepted: Take? = none,
-}
-
-pub PassageV1 is store.Row
-
 pub fn Passage.is_open(self) -> Bool { @accepted is none }
 
 pub spec fn Passage.is_open_for(self, member: Str) -> Bool {
   @singer == member and @accepted is none
-}
-
-pub data PassageIndexes {
-  piece: store.Index<Text>,
-  open_for: store.Index<Text>,
-  reference: store.Index<[u8; 32]>,
-  phrase: store.Index<(Text, [u8; 32])>,
-}
-
-PassageIndexes is store.Indexes<Text, Passage> {
-  fn add_keys(edit self, _id: Text, passage: Passage) {
-    claim every key: Text {
-      @piece.has(key) == ((old @piece).has(key) or key == passage.piece)
-    }
-
-    claim every key: Text {
-      @open_for.has(key)
-        == ((old @open_for).has(key) or (key == passage.singer and passage.accepted is none))
-    }
-
-    claim every key: [u8; 32] {
-      @reference.has(key)
-        == ((old @reference).has(key)
-          or (passage.accepted is some(accepted) and key == accepted.key()))
-    }
-
-    @piece.add_amount(passage.piece, passage.notes.size)
-    match passage.accepted {
-      none => @open_for.add(passage.singer)
-      some(accepted) => @reference.add_unique(accepted.key())
-    }
-
-    // Nothing looks a phrase up here. It makes the store refuse a second request for one.
-    for phrase in phrases(passage.notes) {
-      hash = sha256.sha256(json.encode(phrase.music_in(passage.notes)))
-      @phrase.add_unique((passage.piece, hash))
-    }
-  }
 }
 
 pub type State {

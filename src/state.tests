@@ -1,13 +1,13 @@
 // These tests break each rule in `State.rules` on purpose. The routes never do, so nothing else
 // would notice if a rule were weakened or removed.
-import ./shorthand { director_tx, notes, passage_for, range, with_take }
+import ./shorthand { director_tx, notes, part_of, passage_for, range, with_take }
 import ./work
 
 fn sample_state() -> State {
   var state = State {}
   state.pieces.put("hymn", Piece { title: "Hymn", tempo: 60 })
   state.pieces.put("slow", Piece { title: "Lament", tempo: 30 })
-  state.parts.put(("hymn", "alto"), Part.of(notes("C4 rest D4")))
+  state.parts.put(("hymn", "alto"), part_of("C4 rest D4"))
   state.singers.put("ann", Singer { range: range("C4", "C5"), minutes: 1 })
   state.singers.put("bo", Singer { range: range("C4", "C5"), minutes: 1, sung_ms: 5_000 })
   state.singers.put("low", Singer { range: range("C4", "F#4"), minutes: 1 })
@@ -36,7 +36,7 @@ test "only the director enters music" {
   expect broken_rule("director", state => work.delete_piece(edit state, "hymn")) == ""
   expect broken_rule("ann", state => state.pieces.remove("hymn"))
     == "only the director enters music"
-  expect broken_rule("ann", state => state.parts.put(("hymn", "alto"), Part.of(notes("G4"))))
+  expect broken_rule("ann", state => state.parts.put(("hymn", "alto"), part_of("G4")))
     == "only the director enters music"
 }
 
@@ -142,8 +142,7 @@ test "a piece's title and tempo never change" {
 // Otherwise a piece could be added again at another tempo, over its old takes.
 test "nothing outlasts its piece" {
   rule = "nothing outlasts its piece"
-  expect broken_rule("director", state => state.parts.put(("psalm", "alto"), Part.of(notes("C4"))))
-    == rule
+  expect broken_rule("director", state => state.parts.put(("psalm", "alto"), part_of("C4"))) == rule
   expect broken_rule("director", state => {
     state.pieces.remove("hymn")
     if each(true, false) {
@@ -207,20 +206,20 @@ fn add_pieces(edit state: State, count: Int) {
   }
 }
 
-fn add_parts(edit state: State, piece: Str, count: Int, part: PartNotes) {
-  for i in 0..count { state.parts.put((piece, "{i}"), Part.of(part)) }
+fn add_parts(edit state: State, piece: Str, count: Int, part: Part) {
+  for i in 0..count { state.parts.put((piece, "{i}"), part) }
 }
 
 test "pieces and parts have quotas" {
   expect broken_rule("director", state => add_pieces(edit state, 998)) == ""
   expect broken_rule("director", state => add_pieces(edit state, 999)).contains("1,000 pieces")
-  expect broken_rule("director", state => add_parts(edit state, "hymn", 15, notes("C4"))) == ""
-  expect broken_rule("director", state => add_parts(edit state, "hymn", 16, notes("C4")))
+  expect broken_rule("director", state => add_parts(edit state, "hymn", 15, part_of("C4"))) == ""
+  expect broken_rule("director", state => add_parts(edit state, "hymn", 16, part_of("C4")))
     .contains("16 parts")
 }
 
 test "all the parts together have a quota of notes" {
-  longest = notes("C4 ".repeat(5_000))
+  longest = part_of("C4 ".repeat(5_000))
   rule = broken_rule("director", state => {
     add_pieces(edit state, 10)
     for i in 0..10 { add_parts(edit state, "{i}", 10, longest) }
@@ -238,7 +237,7 @@ test "no part is entered while the passages hold too many notes, but one may be 
   expect tx.broken_rule is none
 
   after = copy before
-  after.parts.put(("hymn", "alto"), Part.of(notes("G4")))
+  after.parts.put(("hymn", "alto"), part_of("G4"))
   saved_state.run_rules(before, after, edit tx)
   expect tx.broken_rule.map(rule => "{rule.text()}")
     == "no part is entered while the passages hold too many notes"

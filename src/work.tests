@@ -3,7 +3,7 @@ import json
 import tasks
 import server/saved_state
 import ./edit_list { EditList }
-import ./shorthand { director_tx, notes, part_body, passage_for, range, with_take }
+import ./shorthand { director_tx, notes, part_body, part_of, passage_for, range, with_take }
 import ./state { Part, Piece, TypedNotes }
 import ./verses { shortened }
 
@@ -310,7 +310,7 @@ test "the rules hold at every step, and the tracks can always be finished" (step
 test "a piece's old takes don't all have to fit in memory, to read an edit list or correct a part" {
   var state = State {}
   state.pieces.put("hymn", Piece { title: "Hymn", tempo: 60 })
-  state.parts.put(("hymn", "alto"), Part.of(notes("C4:1:0")))
+  state.parts.put(("hymn", "alto"), part_of("C4:1:0"))
 
   // Their references come to 4 MB.
   for id in 0..2_000 {
@@ -347,7 +347,7 @@ test "work comes by piece, and then by voice as if in lower case" (names: [Name;
     choir.take_step(:add_piece(piece, 60))
     voices = Set.of(names[piece * 2..]).keys()
     for at, name in voices {
-      choir.state.parts.put(("{piece}", spelled(name)), Part.of(notes("C4:1:{at}")))
+      choir.state.parts.put(("{piece}", spelled(name)), part_of("C4:1:{at}"))
     }
 
     for name in voices.sorted_by(it => (it.map(letter => letter.place), spelled(it))) {

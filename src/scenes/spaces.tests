@@ -4,7 +4,7 @@ import server/saved_state
 import server/scenarios
 import server/store
 import ../main
-import ../shorthand { notes, part_body }
+import ../shorthand { part_body, part_of }
 import ../state { Part, Piece }
 import ./choir {
   accept, add_piece, ask_and_get, bad_field, finish_track, log_in, post_piece, put_part,
@@ -78,7 +78,7 @@ fn save_stray_spaces() {
   with saved_state.Store = earlier.open() {
     earlier.change(rules.no_caller(), (saved, _) => {
       saved.pieces.insert("old", Piece { title: " ", tempo: 60 })
-      saved.parts.insert(("old", "alto "), Part.of(notes("C4:1:a")))
+      saved.parts.insert(("old", "alto "), part_of("C4:1:a"))
     })
   }
 }
