@@ -6,7 +6,7 @@ import server/verbs { Verbs }
 import ./edit_list { EditList }
 import ./music { NoteView, Tempo }
 import ./state {
-  database, has_stray_space, max_notes, Overfull, Part, Piece, State, Title, TypedNotes, Voice,
+  database, has_stray_space, max_notes, Part, Piece, State, Title, TypedNotes, Voice,
 }
 import ./verses { has_words_for, shortened, Verses }
 import ./work
@@ -94,11 +94,6 @@ fn check_verses(notes: TypedNotes, verses: Verses) {
   }
 }
 
-table explain(overfull: Overfull) -> error.Sentence {
-  :piece => "this piece's passages hold over 100,000 notes and rests, so discard old takes first"
-  :choir => "the choir's passages hold over 600,000 notes and rests, so discard old takes first"
-}
-
 // Enters a part, or corrects one by replacing it. Returns the passages that this withdraws.
 fn enter(edit state: State, piece: Str, voice: Voice, new: NewPart) -> List<Text> {
   claim if fails { identical(state, old state) }
@@ -119,7 +114,7 @@ fn enter(edit state: State, piece: Str, voice: Voice, new: NewPart) -> List<Text
   verses = new.verses else 1
   check_verses(new.notes, verses)
   if not state.pieces.has(piece) { fail error.not_found() }
-  if state.overfull(piece) is some(overfull) { fail error.conflict(explain(overfull)) }
+  if state.exceeded_limit(piece) is some(limit) { fail error.conflict(limit.message) }
   state.parts.put((piece, voice), Part.from_typed(new.notes, verses))
   work.withdraw_outdated(edit state, piece)
 }

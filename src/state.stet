@@ -1,5 +1,5 @@
 // The stored data, and the rules that every change to it has to pass.
-part state/indexes, state/upgrades
+part state/capacity, state/indexes, state/quotas, state/upgrades
 
 import json
 import sha256
@@ -83,8 +83,6 @@ pub type Minutes = Int where 0 <= it <= 10_000
 // or its piece is deleted.
 pub data Singer { range: Range, minutes: Minutes, sung_ms: Int = 0 }
 
-pub fn Singer.unsung_ms(self) -> Int { @minutes * ms_per_minute - @sung_ms }
-
 // Where the director keeps a take, such as a file name or a link. The service never opens it.
 pub type Reference = Text
   where 1 <= it.size <= 2_000, "must have 1 to 2,000 bytes",
@@ -124,51 +122,6 @@ pub type State {
 pub State is store.Tables
 
 pub const database = saved_state.Database<State>.new()
-
-pub fn State.sung_ms(self, member: Str) -> Int { @singers.get(member)?.sung_ms else 0 }
-
-// Returns none if the member hasn't made an offer.
-pub fn State.capacity(self, member: Str) -> Capacity? {
-  claim if @singers.row(member) is some(singer) {
-    result is some(capacity)
-      and capacity.range == singer.range
-      and capacity.ms_left == singer.minutes * 60_000 - singer.sung_ms - open_ms(self, member)
-  } else {
-    result is none
-  }
-
-  singer = try @singers.get(member)
-  var ms_left = singer.unsung_ms()
-  spec var counted = SpecMap<Text, Passage>()
-  for row in @passages.all_with_key(it => it.open_for, member) {
-    invariant ms_left == singer.minutes * 60_000 - singer.sung_ms - open_time.total(counted, member)
-    invariant every id: Text {
-      if _rest.rows_left().has(id) {
-        not counted.has(id)
-      } else {
-        open_time.share(counted.get(id), member) == open_time.share(@passages.row(id), member)
-      }
-    }
-
-    proof open_time.total_with(counted, row.key(), row.value(), member)
-    spec counted = counted.with_entry(row.key(), row.value())
-    ms_left -= row.value().duration_ms
-  }
-
-  proof open_time.all_counted(self, counted, member)
-  Capacity { range: singer.range, ms_left }
-}
-
-pub type Overfull = piece | choir
-
-// No part may be entered while the passages of its piece, or of the whole choir, hold too many
-// notes and rests. Corrections keep their takes, so nothing else would stop those from piling up.
-pub fn State.overfull(self, piece: Str) -> Overfull? {
-  if @notes_in_passages(piece) > 100_000 { return :piece }
-  if @pieces.all().keys().sum(id => @notes_in_passages(id)) > 600_000 { :choir } else { none }
-}
-
-fn State.notes_in_passages(self, piece: Str) -> Int { @passages.sum_by(it => it.piece, piece) }
 
 // Some passage of the piece, with a take or not, has this phrase.
 pub spec fn State.is_requested(self, piece: Str, music: [Note]) -> Bool {
@@ -391,38 +344,4 @@ fn State.fits_offer(self, member: Str) -> Bool {
   if open.is_empty() { return true }
   capacity = @capacity(member) else return false
   capacity.ms_left >= 0 and open.all(passage => capacity.range.has_all(passage.notes))
-}
-
-// These bound the search for a singer's next passage, which may have to read all of the music.
-fn check_quotas(before: State, after: State, edit tx: Tx) {
-  tx.guard_rule(
-    "there are at most 1,000 pieces",
-    after.pieces.size() <= 1_000,
-    message: "There can't be more than 1,000 pieces.",
-  )
-  tx.guard_rule(
-    "a piece has at most 16 parts",
-    after.parts.all_changes(
-      before.parts,
-      ((piece, _), _, _) => after.parts.count_under(piece) <= 16,
-    ),
-    message: "A piece can't have more than 16 parts.",
-  )
-
-  // The route refuses this itself, since a part that's entered again unchanged isn't seen here.
-  tx.guard_rule(
-    "no part is entered while the passages hold too many notes",
-    after.parts.all_changes(
-      before.parts,
-      ((piece, _), _, now) => now is none or before.overfull(piece) is none,
-    ),
-  )
-
-  var note_count = 0
-  for row in after.parts.all() { note_count += row.value().notes.size }
-  tx.guard_rule(
-    "there are at most 500,000 notes",
-    note_count <= 500_000,
-    message: "There can't be more than 500,000 notes and rests in all. Delete an old piece first.",
-  )
 }
