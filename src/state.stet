@@ -193,13 +193,6 @@ pub State is saved_state.Stored {
       tx.keeps_rule("only the director moves a passage", is_director or has_same_singers)
     proved require kept_singers
 
-    has_same_notes = passages.all_changes(before.passages, (_, was, now) => {
-      was is none or now is none or was?.notes == now?.notes
-    })
-
-    kept_has_same_notes = tx.keeps_rule("a passage's music never changes", has_same_notes)
-    proved require kept_has_same_notes
-
     is_piece_fixed =
       pieces.all_changes(before.pieces, (_, was, now) => was is none or now is none or was == now)
     kept_is_piece_fixed = tx.keeps_rule("a piece's title and tempo never change", is_piece_fixed)

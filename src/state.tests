@@ -115,7 +115,7 @@ test "only the director accepts a take, and even she can't change what it's a ta
   expect broken_rule("bo", state => accept_open(edit state))
     == "only the director accepts or discards a take"
   expect broken_rule("director", state => state.passages.put("open", passage_for("bo", "A4:10")))
-    == "a passage's music never changes"
+    == "a passage starts out open, and changes only by moving while open or by getting a take"
 }
 
 test "a take's time is counted, and can't be won back" {
