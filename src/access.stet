@@ -3,7 +3,7 @@
 import error
 import server/http { MaybeStaff }
 import server/saved_state { Tx }
-import ./state { director_role, Passage, State }
+import ./state { is_by_director, Passage, State }
 
 pub data Viewer { id: Text, is_director: Bool }
 
@@ -12,9 +12,7 @@ pub fn reader(member: MaybeStaff<Text>) -> Viewer {
 }
 
 // In a change, this is the member whom `State.rules` asks about.
-pub fn writer(tx: Tx) -> Viewer {
-  Viewer { id: tx.user_id, is_director: tx.role >= director_role }
-}
+pub fn writer(tx: Tx) -> Viewer { Viewer { id: tx.user_id, is_director: is_by_director(tx) } }
 
 pub fn may_see(viewer: Viewer, passage: Passage) -> Bool {
   viewer.is_director or passage.singer == viewer.id

@@ -10,7 +10,7 @@ import server/http { Anyone, NoLimit, Request, Response, SignedIn, Staff }
 import server/members
 import server/rate
 import server/verbs { Verbs }
-import ./state { database, director_role, has_director }
+import ./state { database, has_director, is_by_director }
 import ./work
 
 pub fn add_routes(edit router: http.Router<Text>) {
@@ -92,7 +92,7 @@ fn leave(caller: SignedIn<Text>, request: Request) -> Response {
 
   // This is one change, so two directors who leave at once can't each count on the other.
   database.write(request, caller, (_, tx) => {
-    is_director = tx.role >= director_role
+    is_director = is_by_director(tx)
     members.remove_account(edit tx, copy tx.user_id, members.as_self(), database)
     if is_director and not has_director(tx.members) {
       fail error.conflict("the choir's last director can't leave", code: "last_director")

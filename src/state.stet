@@ -1,16 +1,15 @@
-// The stored data, and the rules that every change to it has to pass.
-part state/capacity, state/indexes, state/quotas, state/upgrades
+// The saved data. Its parts in state/ have the rules that every change has to pass, the quotas, the
+// indexes, the upgrades of old rows and what a singer has left to give.
+part state/capacity, state/indexes, state/quotas, state/rules, state/upgrades
 
 import json
 import sha256
-import server/members { Members }
 import server/saved_state { Tx }
 import server/store
 import ./music { has_no_extenders, lasts, ms_per_minute, Note, Range, Tempo, TypedNote }
 import ./open_time { open_ms }
 import ./passages { Capacity, duration_ms }
 import ./phrases { has_no_repeat, has_phrase, is_cut_at_breaks, is_phrase, phrases, Span }
-import ./soundness
 import ./syllables { is_marked, marked }
 import ./verses {
   has_words_for, is_in_verse, is_written_out, verse_at, Verses, VerseSize, written_out,
@@ -146,195 +145,4 @@ pub spec fn State.is_unrequested(self, piece: Str, notes: [Note]) -> Bool {
   has_no_repeat(notes) and every music: List<Note> {
     if has_phrase(notes, music) { not @is_requested(piece, music) }
   }
-}
-
-pub State is saved_state.Stored {
-  keeps_members = true
-
-  fn rules(before: State, after: State, edit tx: Tx) {
-    // A new table won't compile until it's listed here.
-    State { pieces, parts, singers, passages } = after
-    is_director = tx.role >= director_role
-
-    // A singer has no permission to remove a director. Singers aren't held to this, since old data
-    // may have none.
-    if is_director {
-      tx.guard_rule("the choir keeps a director", has_director(tx.members))
-    }
-
-    has_same_music = pieces.all_changes(before.pieces, (_, _, _) => false)
-      and parts.all_changes(before.parts, (_, _, _) => false)
-    kept_music = tx.keeps_rule("only the director enters music", is_director or has_same_music)
-    proved require kept_music
-
-    is_own_offer = singers.all_changes(before.singers, (id, was, now) => {
-      id == tx.user_id or (was?.range == now?.range and was?.minutes == now?.minutes)
-    })
-
-    kept_is_own_offer = tx.keeps_rule("only a singer changes their offer", is_own_offer)
-    proved require kept_is_own_offer
-
-    is_own_passage = passages.all_old_rows(before.passages, passage => passage.singer == tx.user_id)
-    kept_is_own_passage =
-      tx.keeps_rule("a singer can't change another's passage", is_director or is_own_passage)
-    proved require kept_is_own_passage
-
-    has_same_takes =
-      passages.all_changes(before.passages, (_, was, now) => was?.accepted == now?.accepted)
-    kept_takes =
-      tx.keeps_rule("only the director accepts or discards a take", is_director or has_same_takes)
-    proved require kept_takes
-
-    has_same_singers = passages.all_changes(before.passages, (_, was, now) => {
-      was is none or now is none or was?.singer == now?.singer
-    })
-
-    kept_singers =
-      tx.keeps_rule("only the director moves a passage", is_director or has_same_singers)
-    proved require kept_singers
-
-    is_piece_fixed =
-      pieces.all_changes(before.pieces, (_, was, now) => was is none or now is none or was == now)
-    kept_is_piece_fixed = tx.keeps_rule("a piece's title and tempo never change", is_piece_fixed)
-    proved require kept_is_piece_fixed
-
-    has_piece = parts.all_changes(before.parts, ((id, _), _, now) => now is none or pieces.has(id))
-      and pieces.all_changes(before.pieces, (id, _, now) => {
-        now is not none
-          or (parts.count_under(id) == 0
-            and passages.all_with_key(it => it.piece, id).keys().is_empty())
-      })
-
-    kept_has_piece = tx.keeps_rule("nothing outlasts its piece", has_piece)
-    proved require kept_has_piece
-
-    is_request_fixed = passages.all_changes(before.passages, (_, was, now) => match (was, now) {
-      (some(earlier), some(later)) => if later.is_open() {
-        earlier.is_open() and later == Passage { ..earlier, singer: later.singer }
-      } else {
-        later == Passage { ..earlier, accepted: later.accepted }
-      }
-      (none, some(new)) => new.is_open()
-      (_, none) => true
-    })
-
-    kept_is_request_fixed = tx.keeps_rule(
-      "a passage starts out open, and changes only by moving while open or by getting a take",
-      is_request_fixed,
-    )
-    proved require kept_is_request_fixed
-
-    is_timed = passages.all_changes(before.passages, (_, was, now) => {
-      was is not none
-        or now is not some(passage)
-        or (pieces.get(passage.piece) is some(piece)
-          and passage.duration_ms == duration_ms(passage.notes, piece.tempo))
-    })
-
-    kept_is_timed =
-      tx.keeps_rule("a passage lasts as long as its notes do at its piece's tempo", is_timed)
-    proved require kept_is_timed
-
-    is_in_range = passages.all_changes(before.passages, (_, _, new) => {
-      new is not some(passage)
-        or not passage.is_open()
-        or (singers.get(passage.singer) is some(singer) and singer.range.has_all(passage.notes))
-    })
-
-    kept_is_in_range = tx.keeps_rule("a singer is only given notes in their range", is_in_range)
-    proved require kept_is_in_range
-
-    // These two are only checked here. What they're for is proved below, as `is_in_minutes` and
-    // `is_in_range`.
-    is_in_time = passages.all_new_values(
-      before.passages,
-      it => it.singer,
-      member => {
-        after.capacity(member) is some(capacity) and capacity.ms_left >= 0
-      },
-    )
-    tx.guard_rule("a singer is only given the minutes that they offered", is_in_time)
-
-    fits_offer = singers.all_changes(before.singers, (member, _, _) => after.fits_offer(member))
-    tx.guard_rule("a singer keeps only the passages that fit their offer", fits_offer)
-
-    stays_spent = singers.all_changes(before.singers, (_, was, now) => {
-      now is not some(singer) or singer.sung_ms >= (was?.sung_ms else 0)
-    })
-
-    // This is proved below, since it depends on the saved durations.
-    tx.guard_rule("time that's been sung stays spent", stays_spent)
-
-    is_counted = passages.all_changes(before.passages, (_, was, now) => {
-      was is not some(passage)
-        or not passage.is_open()
-        or now?.accepted is none
-        or after.sung_ms(passage.singer) - before.sung_ms(passage.singer) >= passage.duration_ms
-    })
-
-    kept_is_counted = tx.keeps_rule("a first take is counted as time sung", is_counted)
-    proved require kept_is_counted
-
-    if not has_same_music { check_quotas(before, after, edit tx) }
-
-    // These are only proved, so they cost nothing as the server runs.
-    if not tx.skips_proof {
-      proved require if soundness.is_in_range(before) { soundness.is_in_range(after) }
-      proved require if soundness.is_timed(before) { soundness.is_timed(after) and stays_spent }
-      proof open_time.never_grows(before, after)
-      proved require if soundness.is_timed(before) and soundness.is_in_minutes(before) {
-        soundness.is_in_minutes(after)
-      }
-
-      proved require if soundness.asks_once(before) { soundness.asks_once(after) }
-      proved require if soundness.shares_no_take(before) { soundness.shares_no_take(after) }
-
-      proved require if soundness.names_syllables(before) { soundness.names_syllables(after) }
-
-      // No part is entered with extender marks for words, though an old one may keep them.
-      proved require every key: (Text, Text) {
-        if parts.row(key) is some(part) and before.parts.row(key) != part {
-          has_no_extenders(part.notes)
-        }
-      }
-
-      // No piece is added or part entered under a name with a stray space, though old ones stay.
-      proved require every id: Text {
-        if pieces.row(id) is some(piece) and before.pieces.row(id) is none {
-          piece.title == piece.title.trim()
-        }
-      }
-
-      proved require every key: (Text, Text) {
-        if parts.row(key) is some(part) and before.parts.row(key) != part { key.1 == key.1.trim() }
-      }
-
-      // A change that moves a passage changes no other.
-      proved require every id: Text {
-        if before.passages.row(id) is some(was)
-            and passages.row(id) is some(now)
-            and now.singer != was.singer {
-          passages.differs_only_at(before.passages, id)
-        }
-      }
-
-      // A new passage is cut at rests or breaths from one verse of its part as that stands.
-      proved require every id: Text {
-        if before.passages.row(id) is none and passages.row(id) is some(passage) {
-          after.is_from_score(passage)
-        }
-      }
-    }
-  }
-}
-
-pub fn has_director(choir: Members) -> Bool {
-  choir.list().items.any(member => member.role >= director_role and not member.disabled)
-}
-
-fn State.fits_offer(self, member: Str) -> Bool {
-  open = @passages.all_with_key(it => it.open_for, member).values()
-  if open.is_empty() { return true }
-  capacity = @capacity(member) else return false
-  capacity.ms_left >= 0 and open.all(passage => capacity.range.has_all(passage.notes))
 }
