@@ -11,7 +11,7 @@ import server/members
 import server/rate
 import server/verbs { Verbs }
 import ./state { database, has_director, is_by_director }
-import ./work
+import ./steps/offers
 
 pub fn add_routes(edit router: http.Router<Text>) {
   router.write("POST /logout", log_out)
@@ -25,7 +25,7 @@ pub fn add_routes(edit router: http.Router<Text>) {
   })
 
   router.write("DELETE /singers/:id", remove)
-  members.on_removed(edit router, database, work.remove_singer)
+  members.on_removed(edit router, database, offers.remove_singer)
 }
 
 // The hash of the code that the director gives her singers. Without one, a stranger could join and

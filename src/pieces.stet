@@ -9,7 +9,7 @@ import ./state {
   database, has_stray_space, max_notes, Part, Piece, State, Title, TypedNotes, Voice,
 }
 import ./verses { has_words_for, shortened, Verses }
-import ./work
+import ./steps/work
 
 pub fn add_routes(edit router: http.Router<Text>) {
   router.write("POST /pieces", create)

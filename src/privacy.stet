@@ -4,7 +4,7 @@ import ./access { Viewer }
 import ./edit_list { EditList }
 import ./singers { OfferView }
 import ./state { Passage, Singer, State }
-import ./work { Preference }
+import ./steps/work { Preference }
 
 // Whatever one member offers, it makes no difference to what another is told. This trusts each
 // handler to pass the real caller, and to add nothing of its own.
@@ -34,7 +34,7 @@ type Answer =
   | offer(OfferView?)
   | passage(Passage)
   | edit_list(EditList?)
-  | turned_away(work.Refusal)
+  | turned_away(work.AskRefusal)
   | refused(error.Error)
 
 fn answer(state: State, viewer: Viewer, question: Question) -> Answer {

@@ -6,7 +6,9 @@ import server/verbs { Verbs }
 import ./access
 import ./music { NoteView }
 import ./state { database, LeadInMs, Passage, Reference, State, Take }
-import ./work
+import ./steps/moves
+import ./steps/takes
+import ./steps/work
 
 pub fn add_routes(edit router: http.Router<Text>) {
   router.write("POST /passages", ask_for_work)
@@ -57,7 +59,7 @@ fn view(state: State, id: Str, passage: Passage) -> PassageView {
 
 data Asking is http.Query { piece: Text? = none, voice: Text? = none }
 
-fn explain(refusal: work.Refusal) -> error.Error {
+fn explain_ask(refusal: work.AskRefusal) -> error.Error {
   match refusal {
     :no_such_piece => error.not_found()
     :no_such_voice => error.new(404, "there's no part for that voice", code: "no_such_voice")
@@ -70,7 +72,7 @@ fn explain(refusal: work.Refusal) -> error.Error {
 fn ask_for_work(caller: SignedIn<Text>, request: Request, asking: Asking) -> Response {
   preference = work.Preference { piece: asking.piece, voice: asking.voice }
   database.write(request, caller, (state, tx) => {
-    passage = work.find(state, tx.user_id, preference, tx.now) catch why { fail explain(why) }
+    passage = work.find(state, tx.user_id, preference, tx.now) catch why { fail explain_ask(why) }
     id = tx.new_id()
     state.passages.insert(id, passage)
     Created(view(state, id, passage)).respond()
@@ -113,14 +115,14 @@ fn withdraw(caller: SignedIn<Text>, request: Request, id: Str) -> Response {
 fn accept_take(director: Staff<Text>, request: Request, id: Str, sent: TakeBody) -> Response {
   accepted = Take { reference: sent.reference, lead_in_ms: sent.lead_in_ms }
   database.write(request, director, (state, _) => {
-    passage = work.accept(edit state, id, accepted)
+    passage = takes.accept(edit state, id, accepted)
     http.json_of(200, view(state, id, passage))
   })
 }
 
 data NewSinger is Json { singer: Text }
 
-fn explain_move(refusal: work.MoveRefusal) -> error.Error {
+fn explain_move(refusal: moves.MoveRefusal) -> error.Error {
   match refusal {
     :no_such_passage => error.not_found("there's no such passage")
     :no_such_singer => error.new(404, "nobody in the choir has that id", code: "no_such_singer")
@@ -140,7 +142,7 @@ fn explain_move(refusal: work.MoveRefusal) -> error.Error {
 fn move(director: Staff<Text>, request: Request, id: Str, sent: NewSinger) -> Response {
   database.write(request, director, (state, tx) => {
     member = tx.members.get(sent.singer)?.id
-    passage = work.move(edit state, id, member) catch why { fail explain_move(why) }
+    passage = moves.move(edit state, id, member) catch why { fail explain_move(why) }
     http.json_of(200, view(state, id, passage))
   })
 }

@@ -5,7 +5,7 @@ import server/http { Request, Response, SignedIn, Staff }
 import server/verbs { Verbs }
 import ./music { Range }
 import ./state { database, Minutes, State }
-import ./work
+import ./steps/offers
 
 pub fn add_routes(edit router: http.Router<Text>) {
   router.write("PUT /me/offer", put_offer)
@@ -29,7 +29,7 @@ data ChangedOffer is Json { offer: OfferView, withdrawn: List<Text> }
 
 fn put_offer(caller: SignedIn<Text>, request: Request, new: NewOffer) -> Response {
   database.write(request, caller, (state, tx) => {
-    withdrawn = work.change_offer(edit state, tx.user_id, new.range, new.minutes)
+    withdrawn = offers.change_offer(edit state, tx.user_id, new.range, new.minutes)
     offer = view(state, tx.user_id) else panic("the offer was just saved")
     http.json_of(200, ChangedOffer { offer, withdrawn })
   })

@@ -122,6 +122,14 @@ pub State is store.Tables
 
 pub const database = saved_state.Database<State>.new()
 
+pub fn State.remove_passages(edit self, ids: [Text]) {
+  claim every id: Text {
+    identical(@passages.row(id), if ids.has(id) { none } else { (old @passages).row(id) })
+  }
+
+  for id in ids { @passages.remove(id) }
+}
+
 // Some passage of the piece, with a take or not, has this phrase.
 pub spec fn State.is_requested(self, piece: Str, music: [Note]) -> Bool {
   any id: Text {

@@ -1,7 +1,7 @@
 // These tests break each rule in `State.rules` on purpose. The routes never do, so nothing else
 // would notice if a rule were weakened or removed.
 import ./shorthand { director_tx, notes, part_of, passage_for, range, with_take }
-import ./work
+import ./steps/work
 
 fn sample_state() -> State {
   var state = State {}

@@ -1,11 +1,14 @@
 // A choir does generated things in a generated order, and the rules are checked after each.
 import json
 import tasks
-import server/saved_state
-import ./edit_list { EditList }
-import ./shorthand { director_tx, notes, part_body, part_of, passage_for, range, with_take }
-import ./state { Part, Piece, TypedNotes }
-import ./verses { shortened }
+import server/saved_state { Tx }
+import ../edit_list { EditList }
+import ../shorthand { director_tx, notes, part_body, part_of, passage_for, range, with_take }
+import ../state { Part, Piece, Take, TypedNotes }
+import ../verses { shortened }
+import ./moves { move }
+import ./offers { change_offer, remove_singer }
+import ./takes { accept }
 
 // There are few of each, so that phrases repeat and steps collide. Most differ from the first in
 // only a pitch, a length, a word or how they end. E4 carries on whichever word came before it, and

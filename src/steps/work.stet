@@ -1,13 +1,9 @@
 // Handing out work. These functions edit a plain State, and know nothing of HTTP.
-import error
-import server/saved_state { Tx }
-import ./music { is_within, Note, Range, Tempo }
-import ./open_time { open_ms }
-import ./passages { Capacity, choose, duration_ms, fits }
-import ./phrases { add_phrases, has_phrase, is_phrase, music_of, phrases, PhraseSet, Span }
-import ./soundness
-import ./state { Minutes, Passage, phrases_stay_in_their_verses, Singer, State, Take }
-import ./verses { verse_at, Verses }
+import ../music { is_within, Note, Tempo }
+import ../passages { Capacity, choose, duration_ms, fits }
+import ../phrases { add_phrases, has_phrase, is_phrase, music_of, phrases, PhraseSet, Span }
+import ../state { Passage, phrases_stay_in_their_verses, State }
+import ../verses { verse_at, Verses }
 
 // A singer may ask for one piece, one voice or both. The voice may be in any capitals.
 pub data Preference { piece: Text? = none, voice: Text? = none }
@@ -60,26 +56,29 @@ spec fn lacks_voice(state: State, preference: Preference) -> Bool {
   }
 }
 
-pub type Refusal = no_such_piece | no_such_voice | no_offer | no_work
+pub type AskRefusal = no_such_piece | no_such_voice | no_offer | no_work
 
 // Returns the passage for a singer who asks for work, or fails with the reason that there's none.
 pub fn find(state: State, singer: Str, preference: Preference, now: Moment) -> Passage {
   claim if lacks_piece(state, preference) {
-    fails Refusal.no_such_piece
+    fails AskRefusal.no_such_piece
   } else if lacks_voice(state, preference) {
-    fails Refusal.no_such_voice
+    fails AskRefusal.no_such_voice
   } else if state.capacity(singer) is not some(capacity) {
-    fails Refusal.no_offer
+    fails AskRefusal.no_offer
   } else if succeeds {
     is_wanted(preference.piece, result.piece) and is_wanted_voice(preference.voice, result.voice)
   } else {
-    fails Refusal.no_work and is_exhausted(state, preference, capacity)
+    fails AskRefusal.no_work and is_exhausted(state, preference, capacity)
   }
 
-  if preference.piece is some(piece) and not state.pieces.has(piece) { fail Refusal.no_such_piece }
-  if not has_voice(state, preference) { fail Refusal.no_such_voice }
-  capacity = state.capacity(singer) else fail Refusal.no_offer
-  next_passage(state, singer, capacity, preference, now) else fail Refusal.no_work
+  if preference.piece is some(piece) and not state.pieces.has(piece) {
+    fail AskRefusal.no_such_piece
+  }
+
+  if not has_voice(state, preference) { fail AskRefusal.no_such_voice }
+  capacity = state.capacity(singer) else fail AskRefusal.no_offer
+  next_passage(state, singer, capacity, preference, now) else fail AskRefusal.no_work
 }
 
 // Whether a piece that was asked for has the voice. It's true if any voice will do.
@@ -207,193 +206,6 @@ fn requested_phrases(state: State, piece: Str) -> PhraseSet {
   requested
 }
 
-// Accepts a take for a passage, in place of any that it had, and returns the passage.
-pub fn accept(edit state: State, id: Str, accepted: Take) -> Passage {
-  claim if succeeds {
-    (old state).passages.row(id) is some(was)
-      and result == Passage { ..was, accepted }
-      and state.passages.row(id) == result
-      and state.sung_ms(was.singer)
-        == (old state).sung_ms(was.singer) + if was.accepted is none { was.duration_ms } else { 0 }
-  }
-
-  claim state.passages.differs_only_at(old state.passages, id)
-
-  // It's only refused if there's no such passage, or another has that reference.
-  claim if fails {
-    (old state).passages.row(id) is none or any other: Text {
-      other != id
-        and (old state).passages.row(other)?.accepted is some(taken)
-        and taken.reference == accepted.reference
-    }
-  }
-
-  passage = error.found(state.passages.get(id))
-
-  // No two passages of a piece have the same music, so one recording can't be right for both.
-  if state.passages.find(it => it.reference, accepted.key()) is some((other, holder))
-      and other != id
-      and holder.accepted?.reference == accepted.reference {
-    fail error.conflict("that reference is another passage's take", code: "reference_in_use")
-  }
-
-  if passage.is_open() {
-    var singer = state.singers.get(passage.singer) else panic("an open passage has a singer")
-    singer.sung_ms += passage.duration_ms
-    state.singers.put(passage.singer, singer)
-  }
-
-  sung = Passage { ..passage, accepted }
-  state.passages.put(id, sung)
-  sung
-}
-
-pub type MoveRefusal =
-  | no_such_passage
-  | no_such_singer
-  | already_accepted
-  | no_offer
-  | out_of_range
-  | not_enough_minutes
-
-// The first reason that's true, if there is one.
-spec fn why_not_moved(state: State, id: Str, member: Text?) -> MoveRefusal? {
-  passage = state.passages.row(id) else return :no_such_passage
-  singer = member else return :no_such_singer
-  if passage.accepted is not none { return :already_accepted }
-  if passage.singer == singer { return none }
-  offer = state.singers.row(singer) else return :no_offer
-  if not is_within(passage.notes, offer.range) { return :out_of_range }
-  total_ms = offer.sung_ms + open_ms(state, singer) + passage.duration_ms
-  if total_ms > offer.minutes * 60_000 { :not_enough_minutes } else { none }
-}
-
-// Gives an open passage to a member whose offer covers it, and returns the passage. `member` is
-// none if the choir has nobody with the id that was sent.
-pub fn move(edit state: State, id: Str, member: Text?) -> Passage {
-  claim if why_not_moved(old state, id, member) is some(why) {
-    fails why and identical(state, old state)
-  } else {
-    succeeds
-      and (old state).passages.row(id) is some(was)
-      and member is some(singer)
-      and result == Passage { ..was, singer }
-      and state.passages.row(id) == result
-  }
-
-  claim state.passages.differs_only_at(old state.passages, id)
-  claim identical(state.singers, old state.singers)
-
-  // Its time goes from the first singer to the new one, and nobody else's changes.
-  claim if succeeds and (old state).passages.row(id) is some(was) {
-    every anyone: Text {
-      gained = if anyone == result.singer { was.duration_ms } else { 0 }
-      freed = if anyone == was.singer { was.duration_ms } else { 0 }
-      open_ms(state, anyone) == open_ms(old state, anyone) + gained - freed
-    }
-  }
-
-  passage = state.passages.get(id) else fail MoveRefusal.no_such_passage
-  singer = member else fail MoveRefusal.no_such_singer
-  if not passage.is_open() { fail MoveRefusal.already_accepted }
-
-  // Its time has come off this singer's minutes already, so it needn't fit in what's left.
-  if passage.singer == singer { return passage }
-
-  capacity = state.capacity(singer) else fail MoveRefusal.no_offer
-  if not capacity.range.has_all(passage.notes) { fail MoveRefusal.out_of_range }
-  if passage.duration_ms > capacity.ms_left { fail MoveRefusal.not_enough_minutes }
-
-  moved = Passage { ..passage, singer }
-  state.passages.put(id, moved)
-  moved
-}
-
-// Saves a singer's offer, and withdraws their open passages that no longer fit it, whose ids it
-// returns. If the minutes are too few for them all, the older ones are kept.
-pub fn change_offer(edit state: State, member: Str, range: Range, minutes: Minutes) -> List<Text> {
-  claim state.singers.row(member) == Singer { range, minutes, sung_ms: (old state).sung_ms(member) }
-
-  // Just the passages that it returns are gone. They were this singer's, and open.
-  claim every id: Text {
-    if result.has(id) {
-      state.passages.row(id) is none
-        and (old state).passages.row(id) is some(was)
-        and was.is_open_for(member)
-    } else {
-      identical(state.passages.row(id), (old state).passages.row(id))
-    }
-  }
-
-  claim every id: Text {
-    if state.passages.row(id) is some(passage) and passage.is_open_for(member) {
-      is_within(passage.notes, range)
-        and state.sung_ms(member) + open_ms(state, member) <= minutes * 60_000
-    }
-  }
-
-  // A passage is only withdrawn if it's out of range, or there's no time for it beside those kept.
-  claim if soundness.is_timed(old state) {
-    every id in result {
-      (old state).passages.row(id) is some(was)
-        and (not is_within(was.notes, range)
-          or state.sung_ms(member) + open_ms(state, member) + was.duration_ms > minutes * 60_000)
-    }
-  }
-
-  singer = Singer { range, minutes, sung_ms: state.sung_ms(member) }
-  state.singers.put(member, singer)
-
-  var ms_left = singer.unsung_ms(), withdrawn = List<Text>()
-  open = state.passages.all_with_key(it => it.open_for, member).to_list()
-  spec var kept = SpecMap<Text, Passage>()
-  for done, (id, passage) in open {
-    invariant ms_left == minutes * 60_000 - singer.sung_ms - open_time.total(kept, member)
-    invariant if soundness.is_timed(old state) {
-      every gone in withdrawn {
-        (old state).passages.row(gone) is some(was)
-          and (not is_within(was.notes, range) or was.duration_ms > ms_left)
-      }
-    }
-
-    invariant kept.is_empty() or ms_left >= 0
-    invariant every other: Text {
-      if kept.has(other) {
-        identical(kept.get(other), state.passages.row(other))
-          and any at in 0..done { open[at].0 == other }
-      }
-    }
-
-    invariant every at in 0..done { withdrawn.has(open[at].0) or kept.has(open[at].0) }
-    invariant every at in done..open.size { not withdrawn.has(open[at].0) }
-    invariant every other: Text {
-      if withdrawn.has(other) {
-        state.passages.row(other) is none
-          and (old state).passages.row(other) is some(was)
-          and was.is_open_for(member)
-      } else {
-        identical(state.passages.row(other), (old state).passages.row(other))
-      }
-    }
-
-    invariant every at in 0..done {
-      withdrawn.has(open[at].0) or is_within(open[at].1.notes, range)
-    }
-
-    if range.has_all(passage.notes) and passage.duration_ms <= ms_left {
-      proof open_time.total_with(kept, id, passage, member)
-      spec kept = kept.with_entry(id, passage)
-      ms_left -= passage.duration_ms
-    } else {
-      state.passages.remove(id)
-      withdrawn.push(id)
-    }
-  }
-
-  proof open_time.all_counted(state, kept, member)
-  withdrawn
-}
-
 // Some part of the piece has this phrase.
 spec fn is_in_piece(state: State, piece: Str, music: [Note]) -> Bool {
   any voice: Text {
@@ -424,7 +236,7 @@ pub fn withdraw_outdated(edit state: State, piece: Str) -> List<Text> {
   }
 
   withdrawn = outdated(state, piece)
-  remove_passages(edit state, withdrawn)
+  state.remove_passages(withdrawn)
   withdrawn
 }
 
@@ -482,29 +294,6 @@ pub fn delete_piece(edit state: State, piece: Str) {
   claim state.pieces.row(piece) is none and state.pieces.differs_only_at(old state.pieces, piece)
 
   _ = state.parts.remove_range(:under(piece))
-  remove_passages(edit state, state.passages.all_with_key(it => it.piece, piece).keys())
+  state.remove_passages(state.passages.all_with_key(it => it.piece, piece).keys())
   state.pieces.remove(piece)
-}
-
-// Forgets a member who has left, and frees their open passages. Their takes stay with the choir.
-// The library makes this change as that member.
-pub fn remove_singer(edit state: State, edit tx: Tx, _member: Str) {
-  claim every id: Text {
-    was = (old state).passages.row(id)
-    is_freed = was is some(passage) and passage.is_open_for(tx.user_id)
-    identical(state.passages.row(id), if is_freed { none } else { was })
-  }
-
-  claim state.singers.row(tx.user_id) is none
-
-  remove_passages(edit state, state.passages.all_with_key(it => it.open_for, tx.user_id).keys())
-  state.singers.remove(tx.user_id)
-}
-
-fn remove_passages(edit state: State, ids: [Text]) {
-  claim every id: Text {
-    identical(state.passages.row(id), if ids.has(id) { none } else { (old state).passages.row(id) })
-  }
-
-  for id in ids { state.passages.remove(id) }
 }
