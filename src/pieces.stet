@@ -5,11 +5,9 @@ import server/http { Created, Reply, Request, Response, SignedIn, Staff, WithSla
 import server/verbs { Verbs }
 import ./edit_list { EditList }
 import ./music { NoteView, Tempo }
-import ./state {
-  database, has_stray_space, max_notes, Part, Piece, State, Title, TypedNotes, Voice,
-}
-import ./verses { has_words_for, shortened, Verses }
-import ./steps/work
+import ./state { database, has_stray_space, Part, Piece, State, Title, TypedNotes, Voice }
+import ./verses { shortened, Verses }
+import ./steps/score
 
 pub fn add_routes(edit router: http.Router<Text>) {
   router.write("POST /pieces", create)
@@ -67,7 +65,7 @@ fn show(_: SignedIn<Text>, request: Request, id: Str) -> PieceView {
 fn delete(director: Staff<Text>, request: Request, id: Str) -> Response {
   database.write(request, director, (state, _) => {
     if not state.pieces.has(id) { fail error.not_found() }
-    work.delete_piece(edit state, id)
+    score.delete_piece(edit state, id)
     http.empty(204)
   })
 }
@@ -80,44 +78,6 @@ NewPart is Json { null_is_none = false }
 data Reading is http.Query { short: Bool = false }
 data PartView is Json { verses: Int? = none, notes: List<NoteView> }
 data ChangedPart is Json { withdrawn: List<Text> }
-
-// Refuses notes that don't suit the number of verses, and says where.
-fn check_verses(notes: TypedNotes, verses: Verses) {
-  if notes.find_where(note => not has_words_for(note, verses)) is some(at) {
-    refusal = error.bad_request("a list of words must have one text for each verse")
-    fail error.with_field(refusal, "notes[{at}].words")
-  }
-
-  if verses * notes.size > max_notes {
-    refusal = error.bad_request("the verses can't have more than 5,000 notes and rests in all")
-    fail error.with_field(refusal, "notes")
-  }
-}
-
-// Enters a part, or corrects one by replacing it. Returns the passages that this withdraws.
-fn enter(edit state: State, piece: Str, voice: Voice, new: NewPart) -> List<Text> {
-  claim if fails { identical(state, old state) }
-
-  // It has the number of verses that was sent, or else as many as it had.
-  claim if succeeds {
-    had = (old state).parts.row((piece, voice))?.verses else 1
-    state.parts.row((piece, voice))?.verses == (new.verses else had)
-  }
-
-  if new.verses is none and state.parts.read((piece, voice), part => part.verses > 1) == true {
-    fail error.conflict(
-      "this part has several verses, so read it with ?short=true and correct that, or send verses",
-      code: "has_verses",
-    )
-  }
-
-  verses = new.verses else 1
-  check_verses(new.notes, verses)
-  if not state.pieces.has(piece) { fail error.not_found() }
-  if state.exceeded_limit(piece) is some(limit) { fail error.conflict(limit.message) }
-  state.parts.put((piece, voice), Part.from_typed(new.notes, verses))
-  work.withdraw_outdated(edit state, piece)
-}
 
 fn stray_space_in_voice() -> error.Error {
   error.with_field(error.bad_request("can't begin or end with a space"), "voice")
@@ -142,7 +102,8 @@ fn put_part(
   name = error.check_field("voice", Voice.of(voice.text), "must have 1 to 40 bytes")
   if has_stray_space(name) { fail stray_space_in_voice() }
   database.write(request, director, (state, _) => {
-    http.json_of(200, ChangedPart { withdrawn: enter(edit state, id, name, new) })
+    withdrawn = score.enter(edit state, id, name, new.notes, new.verses)
+    http.json_of(200, ChangedPart { withdrawn })
   })
 }
 
@@ -166,9 +127,7 @@ fn show_part(
 
 fn delete_part(director: Staff<Text>, request: Request, id: Str, voice: WithSlashes) -> Response {
   database.write(request, director, (state, _) => {
-    if not state.parts.has((id, voice.text)) { fail error.not_found() }
-    state.parts.remove((id, voice.text))
-    http.json_of(200, ChangedPart { withdrawn: work.withdraw_outdated(edit state, id) })
+    http.json_of(200, ChangedPart { withdrawn: score.delete_part(edit state, id, voice.text) })
   })
 }
 

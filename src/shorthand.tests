@@ -4,7 +4,7 @@ import server/members
 import server/saved_state { Tx }
 import ./music { Beats, Note, Pitch, Range, Sound }
 import ./passages { duration_ms }
-import ./state { database, director_role, Part, Passage, Take }
+import ./state { database, director_role, Part, Passage, Take, TypedNotes }
 import ./syllables { marked }
 
 // A note or a rest as it's sent or shown. It's all text, so a test can send what the server
@@ -55,6 +55,9 @@ pub fn notes(written: Str) -> List<Note> {
 }
 
 pub fn notes_json(written: Str) -> Text { json.encode(entries(written)) }
+
+// The notes as the route reads them.
+pub fn typed_notes(written: Str) -> TypedNotes { json.decode<TypedNotes>(notes_json(written)) }
 
 data PartBody is Json { verses: Int? = none, notes: List<Entry> }
 

@@ -1,7 +1,7 @@
 // These tests break each rule in `State.rules` on purpose. The routes never do, so nothing else
 // would notice if a rule were weakened or removed.
 import ./shorthand { director_tx, notes, part_of, passage_for, range, with_take }
-import ./steps/work
+import ./steps/score
 
 fn sample_state() -> State {
   var state = State {}
@@ -33,7 +33,7 @@ fn broken_rule(user_id: Str, make_edit: fn(edit State)) -> Text {
 }
 
 test "only the director enters music" {
-  expect broken_rule("director", state => work.delete_piece(edit state, "hymn")) == ""
+  expect broken_rule("director", state => score.delete_piece(edit state, "hymn")) == ""
   expect broken_rule("ann", state => state.pieces.remove("hymn"))
     == "only the director enters music"
   expect broken_rule("ann", state => state.parts.put(("hymn", "alto"), part_of("G4")))

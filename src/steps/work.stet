@@ -1,7 +1,7 @@
-// Handing out work. These functions edit a plain State, and know nothing of HTTP.
+// Finding the next passage for a singer who asks for work.
 import ../music { is_within, Note, Tempo }
 import ../passages { Capacity, choose, duration_ms, fits }
-import ../phrases { add_phrases, has_phrase, is_phrase, music_of, phrases, PhraseSet, Span }
+import ../phrases { add_phrases, has_phrase, is_phrase, music_of, PhraseSet, Span }
 import ../state { Passage, phrases_stay_in_their_verses, State }
 import ../verses { verse_at, Verses }
 
@@ -204,96 +204,4 @@ fn requested_phrases(state: State, piece: Str) -> PhraseSet {
   }
 
   requested
-}
-
-// Some part of the piece has this phrase.
-spec fn is_in_piece(state: State, piece: Str, music: [Note]) -> Bool {
-  any voice: Text {
-    state.parts.row((piece, voice)) is some(part) and has_phrase(part.notes, music)
-  }
-}
-
-spec fn is_outdated(state: State, piece: Str, id: Text) -> Bool {
-  state.passages.row(id) is some(passage)
-    and passage.piece == piece
-    and passage.accepted is none
-    and any phrase: Span {
-      is_phrase(passage.notes, phrase)
-        and not is_in_piece(state, piece, music_of(passage.notes[phrase.from..phrase.to]))
-    }
-}
-
-// After a part is corrected or deleted, withdraws the open passages that have a phrase which is no
-// longer in the piece, and returns their ids. Accepted takes are kept: their other phrases are
-// still good, and so is the rest if the correction is undone.
-pub fn withdraw_outdated(edit state: State, piece: Str) -> List<Text> {
-  claim every id: Text { result.has(id) == is_outdated(old state, piece, id) }
-  claim every id: Text {
-    identical(
-      state.passages.row(id),
-      if result.has(id) { none } else { (old state).passages.row(id) },
-    )
-  }
-
-  withdrawn = outdated(state, piece)
-  state.remove_passages(withdrawn)
-  withdrawn
-}
-
-fn outdated(state: State, piece: Str) -> List<Text> {
-  claim every id: Text { result.has(id) == is_outdated(state, piece, id) }
-
-  current = current_phrases(state, piece)
-  var found = List<Text>()
-  for row in state.passages.all_with_key(it => it.piece, piece) {
-    invariant every id: Text {
-      found.has(id) == (is_outdated(state, piece, id) and not _rest.rows_left().has(id))
-    }
-
-    passage = row.value()
-    is_current = phrases(passage.notes).all(phrase => current.has(phrase.music_in(passage.notes)))
-    if passage.is_open() and not is_current { found.push(row.key()) }
-  }
-
-  found
-}
-
-fn current_phrases(state: State, piece: Str) -> PhraseSet {
-  claim every music: List<Note> { result.has(music) == is_in_piece(state, piece, music) }
-
-  var current = PhraseSet()
-  for row in state.parts.all().under(piece) {
-    invariant every music: List<Note> {
-      current.has(music) == any voice: Text {
-        state.parts.row((piece, voice)) is some(part)
-          and not _rest.rows_left().has((piece, voice))
-          and has_phrase(part.notes, music)
-      }
-    }
-
-    add_phrases(edit current, row.value().notes)
-  }
-
-  current
-}
-
-// Deletes a piece with its parts, passages and takes.
-pub fn delete_piece(edit state: State, piece: Str) {
-  claim every id: Text {
-    was = (old state).passages.row(id)
-    identical(
-      state.passages.row(id),
-      if was is some(it) and it.piece == piece { none } else { was },
-    )
-  }
-
-  claim every key: (Text, Text) {
-    identical(state.parts.row(key), if key.0 == piece { none } else { (old state).parts.row(key) })
-  }
-
-  claim state.pieces.row(piece) is none and state.pieces.differs_only_at(old state.pieces, piece)
-
-  _ = state.parts.remove_range(:under(piece))
-  state.remove_passages(state.passages.all_with_key(it => it.piece, piece).keys())
-  state.pieces.remove(piece)
 }

@@ -1,13 +1,12 @@
 // A choir does generated things in a generated order, and the rules are checked after each.
-import json
-import tasks
 import server/saved_state { Tx }
 import ../edit_list { EditList }
-import ../shorthand { director_tx, notes, part_body, part_of, passage_for, range, with_take }
-import ../state { Part, Piece, Take, TypedNotes }
+import ../shorthand { director_tx, notes, part_of, range, typed_notes }
+import ../state { Part, Piece, Take }
 import ../verses { shortened }
 import ./moves { move }
 import ./offers { change_offer, remove_singer }
+import ./score { delete_part, delete_piece, enter }
 import ./takes { accept }
 
 // There are few of each, so that phrases repeat and steps collide. Most differ from the first in
@@ -104,13 +103,10 @@ fn Note.as_printed(self) -> Note { Note { pitch: @pitch, beats: @beats, words: @
 
 fn Choir.enter(edit self, piece: Str, voice: Str, written: Str, verses: Verses) {
   words = verse_words[..verses]
-  body = json.parse(part_body(written.replace("#", words.join("|")), verses))
-  part = Part.from_typed(body.at("notes").decode<TypedNotes>(), verses)
+  _ = enter(edit @state, piece, voice, typed_notes(written.replace("#", words.join("|"))), verses)
+  part = @state.parts.get((piece, voice)) else panic("the part wasn't saved")
   expect Part.from_typed(shortened(part.notes, verses), verses) == part
-
-  @state.parts.put((piece, voice), part)
   @scores[(piece, voice)] = words.map(word => notes(written.replace("#", word).replace("'", "")))
-  _ = withdraw_outdated(edit @state, piece)
 }
 
 fn Choir.record(edit self, id: Str) {
@@ -160,9 +156,8 @@ fn Choir.take_step(edit self, step: Step) {
       written = snippets.map(snippet => copy vocabulary[snippet]).join(" ")
       @enter("{piece}", "{voice}", "{written} {endings[ending]}", 1 + more_verses)
     }
-    :delete_part(piece, voice) => {
-      @state.parts.remove(("{piece}", "{voice}"))
-      _ = withdraw_outdated(edit @state, "{piece}")
+    :delete_part(piece, voice) => if @state.parts.has(("{piece}", "{voice}")) {
+      _ = delete_part(edit @state, "{piece}", "{voice}")
     }
     :offer(singer, lowest, highest, minutes) => {
       ends = range(["G3", "Ab3", "C4"][lowest], ["C4", "F#5", "G5"][highest])
@@ -306,23 +301,6 @@ test "the rules hold at every step, and the tracks can always be finished" (step
 
   for id in choir.state.passages.all().keys() { choir.record(id) }
   expect choir.check_tracks()
-}
-
-// ## Old takes
-
-test "a piece's old takes don't all have to fit in memory, to read an edit list or correct a part" {
-  var state = State {}
-  state.pieces.put("hymn", Piece { title: "Hymn", tempo: 60 })
-  state.parts.put(("hymn", "alto"), part_of("C4:1:0"))
-
-  // Their references come to 4 MB.
-  for id in 0..2_000 {
-    state.passages.put("{id}", with_take(passage_for("ann", "C4:1:{id}"), id.zero_pad(2_000)))
-  }
-
-  limits = tasks.Limits { memory: 1 << 20 }
-  expect tasks.isolated(limits, () => edit_list.of_part(state, "hymn", "alto")?.finished) == true
-  expect tasks.isolated(limits, () => outdated(state, "hymn")) == []
 }
 
 // ## The order of work

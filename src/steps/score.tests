@@ -1,7 +1,8 @@
-// The limits on passages, to the note. test/old_takes.py reaches them through the built server.
-import json
-import ./shorthand { part_body, passage_for, with_take }
-import ./state { Passage }
+// The limits on old takes, to the note. test/old_takes.py reaches them through the built server.
+import tasks
+import ../edit_list
+import ../shorthand { part_of, passage_for, typed_notes, with_take }
+import ../state { Passage, Piece }
 
 // Gives the piece a passage of this many notes and rests. Nearly all of them are rests.
 fn hold(edit state: State, piece: Str, id: Str, size: Size, has_take: Bool) {
@@ -11,9 +12,9 @@ fn hold(edit state: State, piece: Str, id: Str, size: Size, has_take: Bool) {
 }
 
 // Enters an alto part, and returns "entered", or else the refusal.
-fn outcome(edit state: State, piece: Str, verses: Int? = none) -> Text {
-  new = json.decode<NewPart>(part_body("G4", verses))
-  _ = enter(edit state, piece, "alto", new) catch e {
+fn outcome(edit state: State, piece: Str, verses: Verses? = none) -> Text {
+  notes = typed_notes("G4")
+  _ = enter(edit state, piece, "alto", notes, verses) catch e {
     return "{e.status} {e.client_code()} {e.public_message()}"
   }
 
@@ -46,6 +47,21 @@ test "the choir's passages may hold 600,000 notes and rests" {
   expect outcome(edit state, "0").starts_with("409 has_verses")
   expect outcome(edit state, "unknown").starts_with("404")
 
-  work.delete_piece(edit state, "7")
+  delete_piece(edit state, "7")
   expect outcome(edit state, "hymn") == "entered"
+}
+
+test "a piece's old takes don't all have to fit in memory, to read an edit list or correct a part" {
+  var state = State {}
+  state.pieces.put("hymn", Piece { title: "Hymn", tempo: 60 })
+  state.parts.put(("hymn", "alto"), part_of("C4:1:0"))
+
+  // Their references come to 4 MB.
+  for id in 0..2_000 {
+    state.passages.put("{id}", with_take(passage_for("ann", "C4:1:{id}"), id.zero_pad(2_000)))
+  }
+
+  limits = tasks.Limits { memory: 1 << 20 }
+  expect tasks.isolated(limits, () => edit_list.of_part(state, "hymn", "alto")?.finished) == true
+  expect tasks.isolated(limits, () => outdated(state, "hymn")) == []
 }
