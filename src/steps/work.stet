@@ -96,7 +96,7 @@ fn has_voice(state: State, preference: Preference) -> Bool {
 }
 
 // Returns the next passage for a singer, from the oldest piece that has one for them.
-pub fn next_passage(
+fn next_passage(
   state: State,
   singer: Str,
   capacity: Capacity,

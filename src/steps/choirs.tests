@@ -1,13 +1,15 @@
 // A choir does generated things in a generated order, and the rules are checked after each.
 import server/saved_state { Tx }
 import ../edit_list { EditList }
+import ../music { Note, Tempo }
 import ../shorthand { director_tx, notes, part_of, range, typed_notes }
-import ../state { Part, Piece, Take }
-import ../verses { shortened }
+import ../state { Part, Passage, Piece, State, Take }
+import ../verses { shortened, Verses }
 import ./moves { move }
 import ./offers { change_offer, remove_singer }
 import ./score { delete_part, delete_piece, enter }
 import ./takes { accept }
+import ./work { find, Preference }
 
 // There are few of each, so that phrases repeat and steps collide. Most differ from the first in
 // only a pitch, a length, a word or how they end. E4 carries on whichever word came before it, and
@@ -85,8 +87,7 @@ fn Choir.tempo_of(self, passage: Passage) -> Int {
 }
 
 fn Choir.ask(edit self, singer: Str, preference: Preference) -> Bool {
-  capacity = @state.capacity(singer) else return false
-  passage = next_passage(@state, singer, capacity, preference, Moment.epoch()) else return false
+  passage = find(@state, singer, preference, Moment.epoch()) catch _ { return false }
   if @scores.get((passage.piece, passage.voice)) is some(score) {
     (verse, asked) = (score[passage.verse - 1], passage.notes.map(note => note.as_printed()))
     expect List
@@ -142,7 +143,8 @@ fn Step.tx(self) -> Tx {
   }
 }
 
-// Takes a step as its route would, and expects the saved-data rules to allow it.
+// Makes the change that the step's route would, by the same function in steps/ if it calls one, and
+// expects the saved-data rules to allow it.
 fn Choir.take_step(edit self, step: Step) {
   before = copy @state
   ids = @state.passages.all().keys()
