@@ -7,8 +7,7 @@
 import server/rules
 import server/saved_state { Tx }
 import server/store
-import /src/music { Beats, Note, Pitch }
-import /src/passages { duration_ms }
+import /src/music { Beats, duration_ms, Note, Pitch }
 import /src/state { Part, Passage, Piece, Take }
 
 // The tables of `State` that have music, without the rules about who may change them.

@@ -1,8 +1,7 @@
 // How to join takes into a practice track. Each phrase of the part is one clip, cut from a take and
 // placed on a silent track, so the rests need no takes.
 import json { Json }
-import ./music { is_range_of, lasts, Note, Range, range_of, Tempo }
-import ./passages { duration_ms }
+import ./music { duration_ms, is_range_of, lasts, Note, Range, range_of, Tempo }
 import ./phrases { add_phrases, has_phrase, is_phrase, music_of, phrases, PhraseSet, Span }
 import ./state { Passage, phrases_stay_in_their_verses, Piece, State }
 import ./verses { is_in_verse, verse_at, VerseSize }

@@ -10,11 +10,11 @@ import server/config
 import server/http
 import server/members
 import server/saved_state
-import ./accounts
-import ./pieces
 import ./privacy
-import ./requests
-import ./singers
+import ./routes/accounts
+import ./routes/passages
+import ./routes/pieces
+import ./routes/singers
 import ./state { database, director_role }
 
 const store_options = saved_state.Options { members: members.Options { max_members: 1_000 } }
@@ -27,7 +27,7 @@ fn add_routes(edit router: http.Router<Text>) {
   router.with(http.Options { cpu: 5s }, group => {
     pieces.add_routes(edit group)
     singers.add_routes(edit group)
-    requests.add_routes(edit group)
+    passages.add_routes(edit group)
   })
 
   router.health("/healthz", () => true)

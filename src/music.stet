@@ -235,6 +235,12 @@ pub spec fn lasts(notes: [Note], tempo: Tempo, ms: Int) -> Bool {
   (ms - 1) * tempo * ticks_per_beat < exact <= ms * tempo * ticks_per_beat
 }
 
+pub fn duration_ms(notes: [Note], tempo: Tempo) -> Int {
+  claim lasts(notes, tempo, result)
+
+  milliseconds(total_ticks(notes), tempo)
+}
+
 pub spec fn is_within(notes: [Note], range: Range) -> Bool {
   opaque
   every note in notes {

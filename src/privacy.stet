@@ -2,7 +2,7 @@
 import error
 import ./access { Viewer }
 import ./edit_list { EditList }
-import ./singers { OfferView }
+import ./routes/singers { OfferView }
 import ./state { Passage, Singer, State }
 import ./steps/work { Preference }
 

@@ -2,8 +2,7 @@
 import json { Json }
 import server/members
 import server/saved_state { Tx }
-import ./music { Beats, Note, Pitch, Range, Sound }
-import ./passages { duration_ms }
+import ./music { Beats, duration_ms, Note, Pitch, Range, Sound }
 import ./state { database, director_role, Part, Passage, Take, TypedNotes }
 import ./syllables { marked }
 

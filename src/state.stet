@@ -6,9 +6,11 @@ import json
 import sha256
 import server/saved_state { Tx }
 import server/store
-import ./music { has_no_extenders, lasts, ms_per_minute, Note, Range, Tempo, TypedNote }
+import ./choosing { Capacity }
+import ./music {
+  duration_ms, has_no_extenders, lasts, ms_per_minute, Note, Range, Tempo, TypedNote,
+}
 import ./open_time { open_ms }
-import ./passages { Capacity, duration_ms }
 import ./phrases { has_no_repeat, has_phrase, is_cut_at_breaks, is_phrase, phrases, Span }
 import ./syllables { is_marked, marked }
 import ./verses {

@@ -1,6 +1,6 @@
 // Finding the next passage for a singer who asks for work.
-import ../music { is_within, Note, Tempo }
-import ../passages { Capacity, choose, duration_ms, fits }
+import ../choosing { Capacity, choose, fits }
+import ../music { duration_ms, is_within, Note, Tempo }
 import ../phrases { add_phrases, has_phrase, is_phrase, music_of, PhraseSet, Span }
 import ../state { Passage, phrases_stay_in_their_verses, State }
 import ../verses { verse_at, Verses }

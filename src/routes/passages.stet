@@ -3,12 +3,12 @@ import error
 import json { Json }
 import server/http { Created, MaybeStaff, Reply, Request, Response, SignedIn, Staff }
 import server/verbs { Verbs }
-import ./access
-import ./music { NoteView }
-import ./state { database, LeadInMs, Passage, Reference, State, Take }
-import ./steps/moves
-import ./steps/takes
-import ./steps/work
+import ../access
+import ../music { NoteView }
+import ../state { database, LeadInMs, Passage, Reference, State, Take }
+import ../steps/moves
+import ../steps/takes
+import ../steps/work
 
 pub fn add_routes(edit router: http.Router<Text>) {
   router.write("POST /passages", ask_for_work)

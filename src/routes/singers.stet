@@ -3,9 +3,9 @@ import error
 import json { Json }
 import server/http { Request, Response, SignedIn, Staff }
 import server/verbs { Verbs }
-import ./music { Range }
-import ./state { database, Minutes, State }
-import ./steps/offers
+import ../music { Range }
+import ../state { database, Minutes, State }
+import ../steps/offers
 
 pub fn add_routes(edit router: http.Router<Text>) {
   router.write("PUT /me/offer", put_offer)

@@ -10,8 +10,8 @@ import server/http { Anyone, NoLimit, Request, Response, SignedIn, Staff }
 import server/members
 import server/rate
 import server/verbs { Verbs }
-import ./state { database, has_director, is_by_director }
-import ./steps/offers
+import ../state { database, has_director, is_by_director }
+import ../steps/offers
 
 pub fn add_routes(edit router: http.Router<Text>) {
   router.write("POST /logout", log_out)

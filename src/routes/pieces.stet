@@ -3,11 +3,11 @@ import error
 import json { Json }
 import server/http { Created, Reply, Request, Response, SignedIn, Staff, WithSlashes }
 import server/verbs { Verbs }
-import ./edit_list { EditList }
-import ./music { NoteView, Tempo }
-import ./state { database, has_stray_space, Part, Piece, State, Title, TypedNotes, Voice }
-import ./verses { shortened, Verses }
-import ./steps/score
+import ../edit_list { EditList }
+import ../music { NoteView, Tempo }
+import ../state { database, has_stray_space, Part, Piece, State, Title, TypedNotes, Voice }
+import ../steps/score
+import ../verses { shortened, Verses }
 
 pub fn add_routes(edit router: http.Router<Text>) {
   router.write("POST /pieces", create)

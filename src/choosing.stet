@@ -1,7 +1,7 @@
 // Choosing the passage that a singer is asked for: one or more phrases in a row from one verse,
 // with any rests between them.
 import ./music {
-  is_within, lasts, milliseconds, ms_per_minute, Note, Range, Tempo, ticks_per_beat, total_ticks,
+  duration_ms, is_within, ms_per_minute, Note, Range, Tempo, ticks_per_beat, total_ticks,
 }
 import ./phrases {
   has_no_repeat, has_phrase, is_cut_at_breaks, is_phrase, music_of, phrases, PhraseSet, Span,
@@ -16,12 +16,6 @@ const longest_rest_ticks = 4 * ticks_per_beat
 
 // What a singer can take on.
 pub data Capacity { range: Range, ms_left: Int }
-
-pub fn duration_ms(notes: [Note], tempo: Tempo) -> Int {
-  claim lasts(notes, tempo, result)
-
-  milliseconds(total_ticks(notes), tempo)
-}
 
 // Every note is in range, and the exact length, before any rounding, is within the time that's
 // left.
