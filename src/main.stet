@@ -10,6 +10,7 @@ import server/config
 import server/http
 import server/members
 import server/saved_state
+import ./names
 import ./privacy
 import ./routes/accounts
 import ./routes/passages
@@ -38,7 +39,7 @@ fn sign_in(request: http.SignInRequest) -> auth.SignIn<Text> {
 }
 
 fn errors(request: http.Request, failure: error.Error) -> http.Response {
-  http.coded_errors(request, pieces.refusal_of_voice(request, failure) else failure)
+  http.coded_errors(request, names.refusal_of_voice(request, failure) else failure)
 }
 
 fn main() {

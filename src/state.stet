@@ -10,6 +10,7 @@ import ./choosing { Capacity }
 import ./music {
   duration_ms, has_no_extenders, lasts, ms_per_minute, Note, Range, Tempo, TypedNote,
 }
+import ./names { Reference, Title }
 import ./open_time { open_ms }
 import ./phrases { has_no_repeat, has_phrase, is_cut_at_breaks, is_phrase, phrases, Span }
 import ./syllables { is_marked, marked }
@@ -20,15 +21,7 @@ import ./verses {
 // The director's role in server/members. Singers have role 0.
 pub const director_role = 1
 
-// What's typed with a space at either end looks just like what's typed without.
-pub fn has_stray_space(text: Str) -> Bool { text != text.trim() }
-
-// A new title or voice can't have a stray space, but one that an earlier release saved may.
-pub type Title = Text where 1 <= it.size <= 200
-
 pub data Piece { title: Title, tempo: Tempo }
-
-pub type Voice = Text where 1 <= it.size <= 40
 
 pub const max_notes = 5_000
 
@@ -83,11 +76,6 @@ pub type Minutes = Int where 0 <= it <= 10_000
 // `sung_ms` adds up the passages whose takes were accepted. That time stays spent, even if a take
 // or its piece is deleted.
 pub data Singer { range: Range, minutes: Minutes, sung_ms: Int = 0 }
-
-// Where the director keeps a take, such as a file name or a link. The service never opens it.
-pub type Reference = Text
-  where 1 <= it.size <= 2_000, "must have 1 to 2,000 bytes",
-    not has_stray_space(it), "can't begin or end with a space"
 
 // How far into a recording the passage's first note begins. It's at most a day.
 pub type LeadInMs = Int where 0 <= it <= 86_400_000

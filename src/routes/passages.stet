@@ -5,7 +5,8 @@ import server/http { Created, MaybeStaff, Reply, Request, Response, SignedIn, St
 import server/verbs { Verbs }
 import ../access
 import ../music { NoteView }
-import ../state { database, LeadInMs, Passage, Reference, State, Take }
+import ../names { Reference }
+import ../state { database, LeadInMs, Passage, State, Take }
 import ../steps/moves
 import ../steps/takes
 import ../steps/work

@@ -5,7 +5,8 @@ import server/http { Created, Reply, Request, Response, SignedIn, Staff, WithSla
 import server/verbs { Verbs }
 import ../edit_list { EditList }
 import ../music { NoteView, Tempo }
-import ../state { database, has_stray_space, Part, Piece, State, Title, TypedNotes, Voice }
+import ../names { new_voice, NewTitle }
+import ../state { database, Part, Piece, State, TypedNotes }
 import ../steps/score
 import ../verses { shortened, Verses }
 
@@ -31,8 +32,6 @@ pub fn add_routes(edit router: http.Router<Text>) {
 }
 
 // ## Pieces
-
-type NewTitle = Title where not has_stray_space(it), "can't begin or end with a space"
 
 data NewPiece is Json { title: NewTitle, tempo: Tempo }
 data PieceView is Json { id: Text, title: Text, tempo: Int, voices: List<Text> }
@@ -79,19 +78,6 @@ data Reading is http.Query { short: Bool = false }
 data PartView is Json { verses: Int? = none, notes: List<NoteView> }
 data ChangedPart is Json { withdrawn: List<Text> }
 
-fn stray_space_in_voice() -> error.Error {
-  error.with_field(error.bad_request("can't begin or end with a space"), "voice")
-}
-
-// The server refuses a path with a tab or a line break before any route sees it, and names no
-// field. If that's for a stray space in the voice of a part that's being entered, this returns our
-// refusal.
-pub fn refusal_of_voice(request: Request, failure: error.Error) -> error.Error? {
-  if request.method != "PUT" or failure.client_code() != "odd_path" { return none }
-  ["", "pieces", _, "parts", voice] = request.target().cut('?').0.split('/').list() else return none
-  if has_stray_space(try voice.percent_decode()) { stray_space_in_voice() } else { none }
-}
-
 fn put_part(
   director: Staff<Text>,
   request: Request,
@@ -99,8 +85,7 @@ fn put_part(
   voice: WithSlashes,
   new: NewPart,
 ) -> Response {
-  name = error.check_field("voice", Voice.of(voice.text), "must have 1 to 40 bytes")
-  if has_stray_space(name) { fail stray_space_in_voice() }
+  name = new_voice(voice.text)
   database.write(request, director, (state, _) => {
     withdrawn = score.enter(edit state, id, name, new.notes, new.verses)
     http.json_of(200, ChangedPart { withdrawn })

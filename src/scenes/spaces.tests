@@ -51,6 +51,23 @@ test "the spaces that a voice or a title can't begin or end with are those of a 
   })
 }
 
+test "a stray space is refused in the same words, wherever it is" {
+  with_server(() => {
+    director = log_in("director")
+    alto = "{add_piece(director, "Hymn")}/parts/alto"
+    refusals = [
+      post_piece(director, "Amen "),
+      accept(director, "/passages/unknown", "a.wav "),
+      director.put("{alto}%20", part_body("C4")),
+      director.put("{alto}%09", part_body("C4")),
+    ]
+
+    for refusal in refusals {
+      expect refusal.text_at("message").ends_with("can't begin or end with a space")
+    }
+  })
+}
+
 test "a tab at a voice's end is a stray space, but one inside it is an odd path" {
   with_server(() => {
     director = log_in("director")

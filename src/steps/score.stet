@@ -1,8 +1,9 @@
 // Entering, correcting and deleting music, and what that does to its passages.
 import error
 import ../music { Note }
+import ../names { Voice }
 import ../phrases { add_phrases, has_phrase, is_phrase, music_of, phrases, PhraseSet, Span }
-import ../state { max_notes, Part, State, TypedNotes, Voice }
+import ../state { max_notes, Part, State, TypedNotes }
 import ../verses { has_words_for, Verses }
 
 // Enters a part, or corrects one by replacing it. Returns the passages that this withdraws.
