@@ -71,9 +71,10 @@ test "a range includes its ends, however they're spelled" {
   expect not alto.has_all(notes("C4 Gb3")) and not alto.has_all(notes("E5 C4"))
 }
 
-test "a note is read from JSON" {
-  expect json.decode<Note>(`{"pitch":"F#4","beats":1.5,"words":"A"}`) == notes("F#4:3/2:A")[0]
-  expect json.decode<Note>(`{"pitch":"rest","beats":"1/3"}`) == notes("rest:1/3")[0]
-  expect json.try_decode<Note>(`{"pitch":"rest","beats":1,"words":"A"}`) is none
-  expect json.try_decode<Note>(`{"beats":1}`) is none
+test "a typed note is read from JSON" {
+  sung = json.decode<TypedNote>(`{"pitch":"F#4","beats":1.5,"words":"A"}`)
+  rest = json.decode<TypedNote>(`{"pitch":"rest","beats":"1/3"}`)
+  expect sung.to_note(0) == notes("F#4:3/2:A")[0] and rest.to_note(0) == notes("rest:1/3")[0]
+  expect json.try_decode<TypedNote>(`{"pitch":"rest","beats":1,"words":"A"}`) is none
+  expect json.try_decode<TypedNote>(`{"beats":1}`) is none
 }

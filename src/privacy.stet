@@ -3,7 +3,7 @@ import error
 import ./access { Viewer }
 import ./edit_list { EditList }
 import ./routes/singers { OfferView }
-import ./state { Passage, Singer, State }
+import ./state { Offer, Passage, State }
 import ./steps/work { Preference }
 
 // Whatever one member offers, it makes no difference to what another is told. This trusts each
@@ -13,13 +13,13 @@ pub fn hides_offer(
   viewer: Viewer,
   question: Question,
   other: Str,
-  offer: Singer,
+  offer: Offer,
 ) -> ProofOnly<Bool> fails nothing {
   claim result
 
   if other == viewer.id { return proof_only(true) }
   before = answer(state, viewer, question)
-  state.singers.put(other, offer)
+  state.offers.put(other, offer)
   after = answer(state, viewer, question)
   proof_only(identical(before, after))
 }

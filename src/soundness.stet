@@ -10,7 +10,7 @@ import ./syllables { is_marked }
 pub spec fn is_in_range(state: State) -> Bool {
   every id: Text {
     if state.passages.row(id) is some(passage) and passage.accepted is none {
-      state.singers.row(passage.singer) is some(singer) and is_within(passage.notes, singer.range)
+      state.offers.row(passage.singer) is some(offer) and is_within(passage.notes, offer.range)
     }
   }
 }
@@ -31,8 +31,8 @@ pub spec fn is_timed(state: State) -> Bool {
 pub spec fn is_in_minutes(state: State) -> Bool {
   every id: Text {
     if state.passages.row(id) is some(passage) and passage.accepted is none {
-      state.singers.row(passage.singer) is some(singer)
-        and singer.sung_ms + open_ms(state, passage.singer) <= singer.minutes * 60_000
+      state.offers.row(passage.singer) is some(offer)
+        and offer.sung_ms + open_ms(state, passage.singer) <= offer.minutes * 60_000
     }
   }
 }

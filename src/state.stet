@@ -73,9 +73,9 @@ pub fn Part.from_typed(typed: TypedNotes, verses: Verses) -> Part {
 
 pub type Minutes = Int where 0 <= it <= 10_000
 
-// `sung_ms` adds up the passages whose takes were accepted. That time stays spent, even if a take
-// or its piece is deleted.
-pub data Singer { range: Range, minutes: Minutes, sung_ms: Int = 0 }
+// What a member has offered, if they have. `sung_ms` adds up the passages whose takes were
+// accepted. That time stays spent, even if a take or its piece is deleted.
+pub data Offer { range: Range, minutes: Minutes, sung_ms: Int = 0 }
 
 // How far into a recording the passage's first note begins. It's at most a day.
 pub type LeadInMs = Int where 0 <= it <= 86_400_000
@@ -104,11 +104,11 @@ pub spec fn Passage.is_open_for(self, member: Str) -> Bool {
 pub type State {
   pub pieces: store.Table<Text, Piece> = store.Table(),
   pub parts: store.Table<(Text, Text), Part> = store.Table(),  // by piece and voice
-  pub singers: store.Table<Text, Singer> = store.Table(),      // by member
+  pub offers: store.Table<Text, Offer> = store.Table(),        // by member
   pub passages: store.Table<Text, Passage, store.InMemory, PassageIndexes> = store.Table(),
 }
 
-pub State is store.Tables
+pub State is store.Tables { offers as "singers" }
 
 pub const database = saved_state.Database<State>.new()
 

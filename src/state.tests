@@ -8,10 +8,10 @@ fn sample_state() -> State {
   state.pieces.put("hymn", Piece { title: "Hymn", tempo: 60 })
   state.pieces.put("slow", Piece { title: "Lament", tempo: 30 })
   state.parts.put(("hymn", "alto"), part_of("C4 rest D4"))
-  state.singers.put("ann", Singer { range: range("C4", "C5"), minutes: 1 })
-  state.singers.put("bo", Singer { range: range("C4", "C5"), minutes: 1, sung_ms: 5_000 })
-  state.singers.put("low", Singer { range: range("C4", "F#4"), minutes: 1 })
-  state.singers.put("busy", Singer { range: range("C4", "C5"), minutes: 1, sung_ms: 50_001 })
+  state.offers.put("ann", Offer { range: range("C4", "C5"), minutes: 1 })
+  state.offers.put("bo", Offer { range: range("C4", "C5"), minutes: 1, sung_ms: 5_000 })
+  state.offers.put("low", Offer { range: range("C4", "F#4"), minutes: 1 })
+  state.offers.put("busy", Offer { range: range("C4", "C5"), minutes: 1, sung_ms: 50_001 })
   state.passages.put("open", passage_for("bo", "G4:10"))
   state.passages.put("sung", with_take(passage_for("bo", "A4:5"), "old.wav"))
   state
@@ -55,9 +55,9 @@ test "the choir keeps a director" {
 }
 
 test "only a singer changes their offer" {
-  singer = Singer { range: range("C3", "C6"), minutes: 5 }
-  expect broken_rule("ann", state => state.singers.put("ann", singer)) == ""
-  expect broken_rule(each("bo", "director"), state => state.singers.put("ann", singer))
+  offer = Offer { range: range("C3", "C6"), minutes: 5 }
+  expect broken_rule("ann", state => state.offers.put("ann", offer)) == ""
+  expect broken_rule(each("bo", "director"), state => state.offers.put("ann", offer))
     == "only a singer changes their offer"
 }
 
@@ -70,11 +70,11 @@ test "a new passage has to fit its singer's range and minutes" {
 }
 
 test "a singer keeps only the passages that fit their offer" {
-  lower = Singer { range: range("C4", "F#4"), minutes: 1 }
-  busier = Singer { range: range("C4", "C5"), minutes: 0 }
+  lower = Offer { range: range("C4", "F#4"), minutes: 1 }
+  busier = Offer { range: range("C4", "C5"), minutes: 0 }
   rule = "a singer keeps only the passages that fit their offer"
-  expect broken_rule("bo", state => state.singers.put("bo", each(lower, busier))) == rule
-  expect broken_rule("bo", state => state.singers.remove("bo")) == rule
+  expect broken_rule("bo", state => state.offers.put("bo", each(lower, busier))) == rule
+  expect broken_rule("bo", state => state.offers.remove("bo")) == rule
 }
 
 test "a singer can't change another's passage" {
@@ -106,7 +106,7 @@ test "a moved passage has to fit its new singer's range and minutes" {
 
 // Accepts Bo's ten seconds, and adds `counted_ms` to the time that he has sung.
 fn accept_open(edit state: State, counted_ms: Int = 10_000) {
-  _ = state.singers.update("bo", singer => singer.sung_ms += counted_ms)
+  _ = state.offers.update("bo", offer => offer.sung_ms += counted_ms)
   _ = state.passages.update("open", passage => passage = with_take(passage, "a.wav"))
 }
 
@@ -122,8 +122,8 @@ test "a take's time is counted, and can't be won back" {
   expect broken_rule("director", state => accept_open(edit state, counted_ms: each(0, 9_999)))
     == "a first take is counted as time sung"
 
-  afresh = Singer { range: range("C4", "C5"), minutes: 1 }
-  expect broken_rule(each("bo", "director"), state => state.singers.put("bo", afresh))
+  afresh = Offer { range: range("C4", "C5"), minutes: 1 }
+  expect broken_rule(each("bo", "director"), state => state.offers.put("bo", afresh))
     == "time that's been sung stays spent"
 }
 

@@ -17,12 +17,12 @@ data NewOffer is Json { range: Range, minutes: Minutes }
 pub data OfferView is Json { range: Range, minutes: Int, sung_ms: Int, ms_left: Int }
 
 pub fn view(state: State, id: Str) -> OfferView? {
-  singer = try state.singers.get(id)
+  offer = try state.offers.get(id)
   capacity = try state.capacity(id)
 
   // A singer may lower their minutes to less than they've already sung.
   ms_left = max(capacity.ms_left, 0)
-  OfferView { range: singer.range, minutes: singer.minutes, sung_ms: singer.sung_ms, ms_left }
+  OfferView { range: offer.range, minutes: offer.minutes, sung_ms: offer.sung_ms, ms_left }
 }
 
 data ChangedOffer is Json { offer: OfferView, withdrawn: List<Text> }

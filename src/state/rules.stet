@@ -10,7 +10,7 @@ pub State is saved_state.Stored {
 
   fn rules(before: State, after: State, edit tx: Tx) {
     // A new table won't compile until it's listed here.
-    State { pieces, parts, singers: _, passages: _ } = after
+    State { pieces, parts, offers: _, passages: _ } = after
     has_same_music = pieces.all_changes(before.pieces, (_, _, _) => false)
       and parts.all_changes(before.parts, (_, _, _) => false)
 
@@ -72,7 +72,7 @@ fn only_director_enters_music(has_same_music: Bool, edit tx: Tx) {
 }
 
 fn only_singer_changes_offer(before: State, after: State, edit tx: Tx) {
-  holds = after.singers.all_changes(before.singers, (id, was, now) => {
+  holds = after.offers.all_changes(before.offers, (id, was, now) => {
     id == tx.user_id or (was?.range == now?.range and was?.minutes == now?.minutes)
   })
 
@@ -164,7 +164,7 @@ fn given_notes_are_in_range(before: State, after: State, edit tx: Tx) {
   holds = after.passages.all_changes(before.passages, (_, _, now) => {
     now is not some(passage)
       or not passage.is_open()
-      or (after.singers.get(passage.singer) is some(offer) and offer.range.has_all(passage.notes))
+      or (after.offers.get(passage.singer) is some(offer) and offer.range.has_all(passage.notes))
   })
 
   kept = tx.keeps_rule("a singer is only given notes in their range", holds)
@@ -184,7 +184,7 @@ fn given_time_was_offered(before: State, after: State, edit tx: Tx) {
 }
 
 fn changed_offer_covers_passages(before: State, after: State, edit tx: Tx) {
-  holds = after.singers.all_changes(before.singers, (member, _, _) => after.fits_offer(member))
+  holds = after.offers.all_changes(before.offers, (member, _, _) => after.fits_offer(member))
   tx.guard_rule("a singer keeps only the passages that fit their offer", holds)
 }
 
@@ -196,7 +196,7 @@ fn State.fits_offer(self, member: Str) -> Bool {
 }
 
 fn sung_time_stays_spent(before: State, after: State, edit tx: Tx) {
-  holds = after.singers.all_changes(before.singers, (_, was, now) => {
+  holds = after.offers.all_changes(before.offers, (_, was, now) => {
     now is not some(offer) or offer.sung_ms >= (was?.sung_ms else 0)
   })
 

@@ -195,7 +195,7 @@ fn Choir.check_passages(self) {
   var asked = List<(Text, List<Note>)>()
   for passage in @state.passages.all().values() {
     expect passage.duration_ms == whole_ms(passage.notes, @tempo_of(passage))
-    expect passage.accepted is not none or @state.singers.has(passage.singer)
+    expect passage.accepted is not none or @state.offers.has(passage.singer)
     for run in breaths_as_rests(passage.notes).split_where(note => note.pitch is :rest) {
       expect run.is_empty() or not asked.has((passage.piece, copy run))
       asked.push((passage.piece, copy run))
@@ -204,19 +204,19 @@ fn Choir.check_passages(self) {
 }
 
 fn Choir.check_singers(self) {
-  for (member, singer) in @state.singers.all().to_list() {
-    expect singer.sung_ms == (@sung_ms.get(member) else 0)
+  for (member, offer) in @state.offers.all().to_list() {
+    expect offer.sung_ms == (@sung_ms.get(member) else 0)
     open = @state.passages.all().values().filter(it => it.singer == member and it.accepted is none)
-    var total_ms = F64(singer.sung_ms)
+    var total_ms = F64(offer.sung_ms)
     for passage in open {
       total_ms += exact_ms(passage.notes, @tempo_of(passage))
       for note in passage.notes {
         :sung(pitch) = note.pitch else continue
-        expect singer.range.lowest.height() <= pitch.height() <= singer.range.highest.height()
+        expect offer.range.lowest.height() <= pitch.height() <= offer.range.highest.height()
       }
     }
 
-    expect open.is_empty() or total_ms <= F64(singer.minutes) * 60_000.0
+    expect open.is_empty() or total_ms <= F64(offer.minutes) * 60_000.0
   }
 }
 

@@ -17,7 +17,7 @@ spec fn why_not_moved(state: State, id: Str, member: Text?) -> MoveRefusal? {
   singer = member else return :no_such_singer
   if passage.accepted is not none { return :already_accepted }
   if passage.singer == singer { return none }
-  offer = state.singers.row(singer) else return :no_offer
+  offer = state.offers.row(singer) else return :no_offer
   if not is_within(passage.notes, offer.range) { return :out_of_range }
   total_ms = offer.sung_ms + open_ms(state, singer) + passage.duration_ms
   if total_ms > offer.minutes * 60_000 { :not_enough_minutes } else { none }
@@ -37,7 +37,7 @@ pub fn move(edit state: State, id: Str, member: Text?) -> Passage {
   }
 
   claim state.passages.differs_only_at(old state.passages, id)
-  claim identical(state.singers, old state.singers)
+  claim identical(state.offers, old state.offers)
 
   // Its time goes from the first singer to the new one, and nobody else's changes.
   claim if succeeds and (old state).passages.row(id) is some(was) {

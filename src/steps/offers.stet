@@ -3,12 +3,12 @@ import server/saved_state { Tx }
 import ../music { is_within, Range }
 import ../open_time { open_ms }
 import ../soundness
-import ../state { Minutes, Passage, Singer, State }
+import ../state { Minutes, Offer, Passage, State }
 
 // Saves a singer's offer, and withdraws their open passages that no longer fit it, whose ids it
 // returns. If the minutes are too few for them all, the older ones are kept.
 pub fn change_offer(edit state: State, member: Str, range: Range, minutes: Minutes) -> List<Text> {
-  claim state.singers.row(member) == Singer { range, minutes, sung_ms: (old state).sung_ms(member) }
+  claim state.offers.row(member) == Offer { range, minutes, sung_ms: (old state).sung_ms(member) }
 
   // Just the passages that it returns are gone. They were this singer's, and open.
   claim every id: Text {
@@ -37,14 +37,14 @@ pub fn change_offer(edit state: State, member: Str, range: Range, minutes: Minut
     }
   }
 
-  singer = Singer { range, minutes, sung_ms: state.sung_ms(member) }
-  state.singers.put(member, singer)
+  offer = Offer { range, minutes, sung_ms: state.sung_ms(member) }
+  state.offers.put(member, offer)
 
-  var ms_left = singer.unsung_ms(), withdrawn = List<Text>()
+  var ms_left = offer.unsung_ms(), withdrawn = List<Text>()
   open = state.passages.all_with_key(it => it.open_for, member).to_list()
   spec var kept = SpecMap<Text, Passage>()
   for done, (id, passage) in open {
-    invariant ms_left == minutes * 60_000 - singer.sung_ms - open_time.total(kept, member)
+    invariant ms_left == minutes * 60_000 - offer.sung_ms - open_time.total(kept, member)
     invariant if soundness.is_timed(old state) {
       every gone in withdrawn {
         (old state).passages.row(gone) is some(was)
@@ -99,8 +99,8 @@ pub fn remove_singer(edit state: State, edit tx: Tx, _member: Str) {
     identical(state.passages.row(id), if is_freed { none } else { was })
   }
 
-  claim state.singers.row(tx.user_id) is none
+  claim state.offers.row(tx.user_id) is none
 
   state.remove_passages(state.passages.all_with_key(it => it.open_for, tx.user_id).keys())
-  state.singers.remove(tx.user_id)
+  state.offers.remove(tx.user_id)
 }

@@ -33,9 +33,9 @@ pub fn accept(edit state: State, id: Str, accepted: Take) -> Passage {
   }
 
   if passage.is_open() {
-    var singer = state.singers.get(passage.singer) else panic("an open passage has a singer")
-    singer.sung_ms += passage.duration_ms
-    state.singers.put(passage.singer, singer)
+    var offer = state.offers.get(passage.singer) else panic("an open passage's singer has an offer")
+    offer.sung_ms += passage.duration_ms
+    state.offers.put(passage.singer, offer)
   }
 
   sung = Passage { ..passage, accepted }
