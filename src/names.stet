@@ -21,12 +21,13 @@ fn stray_space_in_voice() -> error.Error {
   error.with_field(error.bad_request("can't begin or end with a space"), "voice")
 }
 
+pub type NewVoice = Voice where not has_stray_space(it)
+
 // Reads the voice of a part that's being entered. It comes in the path, where a text that didn't
 // fit a type would get 404, and not 400.
-pub fn new_voice(text: Str) -> Voice {
+pub fn new_voice(text: Str) -> NewVoice {
   voice = error.check_field("voice", Voice.of(text), "must have 1 to 40 bytes")
-  if has_stray_space(voice) { fail stray_space_in_voice() }
-  voice
+  NewVoice.of(voice) else fail stray_space_in_voice()
 }
 
 // The server refuses a path with a tab or a line break before any route sees it, and names no
