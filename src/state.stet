@@ -2,16 +2,12 @@
 // indexes, the upgrades of old rows and what a singer has left to give.
 part state/capacity, state/indexes, state/quotas, state/rules, state/upgrades
 
-import json
-import sha256
 import server/saved_state { Tx }
 import server/store
-import ./choosing { Capacity }
 import ./music {
   duration_ms, has_no_extenders, lasts, ms_per_minute, Note, Range, Tempo, TypedNote,
 }
 import ./names { Reference, Title }
-import ./open_time { open_ms }
 import ./phrases { has_no_repeat, has_phrase, is_cut_at_breaks, is_phrase, phrases, Span }
 import ./syllables { is_marked, marked }
 import ./verses {

@@ -1,6 +1,9 @@
 // How much of what a singer has offered is left.
 part of state
 
+import ../choosing { Capacity }
+import ../open_time { open_ms }
+
 pub fn Offer.unsung_ms(self) -> Int { @minutes * ms_per_minute - @sung_ms }
 
 pub fn State.sung_ms(self, member: Str) -> Int { @offers.get(member)?.sung_ms else 0 }

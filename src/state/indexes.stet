@@ -1,6 +1,9 @@
 // How passages are looked up, and what the store keeps unique about them.
 part of state
 
+import json
+import sha256
+
 // What a take is indexed by. Whole references would be too much for the store to drop in the one
 // change that deletes a piece.
 pub fn Take.key(self) -> [u8; 32] { sha256.sha256(@reference) }
